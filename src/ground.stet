@@ -1,0 +1,95 @@
+// The ground: a line through points from left to right, which stays level beyond both ends.
+import ./geometry { Point, point }
+import ./reading { Mistake }
+
+// Two points with the same x make a vertical step. The ground never overhangs.
+pub type Ground { pub readonly points: List<Point> }
+  claim @points.size >= 2
+
+pub fn Ground.new(take points: List<Point>) -> Ground {
+  require points.size >= 2
+  require every i in 1..points.size { points[i - 1].x <= points[i].x }
+  claim identical(result.points, old points)
+
+  Ground { points }
+}
+
+pub fn parse(text: Str) -> Ground {
+  var points = List<Point>()
+  for line in reading.lines(text) {
+    for word in line.words {
+      next = line.read_point(word)
+      if points.last() is some(previous) and next.x < previous.x {
+        fail line.mistake("{word} is to the left of the point before it")
+      }
+
+      points.push(next)
+    }
+  }
+
+  if points.size < 2 or points[points.size - 1].x - points[0].x < 1.0 {
+    fail Mistake { line: none, message: "the ground needs two points at least 1 mm apart in x" }
+  }
+
+  Ground(points)
+}
+
+pub fn Ground.start(self) -> Point { @points[0] }
+pub fn Ground.finish(self) -> Point { @points[@points.size - 1] }
+pub fn Ground.length(self) -> F64 { @finish().x - @start().x }
+
+// Returns the points from `left` to `right`, both included.
+fn Ground.points_between(self, left: F64, right: F64) -> [Point] {
+  @points[@points.partition_point(p => p.x < left)..@points.partition_point(p => p.x <= right)]
+}
+
+// Returns the height at x. At a vertical step, that's its top.
+pub fn Ground.height_at(self, x: F64) -> F64 {
+  if @points_between(x, x).max_by(p => p.y) is some(top) { return top.y }
+  next = @points.partition_point(p => p.x < x)
+  if next == 0 { return @start().y }
+  if next == @points.size { return @finish().y }
+  (from, to) = (@points[next - 1], @points[next])
+  from.toward(to, (x - from.x) / (to.x - from.x)).y
+}
+
+// Returns how far a wheel's rim is from the ground, which is negative if it has sunk in.
+pub fn Ground.wheel_gap(self, axle: Point, radius: F64) -> F64 {
+  height = axle.y - @height_at(axle.x)
+
+  // No ground further to the side than this can be nearer than the ground straight below.
+  reach = height.abs()
+  var nearest = reach
+  first = max(@points.partition_point(p => p.x < axle.x - reach), 1)
+  for i in first..@points.size {
+    if @points[i - 1].x > axle.x + reach { break }
+    nearest = min(nearest, axle.distance_to_segment(@points[i - 1], @points[i]))
+  }
+
+  // Beyond the ends, the nearest level ground is straight below, or is the end point itself.
+  nearest.copysign(height) - radius
+}
+
+// A point on the rover, and its height above the ground straight below it.
+pub data Clearance { at: Point, height: F64 }
+
+// Returns the point of a straight edge that has the least room under it.
+pub fn Ground.clearance(self, one_end: Point, other_end: Point) -> Clearance {
+  (left, right) = if one_end.x <= other_end.x { (one_end, other_end) } else { (other_end, one_end) }
+  var least = Clearance { at: left, height: left.y - @height_at(left.x) }
+  least = least.or_lower(Clearance { at: right, height: right.y - @height_at(right.x) })
+
+  // Both are straight between their corners, so the least room is at a corner of one of them.
+  for corner in @points_between(left.x, right.x) {
+    if left.x < corner.x < right.x {
+      above = left.toward(right, (corner.x - left.x) / (right.x - left.x))
+      least = least.or_lower(Clearance { at: above, height: above.y - corner.y })
+    }
+  }
+
+  least
+}
+
+pub fn Clearance.or_lower(self, other: Clearance) -> Clearance {
+  if other.height < @height { other } else { self }
+}

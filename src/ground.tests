@@ -1,0 +1,41 @@
+const step = "0,0 100,0 100,80 200,80 300,30"
+
+test "a drawn ground keeps its points" {
+  expect parse("0,0 10,5 # a slope\n\n10, 20\n").points
+    == [point(0.0, 0.0), point(10.0, 5.0), point(10.0, 20.0)]
+}
+
+test "a ground that overhangs or has no length is refused" {
+  expect parse("0,0 10,0\n9,5") fails Mistake {
+    line: 2,
+    message: "9,5 is to the left of the point before it",
+  }
+
+  expect parse(each("", "0,0", "5,0 5,9")) fails Mistake { line: none, .. }
+}
+
+test "the height is a step's top, and stays level beyond the ends" {
+  ground = parse(step)
+  expect [-50.0, 50.0, 100.0, 250.0, 900.0].map(x => ground.height_at(x))
+    == [0.0, 0.0, 80.0, 55.0, 30.0]
+}
+
+test "a wheel's gap is to the nearest ground, whether below or beside it" {
+  ground = parse(step)
+  expect ground.wheel_gap(point(-500.0, 25.0), 20.0) == 5.0
+  expect ground.wheel_gap(point(900.0, 45.0), 20.0) == -5.0
+  expect ground.wheel_gap(point(80.0, 50.0), 20.0) == 0.0
+  expect ground.wheel_gap(point(88.0, 96.0), 20.0) == 0.0
+}
+
+test "a buried wheel doesn't count as touching" {
+  expect parse(step).wheel_gap(point(50.0, -20.0), 20.0) == -40.0
+}
+
+test "an edge's clearance finds a spike between its ends" {
+  ground = parse("0,0 50,0 50,30 50,0 100,0")
+  (rear, front) = (point(0.0, 20.0), point(100.0, 30.0))
+  expect ground.clearance(rear, front) == Clearance { at: point(50.0, 25.0), height: -5.0 }
+  expect ground.clearance(front, rear) == ground.clearance(rear, front)
+  expect ground.clearance(point(60.0, 9.0), point(60.0, 4.0)).height == 4.0
+}
