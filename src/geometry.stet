@@ -35,6 +35,20 @@ pub fn Point.distance_to_segment(self, from: Point, to: Point) -> F64 {
   along.cross(@minus(from)).abs() / along.length()
 }
 
+// Returns the lower left and upper right corners of the box around the points.
+pub fn bounds(points: [Point]) -> (Point, Point) {
+  require points.size > 0
+
+  var low = points[0], high = points[0]
+  for p in points {
+    low = point(min(low.x, p.x), min(low.y, p.y))
+    high = point(max(high.x, p.x), max(high.y, p.y))
+  }
+
+  (low, high)
+}
+
+expect bounds([point(1.0, 5.0), point(3.0, 2.0)]) == (point(1.0, 2.0), point(3.0, 5.0))
 expect point(3.0, 0.0).turned(90.0.to_radians()).distance_to(point(0.0, 3.0)) < 1e-12
 expect point(1.0, 1.0).angle_to(point(5.0, 0.0)).to_degrees().is_near(-45.0, 1e-12)
 

@@ -1,0 +1,50 @@
+// A rover's side view, as it's drawn on level ground: wheels that hang from a tree of beams.
+import ./geometry { Point }
+
+pub data Design {
+  name: Text,
+  body: List<Point>,  // its outline, which is fixed to the chassis
+  wheels: List<Wheel>,
+  beams: List<Beam>,  // Each comes after the beams that hang from it, so the chassis is last.
+  joints: List<Joint>,
+}
+
+pub data Wheel { name: Text, axle: Point, radius: F64 }
+
+// Two rigid arms, which run from a pivot to the parts that hang from them.
+pub data Beam { name: Text, pivot: Point, ends: [Part; 2] }
+
+// An index into a design's wheels or beams.
+pub type Part = wheel(Int) | beam(Int)
+
+// How many degrees a beam may tip its nose down and up, relative to the beam that it hangs from.
+pub data Joint { beam: Int, parent: Int, down: F64, up: F64 }
+
+pub fn Design.chassis(self) -> Int { @beams.size - 1 }
+
+pub fn Design.position(self, part: Part) -> Point {
+  match part {
+    :wheel(i) => @wheels[i].axle
+    :beam(i) => @beams[i].pivot
+  }
+}
+
+pub fn Design.name_of(self, part: Part) -> Str {
+  match part {
+    :wheel(i) => @wheels[i].name
+    :beam(i) => @beams[i].name
+  }
+}
+
+// Returns the arm from a beam's pivot to one of its ends.
+pub fn Design.arm(self, beam: Beam, end: Part) -> Point { @position(end).minus(beam.pivot) }
+
+// Returns the corners of the smallest upright box that holds the whole rover.
+pub fn Design.bounds(self) -> (Point, Point) {
+  geometry.bounds(
+    @body
+      + @beams.map(beam => beam.pivot)
+      + @wheels.map(wheel => wheel.axle.minus(Point { x: wheel.radius, y: wheel.radius }))
+      + @wheels.map(wheel => wheel.axle.plus(Point { x: wheel.radius, y: wheel.radius }))
+  )
+}

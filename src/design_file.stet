@@ -1,0 +1,143 @@
+// Reads a file of designs. README.md describes the format.
+import unicode
+import ./design { Beam, Design, Joint, Part, Wheel }
+import ./geometry { Point, point }
+import ./reading { Line, Mistake, max_coordinate }
+
+// In millimeters: the least radius, height above the ground, and distance between a beam's ends.
+const min_size = 1.0
+
+pub fn parse(text: Str) -> List<Design> {
+  var drafts = List<Draft>()
+  for line in reading.lines(text) {
+    if line.words[0] == "design" {
+      name = line.words[1..].join(" ")
+      if name.is_empty() { fail line.mistake("expected: design NAME") }
+      if drafts.any(draft => unicode.name_key(draft.design.name) == unicode.name_key(name)) {
+        fail line.mistake("there's already a design called '{name}'")
+      }
+
+      blank = Design { name, body: [], wheels: [], beams: [], joints: [] }
+      drafts.push(Draft { heading: line, design: blank })
+    } else {
+      if drafts.is_empty() { fail line.mistake("expected: design NAME") }
+      drafts[drafts.size - 1].read(line)
+    }
+  }
+
+  if drafts.is_empty() { fail Mistake { line: none, message: "there are no designs" } }
+  drafts.map(draft => draft.finish())
+}
+
+type Draft {
+  heading: Line,
+  design: Design,
+  loose: Map<Text, Loose> = Map(),
+  has_chassis: Bool = false,
+}
+
+// A part that no beam has joined yet.
+type Loose = wheel(Int) | beam(index: Int, down: F64, up: F64)
+
+fn Draft.read(edit self, line: Line) {
+  match line.words[0] {
+    "body" => @read_body(line)
+    "wheel" => @read_wheel(line)
+    "beam" => @read_beam(line)
+    "chassis" => @read_chassis(line)
+    other => fail line.mistake("expected design, body, wheel, beam or chassis, but found '{other}'")
+  }
+}
+
+fn Draft.read_body(edit self, line: Line) {
+  if not @design.body.is_empty() { fail line.mistake("this design already has a body") }
+  if line.words.size < 4 { fail line.mistake("expected: body X,Y X,Y X,Y ...") }
+  @design.body = line.words[1..].map(word => read_point_in_air(line, word))
+}
+
+fn Draft.read_wheel(edit self, line: Line) {
+  [_, name, "at", x, "radius", size] =
+    line.words else fail line.mistake("expected: wheel NAME at X radius R")
+
+  @check_new_part(line, name)
+  radius = line.read_number(size, min_size, max_coordinate)
+  @loose[name] = :wheel(@design.wheels.size)
+  @design.wheels.push(Wheel { name, axle: point(line.read_coordinate(x), radius), radius })
+}
+
+fn Draft.read_beam(edit self, line: Line) {
+  usage = "expected: beam NAME at X,Y joins PART PART travel DEGREES, or travel DOWN UP"
+  [_, name, "at", pivot, "joins", first, second, "travel", down, ..] =
+    line.words else fail line.mistake(usage)
+
+  if line.words.size > 10 { fail line.mistake(usage) }
+  up = line.words[line.words.size - 1]
+  @add_beam(line, name, pivot, first, second)
+  @loose[name] = :beam(
+    @design.beams.size - 1,
+    line.read_number(down, 0.0, 180.0),
+    line.read_number(up, 0.0, 180.0),
+  )
+}
+
+fn Draft.read_chassis(edit self, line: Line) {
+  [_, name, "at", pivot, "joins", first, second] =
+    line.words else fail line.mistake("expected: chassis NAME at X,Y joins PART PART")
+
+  @add_beam(line, name, pivot, first, second)
+  @has_chassis = true
+}
+
+fn Draft.add_beam(edit self, line: Line, name: Str, pivot: Str, first: Str, second: Str) {
+  @check_new_part(line, name)
+  ends = [@hang(line, first), @hang(line, second)]
+  if @design.position(ends[0]).distance_to(@design.position(ends[1])) < min_size {
+    fail line.mistake("'{first}' and '{second}' have to be at least {min_size} mm apart")
+  }
+
+  @design.beams.push(Beam { name, pivot: read_point_in_air(line, pivot), ends })
+}
+
+// Hangs a part from the beam that's being added. Each can hang only once, so they form a tree.
+fn Draft.hang(edit self, line: Line, name: Str) -> Part {
+  part = @loose.swap_remove(name) else {
+    if @has_part(name) { fail line.mistake("'{name}' is already joined to a beam") }
+    fail line.mistake("no wheel or beam called '{name}' comes before this line")
+  }
+
+  match part {
+    :wheel(index) => :wheel(index)
+    :beam(index, down, up) => {
+      @design.joints.push(Joint { beam: index, parent: @design.beams.size, down, up })
+      :beam(index)
+    }
+  }
+}
+
+fn Draft.has_part(self, name: Str) -> Bool {
+  @design.wheels.any(wheel => wheel.name == name) or @design.beams.any(beam => beam.name == name)
+}
+
+fn Draft.check_new_part(self, line: Line, name: Str) {
+  if @has_chassis {
+    fail line.mistake("no wheel or beam can come after the chassis")
+  }
+
+  if @has_part(name) { fail line.mistake("there's already a part called '{name}'") }
+}
+
+fn Draft.finish(self) -> Design {
+  if @design.body.is_empty() { fail @heading.mistake("this design has no body") }
+  if not @has_chassis { fail @heading.mistake("this design has no chassis") }
+  if @loose.keys().first() is some(name) { fail @heading.mistake("no beam joins '{name}'") }
+  @design
+}
+
+fn read_point_in_air(line: Line, word: Str) -> Point {
+  found = line.read_point(word)
+  if found.y < min_size {
+    fail line.mistake("{word} has to be at least {min_size} mm above the ground")
+  }
+
+  found
+}
