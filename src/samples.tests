@@ -1,4 +1,6 @@
 // Inputs that several modules' tests share.
+import ./design { Design }
+import ./design_file
 import ./geometry { point }
 import ./ground { Ground }
 
@@ -34,4 +36,30 @@ pub fn ground_of(moves: [(Across, Up)]) -> Ground {
   }
 
   Ground(points)
+}
+
+pub const club: Str = embed "../examples/club.rovers"
+
+// Two wheels on one rigid beam, 400 mm apart, with a belly 100 mm above the ground.
+pub fn cart() -> Design {
+  design_file.parse("""
+    design Cart
+      body -120,100 120,100 120,160 -120,160
+      wheel rear at -200 radius 50
+      wheel front at 200 radius 50
+      chassis frame at 0,140 joins rear front
+    """)[0]
+}
+
+// A rocker and a straight bogie, 200 mm long, that can tip 10 degrees down and 30 up.
+pub fn rocker_bogie() -> Design {
+  design_file.parse("""
+    design Rocker-bogie
+      body -120,250 120,250 120,320 -120,320
+      wheel rear at -300 radius 50
+      wheel middle at 100 radius 50
+      wheel front at 300 radius 50
+      beam bogie at 200,50 joins middle front travel 10 30
+      chassis rocker at 0,280 joins rear bogie
+    """)[0]
 }

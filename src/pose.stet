@@ -1,0 +1,108 @@
+// Where all of a rover's parts are at one moment, and the rules that a pose has to meet.
+import ./design { Design, Joint, Part }
+import ./geometry { Point }
+import ./ground { Clearance, Ground }
+
+pub const wheel_tolerance = 0.01    // mm between a wheel's rim and the ground
+pub const arm_tolerance = 0.000001  // mm, for rounding
+
+// In degrees. Without this, rounding would stop a joint that rests against its limit.
+pub const joint_tolerance = 0.0001
+
+// The lists follow the design's wheels and beams. An angle is how far the beam has turned from its
+// drawing.
+pub data Pose { axles: List<Point>, pivots: List<Point>, angles: List<F64> }
+
+// Hangs every part from the chassis's pivot at `origin`, with each beam at its angle.
+pub fn Pose.new(rover: Design, origin: Point, take angles: List<F64>) -> Pose {
+  var axles = List.filled(rover.wheels.size, origin), pivots = List.filled(rover.beams.size, origin)
+  for i, beam in reverse rover.beams {
+    for end in beam.ends {
+      at = pivots[i].plus(rover.arm(beam, end).turned(angles[i]))
+      match end {
+        :wheel(child) => axles[child] = at
+        :beam(child) => pivots[child] = at
+      }
+    }
+  }
+
+  Pose { axles, pivots, angles }
+}
+
+pub fn Pose.position(self, part: Part) -> Point {
+  match part {
+    :wheel(i) => @axles[i]
+    :beam(i) => @pivots[i]
+  }
+}
+
+// The body is fixed to the chassis, which is the last beam.
+pub fn Pose.origin(self) -> Point { @pivots[@pivots.size - 1] }
+pub fn Pose.tilt(self) -> F64 { @angles[@angles.size - 1] }
+
+// Returns where a point of the body's drawing is now.
+pub fn Pose.on_body(self, rover: Design, drawn: Point) -> Point {
+  @origin().plus(drawn.minus(rover.beams[rover.chassis()].pivot).turned(@tilt()))
+}
+
+// Returns how many degrees the joint has tipped its beam's nose up.
+pub fn Pose.bend(self, joint: Joint) -> F64 {
+  (@angles[joint.beam] - @angles[joint.parent]).to_degrees()
+}
+
+pub fn Pose.keeps_lengths(self, rover: Design) -> Bool {
+  for i, beam in rover.beams {
+    for end in beam.ends {
+      length = @position(end).distance_to(@pivots[i])
+      if not length.is_near(rover.arm(beam, end).length(), arm_tolerance) { return false }
+    }
+  }
+
+  true
+}
+
+// This measures against the ground's own points, and shares nothing with the solver's tracks.
+pub fn Pose.is_grounded(self, rover: Design, course: Ground) -> Bool {
+  for i, wheel in rover.wheels {
+    if not (course.wheel_gap(@axles[i], wheel.radius).abs() <= wheel_tolerance) { return false }
+  }
+
+  true
+}
+
+// Returns the point of the body's outline with the least room under it.
+pub fn Pose.belly(self, rover: Design, course: Ground) -> Clearance {
+  corners = rover.body.map(drawn => @on_body(rover, drawn))
+  var least = course.clearance(corners[corners.size - 1], corners[0])
+  for i in 1..corners.size {
+    least = least.or_lower(course.clearance(corners[i - 1], corners[i]))
+  }
+
+  least
+}
+
+fn Pose.arm_clearance(self, rover: Design, course: Ground, beam: Int) -> Clearance {
+  [first, second] = rover.beams[beam].ends
+  course.clearance(@pivots[beam], @position(first))
+    .or_lower(course.clearance(@pivots[beam], @position(second)))
+}
+
+// What rules out a pose whose wheels are all on the ground.
+pub type Fault = belly_scrape(at: Point) | arm_scrape(beam: Int, at: Point) | joint_limit(Joint)
+
+pub fn Pose.fault(self, rover: Design, course: Ground) -> Fault? {
+  belly = @belly(rover, course)
+  if belly.height < 0.0 { return :belly_scrape(belly.at) }
+  for beam in 0..rover.beams.size {
+    arm = @arm_clearance(rover, course, beam)
+    if arm.height < 0.0 { return :arm_scrape(beam, arm.at) }
+  }
+
+  for joint in rover.joints {
+    if not (-joint.down - joint_tolerance <= @bend(joint) <= joint.up + joint_tolerance) {
+      return :joint_limit(joint)
+    }
+  }
+
+  none
+}
