@@ -23,7 +23,7 @@ pub data Place { axle: Point, heading: Point }
 pub fn Track.new(ground: Ground, radius: F64) -> Track {
   var track = Track { radius, pieces: [] }, end = End { travel: 0.0, axle: none }
   for span in supporting_spans(faces(ground, radius), radius) {
-    if span.right - span.left > hairline { track.roll_over(span, edit end) }
+    if span.right - (end.axle?.x else span.left) > hairline { track.roll_over(span, edit end) }
   }
 
   track

@@ -49,3 +49,10 @@ test "the track touches the ground all along, with no break and no way back" (
 test "a wheel doesn't sink through the floor of a slot whose wall leans by a hair" {
   expect lowest_axle("0,0 0,-200 120,-200 120.000001,0", 60.0) > -140.001
 }
+
+test "hairline faces in a row don't add up to a gap" {
+  course = samples.ground_of(
+    List.filled(500, (Across.sliver, Up.dip)) + List.filled(500, (Across.wall, Up.dip))
+  )
+  expect course.wheel_gap(Track(course, 7.5).place(10_000.0).axle, 7.5).abs() < 1e-5
+}

@@ -1,0 +1,67 @@
+// Drives one rover over the ground, until it's across or something stops it.
+import ./design { Design }
+import ./ground { Ground }
+import ./pose { Fault, Pose }
+import ./solver { Solver, Stance }
+
+// How many millimeters the wheels advance between poses, on average.
+pub type Step = F64 where 0.1 <= it <= 10.0, "has to be between 0.1 and 10"
+
+const resolution = 0.001  // mm of advance, within which a stop is located
+
+// A blocked run keeps the pose that was ruled out, which comes just after its last stance.
+pub type Ending = finished | blocked(fault: Fault, pose: Pose) | unsolvable
+
+pub data Run { stances: List<Stance>, ending: Ending }
+
+pub fn Run.last(self) -> Stance { @stances[@stances.size - 1] }
+
+pub fn drive(rover: Design, course: Ground, step: Step) -> Run {
+  solver = Solver(rover, course)
+  start = solver.start(course.start())
+  if inspect(start.pose, rover, course) is not none {
+    panic("a design is drawn clear of the ground")
+  }
+
+  var stances = List.filled(1, start), advance: F64 = step, ahead: Obstacle? = none
+  loop {
+    here = stances[stances.size - 1]
+    if is_across(here.pose, course) { return Run { stances, ending: :finished } }
+
+    // Once a fault has been seen, only close in on it. A longer advance might skip over it.
+    if ahead is some(obstacle) {
+      room = obstacle.stance.mean_travel() - here.mean_travel()
+      if room < resolution {
+        return Run { stances, ending: :blocked(obstacle.fault, obstacle.stance.pose) }
+      }
+
+      advance = min(advance, room / 2.0)
+    }
+
+    next = solver.advance(here, advance, 2.0 * step) else {
+      if advance < resolution { return Run { stances, ending: :unsolvable } }
+      advance /= 2.0
+      continue
+    }
+
+    if inspect(next.pose, rover, course) is some(fault) {
+      ahead = Obstacle { fault, stance: next }
+    } else {
+      stances.push(next)
+      advance = min(advance * 2.0, step)
+    }
+  }
+}
+
+type Obstacle { fault: Fault, stance: Stance }
+
+// Checks the solver's work, and returns what rules the pose out, if anything does.
+fn inspect(pose: Pose, rover: Design, course: Ground) -> Fault? {
+  if not pose.keeps_lengths(rover) { panic("the solver changed the length of an arm") }
+  if not pose.is_grounded(rover, course) { panic("the solver left a wheel off the ground") }
+  pose.fault(rover, course)
+}
+
+fn is_across(pose: Pose, course: Ground) -> Bool {
+  pose.axles.all(axle => axle.x >= course.finish().x)
+}

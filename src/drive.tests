@@ -1,0 +1,122 @@
+import random
+import ./design_file
+import ./geometry { Point, point }
+import ./ground
+import ./samples { Across, Up, cart, rocker_bogie }
+
+fn drive_over(rover: Design, profile: Str, step: Step = 2.0) -> Run {
+  drive(rover, ground.parse(profile), step)
+}
+
+test "a rover finishes when its last wheel is across" {
+  run = drive_over(rocker_bogie(), "0,0 1000,0")
+  expect run.ending == :finished
+  expect 1000.0 <= run.last().pose.axles[0].x < 1002.001
+}
+
+test "a bogie stops where it runs out of travel, going up or down" {
+  (profile, bend) = each(("0,0 0,150 900,150", 30.0), ("0,0 0,-150 900,-150", -10.0))
+  rover = rocker_bogie()
+  run = drive_over(rover, profile)
+  expect run.ending is :blocked(:joint_limit(_), _)
+  expect run.last().pose.bend(rover.joints[0]).is_near(bend, 0.01)
+}
+
+test "a crest catches a cart's arm before it reaches the belly" {
+  :blocked(:arm_scrape(0, at), _) = drive_over(cart(), "0,0 700,490 1400,0").ending else {
+    panic("it should scrape")
+  }
+
+  expect at.distance_to(point(700.0, 490.0)) < 0.01
+}
+
+test "a low belly stops where it meets a spike, whatever the step" {
+  // The belly is 40 mm up, and begins 60 mm behind the front axle, which has just cleared the
+  // spike.
+  var low = cart()
+  low.body = [point(-140.0, 40.0), point(140.0, 40.0), point(0.0, 160.0)]
+  run = drive_over(low, "0,0 0,41 0,0 900,0", each(0.5, 2.0, 10.0))
+  :blocked(:belly_scrape(at), _) = run.ending else panic("it should scrape")
+  expect at.distance_to(point(0.0, 40.0)) < 0.01
+  expect run.last().pose.axles[1].x.is_near(60.0, 0.01)
+}
+
+test "a rover jams when its rear wheel meets a wall as its front one drops down another" {
+  // The rear axle is held at x = -50 and the front at x = 345, so they can only rise or fall
+  // together.
+  run = drive_over(stilts(), "0,0 0,100 295,100 295,-300 900,-300")
+  expect run.ending == :unsolvable
+  expect run.last().pose.axles[0].x.is_near(-50.0, 0.01)
+}
+
+// A cart so tall that it seldom scrapes.
+fn stilts() -> Design {
+  design_file.parse("""
+    design Stilts
+      body -20,900 20,900 0,950
+      wheel rear at -200 radius 50
+      wheel front at 200 radius 50
+      chassis frame at 0,900 joins rear front
+    """)[0]
+}
+
+fn rovers() -> List<Design> {
+  design_file.parse(samples.club) + [cart(), rocker_bogie(), stilts()]
+}
+
+type Choice = Int where 0 <= it < 7
+type Moves = List<(Across, Up)> where it.size <= 12
+
+// The distance to the nearest ground, found by trying every stretch of it.
+fn distance_to_ground(course: Ground, from: Point) -> F64 {
+  far = point(1e5, 0.0)
+  points = [course.start().minus(far)] + course.points + [course.finish().plus(far)]
+  var nearest = F64.infinity()
+  for i in 1..points.size {
+    along = points[i].minus(points[i - 1])
+    share = from.minus(points[i - 1]).dot(along) / max(along.dot(along), 1e-30)
+    nearest = min(nearest, from.distance_to(points[i - 1].toward(points[i], share.clamp(0.0, 1.0))))
+  }
+
+  nearest
+}
+
+test "on any ground, wheels touch it, beams stay rigid and nothing jumps" (
+  choice: Choice,
+  moves: Moves,
+) {
+  set_time_limit(120s)
+  (rover, course) = (rovers()[choice], samples.ground_of(moves))
+  stances = drive(rover, course, 5.0).stances
+  for at, stance in stances {
+    for i, axle in stance.pose.axles {
+      expect distance_to_ground(course, axle).is_near(rover.wheels[i].radius, 0.01)
+      expect axle.distance_to(stances[max(at - 1, 0)].pose.axles[i]) <= 10.001
+    }
+
+    for beam in rover.beams {
+      [a, b] = beam.ends
+      expect stance.pose.position(a)
+        .distance_to(stance.pose.position(b))
+        .is_near(rover.position(a).distance_to(rover.position(b)), 1e-6)
+    }
+  }
+}
+
+test "where a rover jams, no search from scattered guesses finds a way on" (
+  choice: Choice,
+  moves: Moves,
+) {
+  set_time_limit(120s)
+  (rover, course) = (rovers()[choice], samples.ground_of(moves))
+  run = drive(rover, course, 5.0)
+  if run.ending is not :unsolvable { return }
+  solver = Solver(rover, course)
+  var rng = random.new(1)
+  for _ in 0..100 {
+    var scattered = copy run.last()
+    for edit travel in scattered.travels { travel += (rng.float() - 0.5) * 0.4 }
+    distance = run.last().mean_travel() + 0.01 - scattered.mean_travel()
+    expect solver.advance(scattered, distance, 1.0) is none
+  }
+}
