@@ -1,0 +1,53 @@
+// Drives every design over the same ground, and ranks them.
+import ./design { Design }
+import ./drive { Run, Step }
+import ./ground { Ground }
+
+// Scores are rounded to what's shown, so that no unseen digit decides a place.
+pub data Score {
+  distance: Size,  // mm from the start line to the furthest that an axle got, up to the finish
+  is_finished: Bool,
+  tilt: Size,  // the body's greatest, in tenths of a degree
+}
+
+pub data Entry { rover: Design, run: Run, score: Score }
+
+// The entries go from best to worst. Equal ones are in the order that they were given.
+pub data Race { course: Ground, entries: List<Entry> }
+
+pub fn race(rovers: [Design], course: Ground, step: Step) -> Race {
+  Race { course, entries: ranked(rovers.map(rover => enter(rover, course, step))) }
+}
+
+fn enter(rover: Design, course: Ground, step: Step) -> Entry {
+  run = drive.drive(rover, course, step)
+  Entry { rover, score: score(run, course), run }
+}
+
+fn score(run: Run, course: Ground) -> Score {
+  var furthest = course.start().x, tilt = 0.0
+  for stance in run.stances {
+    for axle in stance.pose.axles { furthest = max(furthest, axle.x) }
+    tilt = max(tilt, stance.pose.tilt().abs())
+  }
+
+  Score {
+    distance: rounded(min(furthest, course.finish().x) - course.start().x),
+    is_finished: run.ending is :finished,
+    tilt: rounded(tilt.to_degrees() * 10.0),
+  }
+}
+
+fn rounded(amount: F64) -> Size {
+  amount.round().to_int(0, 1 << 56) else panic("distances and tilts are finite")
+}
+
+// A lower key is better.
+fn Score.key(self) -> (Int, Bool, Int) { (-@distance, not @is_finished, @tilt) }
+
+fn ranked(entries: [Entry]) -> List<Entry> { entries.sorted_by(entry => entry.score.key()) }
+
+// Returns 1 for the winner. Equal scores share a place.
+pub fn Race.place(self, entry: Entry) -> Int {
+  1 + @entries.count(other => other.score.key() < entry.score.key())
+}

@@ -1,0 +1,46 @@
+import ./design_file
+import ./ground
+import ./samples { cart, rocker_bogie }
+
+fn entry_with(name: Str, distance: Size, is_finished: Bool, tilt: Size) -> Entry {
+  Entry {
+    rover: Design { ..cart(), name },
+    run: Run { stances: [], ending: :unsolvable },
+    score: Score { distance, is_finished, tilt },
+  }
+}
+
+test "distance comes first, then finishing, then tilt, and ties share a place" {
+  entries = ranked([
+    entry_with("short and level", 899, false, 0),
+    entry_with("first twin", 900, true, 300),
+    entry_with("stuck on the line", 900, false, 10),
+    entry_with("second twin", 900, true, 300),
+    entry_with("steady", 900, true, 299),
+  ])
+  result = Race { course: ground.parse("0,0 900,0"), entries }
+  expect entries.map(entry => "{result.place(entry)} {entry.rover.name}").join(", ")
+    == "1 steady, 2 first twin, 2 second twin, 4 stuck on the line, 5 short and level"
+}
+
+test "a finisher scores the course's length, and its greatest tilt either way" {
+  height = each(60, -60)  // On a wheelbase of 400 mm, the tilt is asin(0.15), or 8.6 degrees.
+  result = race([cart()], ground.parse("100,0 100,{height} 1000,{height}"), 2.0)
+  expect result.entries[0].score == Score { distance: 900, is_finished: true, tilt: 86 }
+}
+
+test "a rover that stops scores how far its front axle got past the line" {
+  (profile, distance) = each(("100,0 600,0 600,150 900,150", 450), ("0,0 0,900 900,900", 0))
+  var stiff = rocker_bogie()
+  stiff.joints[0].up = 1.0
+  score = race([stiff], ground.parse(profile), 2.0).entries[0].score
+  expect score.distance == distance and not score.is_finished
+}
+
+test "a design's run doesn't depend on who else is in the race" {
+  rovers = design_file.parse(samples.club)
+  course = ground.parse("0,0 200,0 200,110 500,110 700,-40 1200,0")
+  together = race(rovers, course, 5.0).entries
+  expect together.size == rovers.size
+  for rover in rovers { expect together.has(race([rover], course, 5.0).entries[0]) }
+}
