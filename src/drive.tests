@@ -2,7 +2,7 @@ import random
 import ./design_file
 import ./geometry { Point, point }
 import ./ground
-import ./samples { Across, Up, cart, rocker_bogie }
+import ./samples { Across, Up, cart, rocker_bogie, stilts }
 
 fn drive_over(rover: Design, profile: Str, step: Step = 2.0) -> Run {
   drive(rover, ground.parse(profile), step)
@@ -47,17 +47,6 @@ test "a rover jams when its rear wheel meets a wall as its front one drops down 
   run = drive_over(stilts(), "0,0 0,100 295,100 295,-300 900,-300")
   expect run.ending == :unsolvable
   expect run.last().pose.axles[0].x.is_near(-50.0, 0.01)
-}
-
-// A cart so tall that it seldom scrapes.
-fn stilts() -> Design {
-  design_file.parse("""
-    design Stilts
-      body -20,900 20,900 0,950
-      wheel rear at -200 radius 50
-      wheel front at 200 radius 50
-      chassis frame at 0,900 joins rear front
-    """)[0]
 }
 
 fn rovers() -> List<Design> {

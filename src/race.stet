@@ -10,7 +10,12 @@ pub data Score {
   tilt: Size,  // the body's greatest, in tenths of a degree
 }
 
-pub data Entry { rover: Design, run: Run, score: Score }
+pub data Entry {
+  rover: Design,
+  run: Run,
+  score: Score,
+  clearance: F64,  // the least room that there was under the body, in mm
+}
 
 // The entries go from best to worst. Equal ones are in the order that they were given.
 pub data Race { course: Ground, entries: List<Entry> }
@@ -21,7 +26,12 @@ pub fn race(rovers: [Design], course: Ground, step: Step) -> Race {
 
 fn enter(rover: Design, course: Ground, step: Step) -> Entry {
   run = drive.drive(rover, course, step)
-  Entry { rover, score: score(run, course), run }
+  var clearance = F64.infinity()
+  for stance in run.stances {
+    clearance = min(clearance, stance.pose.belly(rover, course).height)
+  }
+
+  Entry { rover, score: score(run, course), clearance, run }
 }
 
 fn score(run: Run, course: Ground) -> Score {

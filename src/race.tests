@@ -7,6 +7,7 @@ fn entry_with(name: Str, distance: Size, is_finished: Bool, tilt: Size) -> Entry
     rover: Design { ..cart(), name },
     run: Run { stances: [], ending: :unsolvable },
     score: Score { distance, is_finished, tilt },
+    clearance: 0.0,
   }
 }
 

@@ -63,3 +63,14 @@ pub fn rocker_bogie() -> Design {
       chassis rocker at 0,280 joins rear bogie
     """)[0]
 }
+
+// A cart so tall that it seldom scrapes.
+pub fn stilts() -> Design {
+  design_file.parse("""
+    design Stilts
+      body -20,900 20,900 0,950
+      wheel rear at -200 radius 50
+      wheel front at 200 radius 50
+      chassis frame at 0,900 joins rear front
+    """)[0]
+}

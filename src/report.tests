@@ -1,0 +1,18 @@
+import ./design { Design }
+import ./geometry { point }
+import ./ground
+import ./samples { cart, rocker_bogie }
+
+fn outcome_of(rover: Design, profile: Str) -> Text {
+  outcome(race.race([rover], ground.parse(profile), 2.0).entries[0])
+}
+
+test "each cause is named, with its part" {
+  low = Design { ..cart(), body: [point(-140.0, 40.0), point(140.0, 40.0), point(0.0, 160.0)] }
+  expect outcome_of(low, "70,0 70,41 70,0 900,0") == "scrape: belly at x = 70"
+  expect outcome_of(cart(), "0,0 700,490 1400,0") == "scrape: arm of frame at x = 700"
+  expect outcome_of(rocker_bogie(), "0,0 0,150 900,150") == "joint limit: bogie at 30° nose up"
+  expect outcome_of(rocker_bogie(), "0,0 0,-150 900,-150") == "joint limit: bogie at 10° nose down"
+  expect outcome_of(samples.stilts(), "0,0 0,100 295,100 295,-300 900,-300")
+    == "unsolvable pose: no way on keeps every wheel down"
+}
