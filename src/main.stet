@@ -8,16 +8,26 @@ import ./ground
 import ./race
 import ./reading { Mistake }
 import ./report
+import ./terrain
 
 // Races rover suspensions over rocky ground, and ranks them by distance and tilt.
 data Options {
-  designs: cli.File,  // side views of the rovers
-  ground: cli.File,   // a drawn ground, as points X,Y from left to right
-  step: Step = 2.0,   // how far the wheels advance between poses
+  designs: cli.File,         // side views of the rovers
+  ground: cli.File?,         // a drawn ground, as points X,Y from left to right
+  seed: Int?,                // make the ground from this number instead (default 1)
+  length: terrain.Length?,   // the length of a seeded ground (default 8000)
+  rocks: terrain.RockSize?,  // the height that its rocks grow to (default 180)
+  step: Step = 2.0,          // how far the wheels advance between poses
 }
+  where ground is none or (seed is none and length is none and rocks is none),
+    "--ground can't be used with --seed, --length or --rocks"
 
 Options is cli.Cli {
-  designs as "DESIGNS", ground as "--ground FILE", step as "--step MM"
+  designs as "DESIGNS",
+  ground as "--ground FILE",
+  length as "--length MM",
+  rocks as "--rocks MM",
+  step as "--step MM"
 }
 
 // Each holds the message for the user.
@@ -33,7 +43,12 @@ fn load<T: Owned>(path: Path, name: Str, parse: fn(Str) -> T fails Mistake) -> T
 
 fn run(options: Options) {
   rovers = load(options.designs.path(), options.designs.text(), design_file.parse)
-  course = load(options.ground.path(), options.ground.text(), ground.parse)
+  course = if options.ground is some(file) {
+    load(file.path(), file.text(), ground.parse)
+  } else {
+    terrain.generate(options.seed else 1, options.length else 8000, options.rocks else 180)
+  }
+
   result = race.race(rovers, course, options.step)
   io.write_stdout(report.ranking(result)) catch e { fail Failure.write_failed(e.unquoted()) }
 }

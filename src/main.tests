@@ -62,3 +62,14 @@ test "a damaged design is refused or raced, and never hangs or panics" (
     () => race.race(rovers, course, 10.0).entries.size,
   ) == rovers.size
 }
+
+test "a seed repeats its race, and can't be mixed with a drawn ground" with scenarios {
+  with_tool(() => {
+    first = run_command("club --seed 7 --length 1500 --step 5")
+    expect first.exit_code == 0 and first == run_command("club --seed 7 --length 1500 --step 5")
+    expect first != run_command("club --seed 8 --length 1500 --step 5")
+    for option in ["--seed 7", "--length 900", "--rocks 50"] {
+      expect run_command("club --ground yard {option}").stderr.contains("--ground can't be used")
+    }
+  })
+}
