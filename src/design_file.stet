@@ -4,7 +4,7 @@ import ./design { Beam, Design, Joint, Part, Wheel }
 import ./geometry { Point, point }
 import ./reading { Line, Mistake, max_coordinate }
 
-// In millimeters: the least radius, height above the ground, and distance between a beam's ends.
+// In millimeters: the least radius, height above the ground, and width of a beam.
 const min_size = 1.0
 
 pub fn parse(text: Str) -> List<Design> {
@@ -91,8 +91,8 @@ fn Draft.read_chassis(edit self, line: Line) {
 fn Draft.add_beam(edit self, line: Line, name: Str, pivot: Str, first: Str, second: Str) {
   @check_new_part(line, name)
   ends = [@hang(line, first), @hang(line, second)]
-  if @design.position(ends[0]).distance_to(@design.position(ends[1])) < min_size {
-    fail line.mistake("'{first}' and '{second}' have to be at least {min_size} mm apart")
+  if (@design.position(ends[0]).x - @design.position(ends[1]).x).abs() < min_size {
+    fail line.mistake("'{first}' and '{second}' have to be at least {min_size} mm apart in x")
   }
 
   @design.beams.push(Beam { name, pivot: read_point_in_air(line, pivot), ends })

@@ -56,7 +56,8 @@ test "parts that don't make one tree are refused" {
 test "sizes that make no rover are refused" {
   expect refusal_after("radius 60", "radius 0") == "3: 0 isn't between 1 and 1000000"
   expect refusal_after("20 35", "-20 35") == "6: -20 isn't between 0 and 180"
-  expect refusal_after("at 300", "at 0") == "6: 'middle' and 'front' have to be at least 1 mm apart"
+  expect refusal_after("at 300", "at 0")
+    == "6: 'middle' and 'front' have to be at least 1 mm apart in x"
   expect refusal_after("0,200", "0,0") == "2: 0,0 has to be at least 1 mm above the ground"
 }
 

@@ -4,7 +4,7 @@ import ./ground { Ground }
 import ./pose { Fault, Pose }
 import ./solver { Solver, Stance }
 
-// How many millimeters the wheels advance between poses, on average.
+// How many millimeters the leading wheel advances between poses, at most.
 pub type Step = F64 where 0.1 <= it <= 10.0, "has to be between 0.1 and 10"
 
 const resolution = 0.001  // mm of advance, within which a stop is located
@@ -24,13 +24,20 @@ pub fn drive(rover: Design, course: Ground, step: Step) -> Run {
   }
 
   var stances = List.filled(1, start), advance: F64 = step, ahead: Obstacle? = none
+  var furthest = 0
   loop {
     here = stances[stances.size - 1]
     if is_across(here.pose, course) { return Run { stances, ending: :finished } }
 
+    if here.mean_travel() > stances[furthest].mean_travel() { furthest = stances.size - 1 }
+    if here.rolled - stances[furthest].rolled > max_shuffle(rover) {
+      stances.truncate(furthest + 1)
+      return Run { stances, ending: :unsolvable }
+    }
+
     // Once a fault has been seen, only close in on it. A longer advance might skip over it.
     if ahead is some(obstacle) {
-      room = obstacle.stance.mean_travel() - here.mean_travel()
+      room = here.distance_to(obstacle.stance)
       if room < resolution {
         return Run { stances, ending: :blocked(obstacle.fault, obstacle.stance.pose) }
       }
@@ -38,7 +45,7 @@ pub fn drive(rover: Design, course: Ground, step: Step) -> Run {
       advance = min(advance, room / 2.0)
     }
 
-    next = solver.advance(here, advance, 2.0 * step) else {
+    next = solver.advance(here, advance) else {
       if advance < resolution { return Run { stances, ending: :unsolvable } }
       advance /= 2.0
       continue
@@ -51,6 +58,12 @@ pub fn drive(rover: Design, course: Ground, step: Step) -> Run {
       advance = min(advance * 2.0, step)
     }
   }
+}
+
+// A wheel that climbs a wall can drag the others backward. This is how far they may roll without
+// gaining any ground, before that counts as retreating and not as a way on.
+fn max_shuffle(rover: Design) -> F64 {
+  2.0 * rover.wheels.sum(wheel => wheel.radius) / F64(rover.wheels.size)
 }
 
 type Obstacle { fault: Fault, stance: Stance }

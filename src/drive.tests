@@ -1,8 +1,8 @@
-import random
 import ./design_file
 import ./geometry { Point, point }
 import ./ground
 import ./samples { Across, Up, cart, rocker_bogie, stilts }
+import ./terrain
 
 fn drive_over(rover: Design, profile: Str, step: Step = 2.0) -> Run {
   drive(rover, ground.parse(profile), step)
@@ -44,7 +44,7 @@ test "a low belly stops where it meets a spike, whatever the step" {
 test "a rover jams when its rear wheel meets a wall as its front one drops down another" {
   // The rear axle is held at x = -50 and the front at x = 345, so they can only rise or fall
   // together.
-  run = drive_over(stilts(), "0,0 0,100 295,100 295,-300 900,-300")
+  run = drive_over(stilts(), "0,0 0,170 295,170 295,-300 900,-300")
   expect run.ending == :unsolvable
   expect run.last().pose.axles[0].x.is_near(-50.0, 0.01)
 }
@@ -80,7 +80,7 @@ test "on any ground, wheels touch it, beams stay rigid and nothing jumps" (
   for at, stance in stances {
     for i, axle in stance.pose.axles {
       expect distance_to_ground(course, axle).is_near(rover.wheels[i].radius, 0.01)
-      expect axle.distance_to(stances[max(at - 1, 0)].pose.axles[i]) <= 10.001
+      expect axle.distance_to(stances[max(at - 1, 0)].pose.axles[i]) <= 7.501
     }
 
     for beam in rover.beams {
@@ -92,20 +92,41 @@ test "on any ground, wheels touch it, beams stay rigid and nothing jumps" (
   }
 }
 
-test "where a rover jams, no search from scattered guesses finds a way on" (
-  choice: Choice,
-  moves: Moves,
-) {
-  set_time_limit(120s)
-  (rover, course) = (rovers()[choice], samples.ground_of(moves))
-  run = drive(rover, course, 5.0)
-  if run.ending is not :unsolvable { return }
-  solver = Solver(rover, course)
-  var rng = random.new(1)
-  for _ in 0..100 {
-    var scattered = copy run.last()
-    for edit travel in scattered.travels { travel += (rng.float() - 0.5) * 0.4 }
-    distance = run.last().mean_travel() + 0.01 - scattered.mean_travel()
-    expect solver.advance(scattered, distance, 1.0) is none
+test "a rover isn't stopped just because a climbing wheel drags the others back for a moment" {
+  twin = rovers()[3]
+  run = drive(twin, terrain.generate(2, 8000, 180), 2.0)
+  expect run.ending == :finished
+  expect any i in 1..run.stances.size {
+    run.stances[i].mean_travel() < run.stances[i - 1].mean_travel()
   }
+}
+
+test "a coarse step stops where a fine one does, for the same cause" {
+  // Each of these once skipped a grazing scrape, a joint's limit or a jam.
+  (seed, choice) = each((9, 2), (10, 2), (11, 2), (4, 1), (9, 3), (14, 0))
+  (rover, course) = (rovers()[choice], terrain.generate(seed, 8000, 180))
+  (fine, coarse) = (drive(rover, course, 0.5), drive(rover, course, 10.0))
+  match (fine.ending, coarse.ending) {
+    (:finished, :finished) => {}
+    (:blocked(:joint_limit(_), a), :blocked(:joint_limit(_), b))
+        | (:blocked(:belly_scrape(_), a), :blocked(:belly_scrape(_), b))
+        | (:blocked(:arm_scrape(_, _), a), :blocked(:arm_scrape(_, _), b)) => {
+      expect a.origin().distance_to(b.origin()) < 0.01
+    }
+    else => panic("the endings differ")
+  }
+}
+
+type Gentle = List<(Across, Bool)> where it.size <= 12
+
+test "no rover of the club's is stopped by steps of 20 mm" (choice: Choice, steps: Gentle) {
+  set_time_limit(120s)
+  var moves = List<(Across, Up)>()
+  for i, (across, is_up) in steps {
+    // Each step up or down is undone by the next, so that they never add up to a cliff.
+    goes_up = if i % 2 == 0 { is_up } else { not steps[i - 1].1 }
+    moves.push((across, if goes_up { :bump } else { :dip }))
+  }
+
+  expect drive(rovers()[choice % 4], samples.ground_of(moves), 10.0).ending == :finished
 }

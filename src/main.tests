@@ -9,7 +9,7 @@ const yard_ranking = """
   place  design       distance   tilt  clearance  result
       1  Twin bogies   5800 mm  14.2°     139 mm  finished
       2  Long bogie    5800 mm  15.5°     122 mm  finished
-      3  Low rider     2250 mm   9.8°      40 mm  scrape: arm of bogie at x = 2000
+      3  Low rider     2250 mm   9.9°      40 mm  scrape: arm of bogie at x = 2000
       4  Stiff bogie   1962 mm   5.4°     179 mm  joint limit: bogie at 30° nose up
   Every wheel was within 0.01 mm of the ground in every pose.
 

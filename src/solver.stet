@@ -2,29 +2,51 @@
 //
 // The unknowns are how far each axle has traveled along its track, so wheels are on the ground from
 // the outset. Each beam adds an equation, that its ends stay as far apart as they were drawn.
-// That's one too few, and the last says how far the wheels have advanced on average. No single
-// wheel could set the pace, since any of them may stand still or slip back while another climbs a
-// wall.
+// That's one too few, so the solutions form a path, and the solver follows it by moving one wheel,
+// the leader, and solving for the rest. The leader has to change along the way, since any wheel may
+// stand still or slip back while another climbs a wall.
 import ./design { Beam, Design, Part }
 import ./geometry { Point, point }
 import ./ground { Ground }
 import ./linear
 import ./pose { Pose }
-import ./track { Track }
+import ./track { Place, Track }
 
 const precision = 1e-5     // mm between an axle and its track
 const max_iterations = 12  // Newton's method needs two or three, or a few more across a corner.
 const run_up = 10.0        // mm from a rover's nose to the start line
 
-// A pose, and how far each axle is along its track.
-pub data Stance { pose: Pose, travels: List<F64> }
+// How many millimeters an axle may stray from a straight line in one advance. This makes advances
+// short at corners, where a joint is at its furthest or the belly at its lowest.
+const max_swerve = 0.05
+
+pub data Stance {
+  pose: Pose,
+  travels: List<F64>,  // how far each axle is along its track
+  speeds: List<F64>,   // how fast each was just moving along it, as a share of the fastest
+  rolled: F64,         // how far the average wheel has turned since the start, in either direction
+}
 
 pub fn Stance.mean_travel(self) -> F64 { @travels.sum() / F64(@travels.size) }
 
-pub type Solver { rover: Design, tracks: List<Track> }
+// Returns the furthest that any wheel has to move between two stances.
+pub fn Stance.distance_to(self, other: Stance) -> F64 {
+  var furthest = 0.0
+  for i, travel in @travels { furthest = max(furthest, (travel - other.travels[i]).abs()) }
+  furthest
+}
+
+// The sign of the equations' determinant tells the way on from the way back, even around a sharp
+// corner. `onward` is that sign when the leader rolls forward on the way on.
+pub type Solver { rover: Design, tracks: List<Track>, onward: F64 }
 
 pub fn Solver.new(rover: Design, course: Ground) -> Solver {
-  Solver { rover, tracks: rover.wheels.map(wheel => Track(course, wheel.radius)) }
+  level = rover.wheels.map(wheel => Place { axle: wheel.axle, heading: point(1.0, 0.0) })
+  Solver {
+    rover,
+    tracks: rover.wheels.map(wheel => Track(course, wheel.radius)),
+    onward: correction(rover, level, 0)?.determinant_sign else 0.0,
+  }
 }
 
 // Returns the rover as it was drawn, on the level ground just before the start line.
@@ -33,53 +55,93 @@ pub fn Solver.start(self, line: Point) -> Stance {
   origin = @rover.beams[@rover.chassis()].pivot.plus(shift)
   pose = Pose(@rover, origin, List.filled(@rover.beams.size, 0.0))
   travels = List.filled_by(@tracks.size, i => @tracks[i].travel_before_start(pose.axles[i].x))
-  Stance { pose, travels }
+  Stance { pose, travels, speeds: List.filled(travels.size, 1.0), rolled: 0.0 }
 }
 
-// Returns the stance after the wheels have advanced by `distance` on average. No wheel may move
-// further than `reach`, or the rover could jump to a pose that it has no way of getting to.
-pub fn Solver.advance(self, from: Stance, distance: F64, reach: F64) -> Stance? {
-  if @refine(from, from.travels.map(travel => travel + distance), reach) is some(found) {
-    return found
-  }
+// Returns the stance after one wheel has moved by `distance`, and no other much further. Returns
+// none if the path turns too sharply for so long an advance, or if it ends here.
+pub fn Solver.advance(self, from: Stance, distance: F64) -> Stance? {
+  fastest = try from.speeds.find_max_by(speed => speed.abs())
+  if @lead_with(from, fastest, from.speeds[fastest].sign() * distance) is some(next) { return next }
 
-  // When several wheels are at corners, sharing the advance evenly can guess the wrong side of
-  // some.
-  for leader in 0..from.travels.size {
-    var guess = copy from.travels
-    guess[leader] += distance * F64(guess.size)
-    if @refine(from, guess, reach) is some(found) { return found }
+  // Only a short advance gets around a sharp corner, so a long one isn't worth more tries.
+  if distance > max_swerve { return none }
+  for change in [distance, -distance] {
+    for leader in 0..@tracks.size {
+      if @lead_with(from, leader, change) is some(next) { return next }
+    }
   }
 
   none
 }
 
-// Improves a guess by Newton's method, without changing its mean.
-fn Solver.refine(self, from: Stance, take travels: List<F64>, reach: F64) -> Stance? {
-  n = travels.size
-  for _ in 0..max_iterations {
+// Moves the leader, guesses that the others carry on as they were, and corrects them by Newton's
+// method.
+fn Solver.lead_with(self, from: Stance, leader: Int, change: F64) -> Stance? {
+  n = @tracks.size
+  var travels = List.filled_by(n, i => from.travels[i] + from.speeds[i] * change.abs())
+  travels[leader] = from.travels[leader] + change
+  for iteration in 0..max_iterations {
     places = List.filled_by(n, i => @tracks[i].place(travels[i]))
-    frame = Frame(@rover, places.map(place => place.axle))
-    pose = frame.rigid_pose(@rover, from.pose)
-    if every i in 0..n { pose.axles[i].distance_to(frame.axles[i]) <= precision } {
-      if any i in 0..n { (travels[i] - from.travels[i]).abs() > reach } { return none }
-      return Stance { pose, travels }
+    pose = Frame(@rover, places.map(place => place.axle)).rigid_pose(@rover, from.pose)
+    is_solved = every i in 0..n { pose.axles[i].distance_to(places[i].axle) <= precision }
+
+    // Carrying straight on can't be the way back. It has to be allowed without the determinant,
+    // which is zero while two wheels climb two walls side by side.
+    if is_solved and iteration == 0 and from.speeds[leader] * change > 0.0 {
+      return @moved(from, pose, travels, change.abs())
     }
 
-    // A Frame is linear in its axles, so one that's built from their velocities gives the pivots'.
-    motions = List.filled_by(n, moving => {
-      Frame(
-        @rover,
-        List.filled_by(n, i => places[i].heading.scaled(if i == moving { 1.0 } else { 0.0 })),
-      )
-    })
+    solution = try correction(@rover, places, leader)
+    if is_solved {
+      if solution.determinant_sign * change.sign() != @onward { return none }
+      return @moved(from, pose, travels, change.abs())
+    }
 
-    var equations = @rover.beams.map(beam => length_equation(@rover, beam, frame, motions))
-    equations.push(List.filled(n, 1.0) + [0.0])
-    for i, change in try linear.solve(equations) { travels[i] += change }
+    for i, amount in solution.values { travels[i] += amount }
   }
 
   none
+}
+
+// Returns the new stance, unless a wheel would have to jump or cut a corner to get there.
+fn Solver.moved(self, from: Stance, pose: Pose, travels: [F64], distance: F64) -> Stance? {
+  moves = List.filled_by(travels.size, i => travels[i] - from.travels[i])
+  longest = (try moves.max_by(move => move.abs())).abs()
+  if longest > 1.5 * distance { return none }
+  for i, move in moves {
+    (before, after) = (@tracks[i].place(from.travels[i]), @tracks[i].place(travels[i]))
+    for heading in [before.heading, after.heading] {
+      if before.axle.plus(heading.scaled(move)).distance_to(after.axle) > max_swerve { return none }
+    }
+  }
+
+  Stance {
+    pose,
+    travels: copy travels,
+    speeds: moves.map(move => move / longest),
+    rolled: from.rolled + moves.sum(move => move.abs()) / F64(moves.size),
+  }
+}
+
+// Returns one step of Newton's method: the changes in travel that bring each beam's ends to the
+// right distance apart, while the leader stays where it is.
+fn correction(rover: Design, places: [Place], leader: Int) -> linear.Solution? {
+  n = places.size
+  frame = Frame(rover, places.map(place => place.axle))
+
+  // A Frame is linear in its axles, so one that's built from their velocities gives the pivots'.
+  motions = List.filled_by(n, moving => {
+    Frame(rover, List.filled_by(n, i => if i == moving {
+      places[i].heading
+    } else {
+      point(0.0, 0.0)
+    }))
+  })
+
+  var equations = rover.beams.map(beam => length_equation(rover, beam, frame, motions))
+  equations.push(List.filled_by(n + 1, i => if i == leader { 1.0 } else { 0.0 }))
+  linear.solve(equations)
 }
 
 // Returns how each wheel's travel stretches the beam, and then how much it has to stretch.

@@ -1,13 +1,15 @@
 import ./ground
 import ./samples { cart, rocker_bogie }
 
-// Advances a millimeter at a time, and returns the first pose that passes the test.
+// Advances up to a millimeter at a time, and returns the first pose that passes the test.
 fn first_pose(rover: Design, profile: Str, is_wanted: fn(Pose) -> Bool) -> Pose {
   course = ground.parse(profile)
   solver = Solver(rover, course)
   var stance = solver.start(course.start())
   while not is_wanted(stance.pose) {
-    stance = solver.advance(stance, 1.0, 4.0) else panic("there should be a pose")
+    stance = solver.advance(stance, 1.0)
+      else solver.advance(stance, 0.02)
+      else panic("there should be a pose")
     if not stance.pose.is_grounded(rover, course) { panic("a wheel left the ground") }
   }
 
@@ -53,8 +55,18 @@ test "the front wheel slips back while the rear one climbs above it" {
   expect higher.axles[1].x < at_wall.axles[1].x - 2.0
 }
 
-test "no wheel may move further than its reach" {
-  course = ground.parse("0,0 900,0")
+test "two wheels can climb two walls side by side" {
+  pose = first_pose(
+    cart(),
+    "0,0 0,90 500,90 500,180 900,180 900,270 1300,270 1300,360",
+    now => now.axles[0].x > 1400.0,
+  )
+  expect degrees(pose, 0).is_near(0.0, 1e-5)
+}
+
+test "a long advance isn't allowed to cut a corner" {
+  course = ground.parse("0,0 0,200 900,200")
   solver = Solver(cart(), course)
-  expect solver.advance(solver.start(course.start()), 5.0, 4.9) is none
+  expect solver.advance(solver.start(course.start()), 9.0) is not none
+  expect solver.advance(solver.start(course.start()), 12.0) is none
 }
