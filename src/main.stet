@@ -5,6 +5,7 @@ import system
 import ./design_file
 import ./drive { Step }
 import ./ground
+import ./picture
 import ./race
 import ./reading { Mistake }
 import ./report
@@ -14,10 +15,11 @@ import ./terrain
 data Options {
   designs: cli.File,         // side views of the rovers
   ground: cli.File?,         // a drawn ground, as points X,Y from left to right
-  seed: Int?,                // make the ground from this number instead (default 1)
-  length: terrain.Length?,   // the length of a seeded ground (default 8000)
-  rocks: terrain.RockSize?,  // the height that its rocks grow to (default 180)
-  step: Step = 2.0,          // how far the wheels advance between poses
+  seed: Int?,                // make the ground from this number instead (1 by default)
+  length: terrain.Length?,   // the length of a seeded ground (8000 by default)
+  rocks: terrain.RockSize?,  // the height that its rocks grow to (180 by default)
+  step: Step = 2.0,          // the longest advance between poses
+  out: cli.File?,            // save the SVG here instead of printing it
 }
   where ground is none or (seed is none and length is none and rocks is none),
     "--ground can't be used with --seed, --length or --rocks"
@@ -27,7 +29,8 @@ Options is cli.Cli {
   ground as "--ground FILE",
   length as "--length MM",
   rocks as "--rocks MM",
-  step as "--step MM"
+  step as "--step MM",
+  out as "-o --out FILE"
 }
 
 // Each holds the message for the user.
@@ -41,7 +44,28 @@ fn load<T: Owned>(path: Path, name: Str, parse: fn(Str) -> T fails Mistake) -> T
   }
 }
 
+fn check_output(options: Options) {
+  out = options.out else return
+  for input in [options.designs, options.ground else options.designs] {
+    is_input = io.is_same_file(out.path(), input.path()) catch e {
+      fail Failure.bad_input(e.unquoted())
+    }
+
+    if is_input {
+      fail Failure.bad_input("--out would overwrite {input.text()}")
+    }
+  }
+}
+
+// The ranking goes to standard output, unless the picture does.
+fn write_results(result: race.Race, out: Path?) {
+  io.save_or_print(out, add => add(picture.draw(result)))
+  ranking = report.ranking(result)
+  if out is none { io.print_error(ranking.trim_end()) } else { io.write_stdout(ranking) }
+}
+
 fn run(options: Options) {
+  check_output(options)
   rovers = load(options.designs.path(), options.designs.text(), design_file.parse)
   course = if options.ground is some(file) {
     load(file.path(), file.text(), ground.parse)
@@ -50,7 +74,7 @@ fn run(options: Options) {
   }
 
   result = race.race(rovers, course, options.step)
-  io.write_stdout(report.ranking(result)) catch e { fail Failure.write_failed(e.unquoted()) }
+  write_results(result, options.out?.path()) catch e { fail Failure.write_failed(e.unquoted()) }
 }
 
 fn report_error(exit_code: u8, message: Str) -> u8 {

@@ -1,6 +1,6 @@
 // These tests run the real main on a simulated machine.
 import tasks
-import server/scenarios { CommandResult, run_command, write_file }
+import server/scenarios { CommandResult, read_file, run_command, write_file }
 import ./samples
 
 const yard: Str = embed "../examples/yard.ground"
@@ -23,9 +23,22 @@ fn refused(message: Str) -> CommandResult {
   CommandResult { exit_code: 2, stderr: "craters: {message}\n" }
 }
 
-test "the club's designs are ranked in the yard" with scenarios {
+test "the race is saved and the ranking printed, or else the race is printed" with scenarios {
   with_tool(() => {
-    expect run_command("club --ground yard") == CommandResult { stdout: yard_ranking }
+    expect run_command("club --ground yard -o race.svg") == CommandResult { stdout: yard_ranking }
+    saved = read_file("race.svg") else panic("it should be saved")
+    expect saved.starts_with("<svg ") and saved.ends_with("</svg>\n")
+    expect run_command("club --ground yard")
+      == CommandResult { stdout: saved, stderr: yard_ranking }
+  })
+}
+
+test "the picture can't overwrite an input, and a failure to save it is reported" with scenarios {
+  with_tool(() => {
+    expect run_command("club --ground yard -o club") == refused("--out would overwrite club")
+    expect run_command("club --ground yard -o ./yard") == refused("--out would overwrite yard")
+    expect read_file("club") == samples.club and read_file("yard") == yard
+    expect run_command("club --ground yard -o nowhere/race.svg").exit_code == 3
   })
 }
 

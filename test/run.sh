@@ -19,7 +19,8 @@ expect_text() {
   grep -qF -- "$2" "$1" || { echo "expected '$2' in $1, but got: $(cat "$1")"; exit 1; }
 }
 
-expect_exit 0 "$PROGRAM" "$examples/club.rovers" --ground "$examples/yard.ground"
+expect_exit 0 "$PROGRAM" "$examples/club.rovers" --ground "$examples/yard.ground" -o race.svg
+expect_text race.svg '1. Twin bogies'
 expect_text out 'joint limit: bogie at 30° nose up'
 
 expect_exit 2 "$PROGRAM" missing --ground "$examples/yard.ground"

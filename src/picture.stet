@@ -1,0 +1,181 @@
+// Lays out the race as one animated SVG, with a lane for each design in the order of the ranking.
+import markup
+import ./design { Design }
+import ./geometry { Point, point }
+import ./keyframes
+import ./motion { Timeline, number, shifted }
+import ./pose { Pose }
+import ./race { Entry, Race }
+import ./report
+import ./rover_art
+import ./scenery
+
+// In pixels.
+const page_width = 1200.0
+const edge = 20.0
+const header_height = 80.0
+const panel_width = 330.0
+const view_width = page_width - panel_width - 2.0 * edge
+const lane_height = 230.0
+const lane_gap = 10.0
+
+const pixels_per_second = 130.0
+const pause_seconds = 4.0  // before the race starts again
+const color_count = 6      // in style.html
+const style: Html = embed "style.html"
+
+// What all the lanes share. `pen` is how many millimeters a pixel covers.
+type Stage { timeline: Timeline, pen: F64 }
+
+pub fn draw(result: Race) -> Text {
+  stage = Stage(result.entries)
+  var lanes = List<Html>()
+  for i, entry in result.entries {
+    corner = point(edge, header_height + F64(i) * (lane_height + lane_gap))
+    lanes.push(shifted(corner, lane(entry, result.place(entry), i % color_count, stage)))
+  }
+
+  height = number(header_height + F64(lanes.size) * (lane_height + lane_gap) + edge - lane_gap)
+  page: Html = """
+    <svg xmlns='http://www.w3.org/2000/svg' viewBox='0 0 {page_width} {height}'>
+    <title>Six Wheels Over Craters</title>{style}
+    <defs>{rover_art.definitions}{scenery.definitions}
+    <clipPath id='panel'><rect width='{panel_width}' height='{lane_height}'/></clipPath>
+    <clipPath id='view'><rect width='{view_width}' height='{lane_height}'/></clipPath>
+    {scenery.draw(result.course, 2.0 * view_width * stage.pen, stage.pen)}</defs>
+    <rect width='100%' height='100%' fill='#14151f'/>
+    <text class='title' x='{edge}' y='42'>Six Wheels Over Craters</text>
+    <text class='quiet' x='{edge}' y='63'>One course of {number(result.course.length())} mm, ranked by distance and then by tilt. Wheels are solved to within {pose.wheel_tolerance} mm of the ground.</text>
+    {lanes}</svg>
+
+    """
+  page.xml()
+}
+
+// Every lane has the same scale, at which each rover stays in view however it tilts.
+fn Stage.new(entries: [Entry]) -> Stage {
+  var pen = 0.0, rolled = 0.0
+  for entry in entries {
+    (low, high) = entry.rover.bounds()
+    pen = max(pen, (high.x - low.x) / (0.6 * view_width))
+    for stance in entry.run.stances {
+      pen = max(pen, vertical_reach(entry.rover, stance.pose) / (lane_height / 2.0 - 24.0))
+    }
+
+    rolled = max(rolled, entry.run.last().rolled)
+  }
+
+  speed = pixels_per_second * pen
+  length = rolled + pause_seconds * speed
+  Stage { timeline: Timeline { length, seconds: length / speed }, pen }
+}
+
+// Returns the box around a rover's body, pivots and wheels.
+fn bounds(rover: Design, now: Pose) -> (Point, Point) {
+  var points = now.pivots + rover.body.map(corner => now.on_body(rover, corner))
+  for i, wheel in rover.wheels {
+    rim = point(wheel.radius, wheel.radius)
+    points.extend([now.axles[i].minus(rim), now.axles[i].plus(rim)])
+  }
+
+  geometry.bounds(points)
+}
+
+fn vertical_reach(rover: Design, now: Pose) -> F64 {
+  (low, high) = bounds(rover, now)
+  (high.y - low.y) / 2.0
+}
+
+fn lane(entry: Entry, place: Int, color: Int, stage: Stage) -> Html {
+  frames = keyframes.choose(entry.rover, entry.run.stances)
+  cues = stage.timeline.cues(frames.map(frame => frame.rolled))
+  rover = rover_art.draw(entry.rover, frames, cues, stage.pen)
+  end = entry.run.last().rolled
+  spot = stage.timeline.shown_from(end, trouble_spot(entry, stage.pen))
+  """
+    <g class='color-{color}'>
+    <g clip-path='url(#panel)'>{panel(entry, place)}</g>
+    <g transform='translate({panel_width})' clip-path='url(#view)'>
+    {followed(entry, stage, "<use href='#ground'/>{rover}{spot}")}
+    {stage.timeline.shown_from(end, banner(entry))}</g></g>
+
+    """
+}
+
+// Shows the world through a camera that follows the rover. It only looks up now and then, so that
+// the rover jolts and the ground doesn't.
+fn followed(entry: Entry, stage: Stage, world: Html) -> Html {
+  var glances = List.filled(1, entry.run.stances[0])
+  for stance in entry.run.stances {
+    if stance.rolled > glances[glances.size - 1].rolled + 60.0 * stage.pen { glances.push(stance) }
+  }
+
+  glances.push(entry.run.last())
+  cues = stage.timeline.cues(glances.map(glance => glance.rolled))
+  centers = glances.map(glance => {
+    (low, high) = bounds(entry.rover, glance.pose)
+    low.toward(high, 0.5)
+  })
+
+  // The far hills slide by more slowly than the ground does.
+  drifts = centers.map(center => point((centers[0].x - center.x) / stage.pen / 5.0, 0.0))
+  (least, most) = geometry.bounds(drifts)
+  hills: Html = "<rect x='{number(-most.x)}' width='{number(view_width + most.x - least.x)}' height='{lane_height}' fill='url(#hills)'/>"
+  zoom = number(1.0 / stage.pen, 8)
+  """
+    <rect width='{view_width}' height='{lane_height}' fill='url(#sky)'/>{cues.moved(drifts, hills)}
+    <g transform='translate({number(0.42 * view_width)},{lane_height / 2.0 - 2.0}) scale({zoom},-{zoom})'>
+    {cues.moved(centers.map(center => center.scaled(-1.0)), world)}</g>
+    """
+}
+
+// Rings the place that scraped, or the joint that ran out of travel.
+fn trouble_spot(entry: Entry, pen: F64) -> Html {
+  at = match entry.run.ending {
+    :finished | :unsolvable => return ""
+    :blocked(:belly_scrape(scraped), _) | :blocked(:arm_scrape(_, scraped), _) => scraped
+    :blocked(:joint_limit(joint), ruled_out) => ruled_out.pivots[joint.beam]
+  }
+
+  scenery.upright(at, pen, "<circle class='spot' r='15' stroke-width='2.5'/>")
+}
+
+fn banner(entry: Entry) -> Html {
+  words = report.outcome(entry)
+  width = 8.0 * F64(words.char_count()) + 28.0
+  fill = if entry.score.is_finished { "#1f7a48" } else { "#b3262e" }
+  """
+    <rect x='{view_width - 12.0 - width}' y='12' width='{width}' height='28' rx='14' fill='{fill}'/>
+    <text class='middle' x='{view_width - 12.0 - width / 2.0}' y='31'>{words}</text>
+    """
+}
+
+fn panel(entry: Entry, place: Int) -> Html {
+  rover = entry.rover
+  facts = [
+    ("Distance", report.distance(entry)),
+    ("Greatest tilt", report.tilt(entry)),
+    ("Least belly clearance", report.clearance(entry)),
+  ]
+  var rows = List<Html>()
+  for i, (label, value) in facts {
+    y = 70 + 22 * i
+    rows.push(
+      "<text x='16' y='{y}'>{label}</text><text class='right' x='{panel_width - 16.0}' y='{y}'>{value}</text>\n"
+    )
+  }
+
+  for i, beam in rover.beams {
+    y = 160.0 + F64(i) * min(18.0, 66.0 / F64(rover.beams.size))
+    arms =
+      beam.ends.map(end => "{number(rover.arm(beam, end).length(), 0)} to {rover.name_of(end)}")
+    rows.push("<text class='quiet' x='16' y='{number(y)}'>{beam.name}: {arms.join(", ")}</text>\n")
+  }
+
+  """
+    <rect width='{panel_width}' height='{lane_height}' fill='#20222f'/>
+    <rect width='5' height='{lane_height}' fill='currentColor'/>
+    <text class='name' x='16' y='36'>{place}. {rover.name}</text>
+    <text class='quiet' x='16' y='142'>Arm lengths, in mm</text>{rows}
+    """
+}
