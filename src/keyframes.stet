@@ -28,6 +28,17 @@ pub fn choose(rover: Design, stances: [Stance]) -> List<Stance> {
   kept
 }
 
+// Returns the first and last stances, and one about every `spacing` mm, for things that move
+// coarsely.
+pub fn spaced(stances: [Stance], spacing: F64) -> List<Stance> {
+  var kept = List.filled(1, stances[0])
+  for stance in stances {
+    if stance.rolled > kept[kept.size - 1].rolled + spacing { kept.push(stance) }
+  }
+
+  kept + [stances[stances.size - 1]]
+}
+
 // Returns whether blending the first and last stances comes close to all of those between.
 fn blends_well(rover: Design, stances: [Stance]) -> Bool {
   (first, last) = (stances[0], stances[stances.size - 1])

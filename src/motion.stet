@@ -24,6 +24,10 @@ pub fn Cues.turned(self, angles: [F64], content: Html) -> Html {
   @transformed("rotate", angles.map(angle => number(angle.to_degrees(), 3)), content)
 }
 
+pub fn Cues.stretched(self, widths: [F64], content: Html) -> Html {
+  @transformed("scale", widths.map(width => "{number(width)},1"), content)
+}
+
 fn Cues.transformed(self, kind: Literal, values: [Text], content: Html) -> Html {
   target = "animateTransform attributeName='transform' type='{kind}'"
   "<g transform='{kind}({values[values.size - 1]})'>{@animation(target, values)}{content}</g>\n"

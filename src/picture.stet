@@ -4,6 +4,7 @@ import ./design { Design }
 import ./geometry { Point, point }
 import ./keyframes
 import ./motion { Timeline, number, shifted }
+import ./overview
 import ./pose { Pose }
 import ./race { Entry, Race }
 import ./report
@@ -13,7 +14,7 @@ import ./scenery
 // In pixels.
 const page_width = 1200.0
 const edge = 20.0
-const header_height = 80.0
+const header_height = 72.0
 const panel_width = 330.0
 const view_width = page_width - panel_width - 2.0 * edge
 const lane_height = 230.0
@@ -21,7 +22,6 @@ const lane_gap = 10.0
 
 const pixels_per_second = 130.0
 const pause_seconds = 4.0  // before the race starts again
-const color_count = 6      // in style.html
 const style: Html = embed "style.html"
 
 // What all the lanes share. `pen` is how many millimeters a pixel covers.
@@ -29,13 +29,15 @@ type Stage { timeline: Timeline, pen: F64 }
 
 pub fn draw(result: Race) -> Text {
   stage = Stage(result.entries)
+  map = overview.draw(result, stage.timeline, view_width)
+  top = header_height + overview.height(result) + lane_gap
   var lanes = List<Html>()
   for i, entry in result.entries {
-    corner = point(edge, header_height + F64(i) * (lane_height + lane_gap))
-    lanes.push(shifted(corner, lane(entry, result.place(entry), i % color_count, stage)))
+    corner = point(edge, top + F64(i) * (lane_height + lane_gap))
+    lanes.push(shifted(corner, lane(entry, result.place(entry), overview.color_class(i), stage)))
   }
 
-  height = number(header_height + F64(lanes.size) * (lane_height + lane_gap) + edge - lane_gap)
+  height = number(top + F64(lanes.size) * (lane_height + lane_gap) + edge - lane_gap)
   page: Html = """
     <svg xmlns='http://www.w3.org/2000/svg' viewBox='0 0 {page_width} {height}'>
     <title>Six Wheels Over Craters</title>{style}
@@ -46,6 +48,7 @@ pub fn draw(result: Race) -> Text {
     <rect width='100%' height='100%' fill='#14151f'/>
     <text class='title' x='{edge}' y='42'>Six Wheels Over Craters</text>
     <text class='quiet' x='{edge}' y='63'>One course of {number(result.course.length())} mm, ranked by distance and then by tilt. Wheels are solved to within {pose.wheel_tolerance} mm of the ground.</text>
+    {shifted(point(edge + panel_width, header_height), map)}
     {lanes}</svg>
 
     """
@@ -86,14 +89,14 @@ fn vertical_reach(rover: Design, now: Pose) -> F64 {
   (high.y - low.y) / 2.0
 }
 
-fn lane(entry: Entry, place: Int, color: Int, stage: Stage) -> Html {
+fn lane(entry: Entry, place: Int, color: Str, stage: Stage) -> Html {
   frames = keyframes.choose(entry.rover, entry.run.stances)
   cues = stage.timeline.cues(frames.map(frame => frame.rolled))
   rover = rover_art.draw(entry.rover, frames, cues, stage.pen)
   end = entry.run.last().rolled
   spot = stage.timeline.shown_from(end, trouble_spot(entry, stage.pen))
   """
-    <g class='color-{color}'>
+    <g class='{color}'>
     <g clip-path='url(#panel)'>{panel(entry, place)}</g>
     <g transform='translate({panel_width})' clip-path='url(#view)'>
     {followed(entry, stage, "<use href='#ground'/>{rover}{spot}")}
@@ -105,12 +108,7 @@ fn lane(entry: Entry, place: Int, color: Int, stage: Stage) -> Html {
 // Shows the world through a camera that follows the rover. It only looks up now and then, so that
 // the rover jolts and the ground doesn't.
 fn followed(entry: Entry, stage: Stage, world: Html) -> Html {
-  var glances = List.filled(1, entry.run.stances[0])
-  for stance in entry.run.stances {
-    if stance.rolled > glances[glances.size - 1].rolled + 60.0 * stage.pen { glances.push(stance) }
-  }
-
-  glances.push(entry.run.last())
+  glances = keyframes.spaced(entry.run.stances, 60.0 * stage.pen)
   cues = stage.timeline.cues(glances.map(glance => glance.rolled))
   centers = glances.map(glance => {
     (low, high) = bounds(entry.rover, glance.pose)

@@ -16,6 +16,9 @@ text { font: 14px system-ui, "DejaVu Sans", sans-serif; fill: #e9e6df }
 .bubble { fill: #fff; stroke: #4c8a14 }
 .vial-marks { stroke: #1b1d29 }
 .spot { fill: #ff4040; fill-opacity: .3; stroke: #ff4040 }
+.label { font-size: 12px; fill: currentColor; text-anchor: end }
+.rail { stroke: #2c2f42; stroke-width: 3 }
+.cross { stroke: #fff; stroke-width: 2.5 }
 .color-0 { color: #ffc84a }
 .color-1 { color: #5cc8ff }
 .color-2 { color: #ff8fb8 }
