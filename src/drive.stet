@@ -2,7 +2,7 @@
 import ./design { Design }
 import ./ground { Ground }
 import ./pose { Fault, Pose }
-import ./solver { Solver, Stance }
+import ./solver { Solver, Stance, max_overrun }
 
 // How many millimeters the leading wheel advances between poses, at most.
 pub type Step = F64 where 0.1 <= it <= 10.0, "has to be between 0.1 and 10"
@@ -42,7 +42,7 @@ pub fn drive(rover: Design, course: Ground, step: Step) -> Run {
         return Run { stances, ending: :blocked(obstacle.fault, obstacle.stance.pose) }
       }
 
-      advance = min(advance, room / 2.0)
+      advance = min(advance, room / (max_overrun + 1.0))
     }
 
     next = solver.advance(here, advance) else {

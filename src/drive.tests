@@ -130,3 +130,19 @@ test "no rover of the club's is stopped by steps of 20 mm" (choice: Choice, step
 
   expect drive(rovers()[choice % 4], samples.ground_of(moves), 10.0).ending == :finished
 }
+
+test "a rover gets around a corner at which its fastest wheel changes and reverses" {
+  rover = design_file.parse("""
+    design Toy
+      body -5,40 5,40 0,45
+      wheel rear at -12 radius 6
+      wheel middle at 3 radius 6
+      wheel front at 23 radius 10
+      beam bogie at -8.5,40 joins middle rear travel 180
+      chassis rocker at 3.25,25 joins front bogie
+    """)[0]
+  profile = "0,0 2,0 2,-6 22,0 22,10 46,0 58,-6 70,3.0719 94,1.0719 94,11.0719 104,1.0719 108,11.0719 132,9.0719"
+  for tenths in 5..40 {
+    expect drive_over(rover, profile, F64(tenths) / 10.0).ending == :finished
+  }
+}

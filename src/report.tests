@@ -14,5 +14,5 @@ test "each cause is named, with its part" {
   expect outcome_of(rocker_bogie(), "0,0 0,150 900,150") == "joint limit: bogie at 30° nose up"
   expect outcome_of(rocker_bogie(), "0,0 0,-150 900,-150") == "joint limit: bogie at 10° nose down"
   expect outcome_of(samples.stilts(), "0,0 0,170 295,170 295,-300 900,-300")
-    == "unsolvable pose: no way on keeps every wheel down"
+    == "unsolvable pose: can't go forward with every wheel down"
 }

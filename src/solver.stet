@@ -20,6 +20,9 @@ const run_up = 10.0        // mm from a rover's nose to the start line
 // short at corners, where a joint is at its furthest or the belly at its lowest.
 const max_swerve = 0.05
 
+// No wheel moves more than this many times as far as the leader.
+pub const max_overrun = 4.0
+
 pub data Stance {
   pose: Pose,
   travels: List<F64>,  // how far each axle is along its track
@@ -104,11 +107,17 @@ fn Solver.lead_with(self, from: Stance, leader: Int, change: F64) -> Stance? {
   none
 }
 
+// Returns how far any wheel may move while the leader moves by `distance`. Around a sharp corner,
+// the leader may go back before it goes on, and the others can then cover three times as much.
+fn reach(distance: F64) -> F64 {
+  distance * if distance > max_swerve { 1.5 } else { max_overrun }
+}
+
 // Returns the new stance, unless a wheel would have to jump or cut a corner to get there.
 fn Solver.moved(self, from: Stance, pose: Pose, travels: [F64], distance: F64) -> Stance? {
   moves = List.filled_by(travels.size, i => travels[i] - from.travels[i])
   longest = (try moves.max_by(move => move.abs())).abs()
-  if longest > 1.5 * distance { return none }
+  if longest > reach(distance) { return none }
   for i, move in moves {
     (before, after) = (@tracks[i].place(from.travels[i]), @tracks[i].place(travels[i]))
     for heading in [before.heading, after.heading] {
