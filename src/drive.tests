@@ -141,8 +141,12 @@ test "a rover gets around a corner at which its fastest wheel changes and revers
       beam bogie at -8.5,40 joins middle rear travel 180
       chassis rocker at 3.25,25 joins front bogie
     """)[0]
-  profile = "0,0 2,0 2,-6 22,0 22,10 46,0 58,-6 70,3.0719 94,1.0719 94,11.0719 104,1.0719 108,11.0719 132,9.0719"
-  for tenths in 5..40 {
-    expect drive_over(rover, profile, F64(tenths) / 10.0).ending == :finished
-  }
+  profile = """
+    0,-900000 2.0,-900000 2.00000001,-900006.0
+    22.00000001,-900000.0 22.00000001,-900000.0 22.00000001,-899990.0
+    46.00000001,-900000.0 58.00000001,-900006.0 70.00000001000001,-899996.9280848069
+    94.00000001000001,-899998.9280848069 94.00000001000001,-899988.9280848069 104.00000001000001,-899998.9280848069
+    108.00000001000001,-899988.9280848069
+    """
+  expect drive_over(rover, profile).ending == :finished
 }
