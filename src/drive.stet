@@ -17,6 +17,17 @@ pub data Run { stances: List<Stance>, ending: Ending }
 pub fn Run.last(self) -> Stance { @stances[@stances.size - 1] }
 
 pub fn drive(rover: Design, course: Ground, step: Step) -> Run {
+  claim result.stances.size > 0
+  claim every stance in result.stances { is_allowed(stance.pose, rover, course) }
+
+  // A cause is only named if it's really there, in a pose that's sound otherwise.
+  claim if result.ending is :blocked(fault, ruled_out) { shows(ruled_out, fault, rover, course) }
+
+  // No wheel is left short of the finish line by a rover that's said to have finished.
+  claim if result.ending is :finished {
+    every axle in result.last().pose.axles { axle.x >= course.finish().x }
+  }
+
   solver = Solver(rover, course)
   start = solver.start(course.start())
   if inspect(start.pose, rover, course) is not none {
@@ -26,6 +37,10 @@ pub fn drive(rover: Design, course: Ground, step: Step) -> Run {
   var stances = List.filled(1, start), advance: F64 = step, ahead: Obstacle? = none
   var furthest = 0
   loop {
+    invariant 0 <= furthest < stances.size
+    invariant every stance in stances { is_allowed(stance.pose, rover, course) }
+    invariant if ahead is some(seen) { shows(seen.stance.pose, seen.fault, rover, course) }
+
     here = stances[stances.size - 1]
     if is_across(here.pose, course) { return Run { stances, ending: :finished } }
 
@@ -58,6 +73,19 @@ pub fn drive(rover: Design, course: Ground, step: Step) -> Run {
       advance = min(advance * 2.0, step)
     }
   }
+}
+
+spec fn is_allowed(pose: Pose, rover: Design, course: Ground) -> Bool {
+  pose.keeps_lengths(rover)
+    and pose.is_grounded(rover, course)
+    and pose.fault(rover, course) is none
+}
+
+spec fn shows(pose: Pose, fault: Fault, rover: Design, course: Ground) -> Bool {
+  pose.keeps_lengths(rover)
+    and pose.is_grounded(rover, course)
+    and pose.fault(rover, course) is some(found)
+    and identical(found, fault)
 }
 
 // A wheel that climbs a wall can drag the others backward. This is how far they may roll without

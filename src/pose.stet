@@ -87,10 +87,24 @@ fn Pose.arm_clearance(self, rover: Design, course: Ground, beam: Int) -> Clearan
     .or_lower(course.clearance(@pivots[beam], @position(second)))
 }
 
+spec fn is_within_travel(joint: Joint, bend: F64) -> Bool {
+  bend >= -joint.down - 0.0001 and bend <= joint.up + 0.0001
+}
+
 // What rules out a pose whose wheels are all on the ground.
 pub type Fault = belly_scrape(at: Point) | arm_scrape(beam: Int, at: Point) | joint_limit(Joint)
 
 pub fn Pose.fault(self, rover: Design, course: Ground) -> Fault? {
+  claim if result is none {
+    not (@belly(rover, course).height < 0.0)
+      and (every beam in 0..rover.beams.size {
+        not (@arm_clearance(rover, course, beam).height < 0.0)
+      })
+      and (every joint in rover.joints { is_within_travel(joint, @bend(joint)) })
+  }
+
+  claim if result is some(:joint_limit(joint)) { not is_within_travel(joint, @bend(joint)) }
+
   belly = @belly(rover, course)
   if belly.height < 0.0 { return :belly_scrape(belly.at) }
   for beam in 0..rover.beams.size {

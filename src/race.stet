@@ -21,6 +21,22 @@ pub data Entry {
 pub data Race { course: Ground, entries: List<Entry> }
 
 pub fn race(rovers: [Design], course: Ground, step: Step) -> Race {
+  // Every design is entered, and its run is the one that it would have alone, on the given ground.
+  claim identical(result.course, course) and result.entries.size == rovers.size
+  claim every rover in rovers {
+    any entry in result.entries { identical(entry.rover, rover) }
+  }
+
+  claim every entry in result.entries {
+    identical(entry.run, drive.drive(entry.rover, course, step))
+  }
+
+  claim every i in 0..result.entries.size {
+    every j in i + 1..result.entries.size {
+      not beats(result.entries[j].score, result.entries[i].score)
+    }
+  }
+
   Race { course, entries: ranked(rovers.map(rover => enter(rover, course, step))) }
 }
 
@@ -52,6 +68,12 @@ fn rounded(amount: F64) -> Size {
   amount.round().to_int(0, 1 << 56) else panic("distances and tilts are finite")
 }
 
+spec fn beats(a: Score, b: Score) -> Bool {
+  if a.distance != b.distance { return a.distance > b.distance }
+  if a.is_finished != b.is_finished { return a.is_finished }
+  a.tilt < b.tilt
+}
+
 // A lower key is better.
 fn Score.key(self) -> (Int, Bool, Int) { (-@distance, not @is_finished, @tilt) }
 
@@ -59,5 +81,14 @@ fn ranked(entries: [Entry]) -> List<Entry> { entries.sorted_by(entry => entry.sc
 
 // Returns 1 for the winner. Equal scores share a place.
 pub fn Race.place(self, entry: Entry) -> Int {
+  claim result == 1 + @entries.count(other => beats(other.score, entry.score))
+
   1 + @entries.count(other => other.score.key() < entry.score.key())
+}
+
+// Going further always earns a better place, however much the rover tilted on the way.
+pub proof fn further_is_better(field: Race, ahead: Int, behind: Entry) {
+  require 0 <= ahead < field.entries.size
+  require field.entries[ahead].score.distance > behind.score.distance
+  claim field.place(field.entries[ahead]) < field.place(behind)
 }
