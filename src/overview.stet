@@ -1,5 +1,6 @@
 // A map of the whole course, with a bar for each design that grows as its rover goes.
 import markup
+import unicode
 import ./geometry { point }
 import ./ground { Ground }
 import ./keyframes
@@ -52,7 +53,7 @@ fn bar(entry: Entry, course: Ground, timeline: Timeline, width: F64) -> Html {
   }
 
   """
-    <text class='label' x='-14' y='4'>{entry.rover.name}</text><path class='rail' d='M0 0H{number(width)}'/>
+    <text class='label' x='-14' y='4'>{unicode.truncate(entry.rover.name, 44)}</text><path class='rail' d='M0 0H{number(width)}'/>
     {cues.stretched(tips.map(tip => tip.x), "<rect y='-1.5' width='1' height='3' fill='currentColor'/>")}
     {cues.moved(tips, "<circle r='5' fill='currentColor'/>")}{sign}
     """

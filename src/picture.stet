@@ -1,5 +1,6 @@
 // Lays out the race as one animated SVG, with a lane for each design in the order of the ranking.
 import markup
+import unicode
 import ./design { Design }
 import ./geometry { Point, point }
 import ./keyframes
@@ -173,7 +174,7 @@ fn panel(entry: Entry, place: Int) -> Html {
   """
     <rect width='{panel_width}' height='{lane_height}' fill='#20222f'/>
     <rect width='5' height='{lane_height}' fill='currentColor'/>
-    <text class='name' x='16' y='36'>{place}. {rover.name}</text>
+    <text class='name' x='16' y='36'>{place}. {unicode.truncate(rover.name, 23)}</text>
     <text class='quiet' x='16' y='142'>Arm lengths, in mm</text>{rows}
     """
 }

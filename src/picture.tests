@@ -28,3 +28,9 @@ test "a design's name can't add markup" {
   svg = draw(race.race([Design { ..cart(), name: "<script>&\u{1}" }], ground.parse("0,0 9,0"), 2.0))
   expect svg.contains("1. &lt;script&gt;&amp;") and not svg.contains("\u{1}")
 }
+
+test "a long name is shortened to fit its panel" {
+  rover = Design { ..cart(), name: "Cart with a much longer name" }
+  expect draw(race.race([rover], ground.parse("0,0 9,0"), 2.0))
+    .contains("1. Cart with a much longe…<")
+}

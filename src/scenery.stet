@@ -28,9 +28,17 @@ pub fn upright(at: Point, pen: F64, content: Html) -> Html {
   "<g transform='translate({coordinates(at)}) scale({number(pen, 5)},{number(-pen, 5)})'>{content}</g>\n"
 }
 
+// Returns a round number of millimeters that covers from 80 to 400 pixels.
+fn mark_spacing(pen: F64) -> F64 {
+  power = 10.0.pow((80.0 * pen).log10().ceil())
+  if power >= 160.0 * pen { power / 2.0 } else { power }
+}
+
+expect [0.1, 1.0, 2.5, 5.1, 7.0].map(mark_spacing) == [10.0, 100.0, 500.0, 500.0, 1000.0]
+
 fn distance_marks(course: Ground, pen: F64) -> List<Html> {
-  var spacing = 50.0, marks = List<Html>()
-  while spacing < 100.0 * pen { spacing *= 10.0 }
+  spacing = mark_spacing(pen)
+  var marks = List<Html>()
   var x = (course.start().x / spacing).ceil() * spacing
   while x <= course.finish().x {
     // Going by the lowest ground nearby keeps the label in the soil beside a step.

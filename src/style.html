@@ -1,4 +1,5 @@
 <style>
+svg { background: #14151f }
 text { font: 14px system-ui, "DejaVu Sans", sans-serif; fill: #e9e6df }
 .title { font-size: 26px; font-weight: 700 }
 .name { font-size: 19px; font-weight: 700; fill: currentColor }
