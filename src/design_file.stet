@@ -11,7 +11,7 @@ pub fn parse(text: Str) -> List<Design> {
   var drafts = List<Draft>()
   for line in reading.lines(text) {
     if line.words[0] == "design" {
-      name = line.words[1..].join(" ")
+      name = line.text.words().list()[1..].join(" ")
       if name.is_empty() { fail line.mistake("expected: design NAME") }
       if drafts.any(draft => unicode.name_key(draft.design.name) == unicode.name_key(name)) {
         fail line.mistake("there's already a design called '{name}'")

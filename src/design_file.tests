@@ -69,3 +69,5 @@ test "a file needs designs, each with its own name and one body" {
   expect refusal("{trike}\nbody 0,9 9,9 9,20") == "8: this design already has a body"
   expect refusal_after("20 35", "20 35 50").starts_with("6: expected: beam NAME")
 }
+
+expect parse(trike.replace("Big trike", "Big, red trike # mark 2"))[0].name == "Big, red trike"

@@ -7,16 +7,17 @@ pub const max_coordinate = 1_000_000.0
 // Something that's wrong in a file, and its line if it has one.
 pub data Mistake { line: Int?, message: Text }
 
-pub data Line { number: Int, words: List<Text> }
+pub data Line { number: Int, text: Text, words: List<Text> }
 
 // Returns the lines that say something. A # begins a comment, and a comma may have spaces around
 // it.
 pub fn lines(text: Str) -> List<Line> {
   var found = List<Line>()
   for index, whole in text.trim_prefix("\u{feff}").lines() {
-    content = whole.cut('#').0.split(',').map(piece => piece.trim()).join(",")
+    written = whole.cut('#').0.trim()
+    content = written.split(',').map(piece => piece.trim()).join(",")
     words = content.words().map(word => "{word}")
-    if not words.is_empty() { found.push(Line { number: index + 1, words }) }
+    if not words.is_empty() { found.push(Line { number: index + 1, text: written, words }) }
   }
 
   found
@@ -44,10 +45,10 @@ pub fn Line.read_point(self, word: Str) -> Point {
 }
 
 expect lines("\u{feff}# a comment\r\n\r\n a  1 , 2 # more\r\n")
-  == [Line { number: 3, words: ["a", "1,2"] }]
+  == [Line { number: 3, text: "a  1 , 2", words: ["a", "1,2"] }]
 
 test "a point is two numbers within a kilometer" {
-  line = Line { number: 7, words: [] }
+  line = Line { number: 7, text: "", words: [] }
   expect line.read_point("-1.5,1000000") == point(-1.5, 1e6)
   expect line.read_point(
     each("1", "1,", "1,2,3", "nan,0", "0,inf", "1e999,0", "0,-1000001")
