@@ -6,6 +6,9 @@
   rover that would topple shows only as a large tilt.
 - **Does an arm on a rock count as a scrape?** SPEC.md speaks of the belly. It counts here, since an
   arm can't pass through a rock either, and the cause says which part it was.
+- **When is a pose unsolvable?** A wheel that climbs a wall can drag the others backward, and with
+  enough reversing there's nearly always some pose. Here a rover may roll for one wheel's diameter
+  without gaining ground. If it needs more, or no next pose is found, it stops as unsolvable.
 - **How do distance and tilt combine in the ranking?** Distance comes first, and tilt breaks ties.
 
 ## Rules that must always hold
@@ -16,3 +19,23 @@
 5. Every design faces exactly the same list of ground points, whatever else is in the race.
 6. A design that got further never ranks below one that didn't, and less tilt breaks a tie.
 7. The picture shows the poses that were solved.
+
+## Other rules
+- Each rover starts level, with its nose 10 mm before the ground's first point. It finishes when its
+  last axle passes the last point. Distance is never below 0 or above the course's length.
+- Places go by distance in whole millimeters and tilt in tenths of a degree, as they're shown. Equal
+  scores share a place, and stay in the file's order.
+- A stop is located to within 0.001 mm of advance. Touching the ground or resting at a joint's limit
+  isn't a stop. If several causes come at once, the belly is named first, then an arm, then a joint.
+- A rover that would have to back up too far is shown stopped where it had gained the most ground.
+- Clearance is measured straight down. Only the ground can be hit: a rover's own parts pass each other.
+- A wheel bridges a trench that's exactly as wide as it is, and drops into a wider one.
+- Coordinates are within a kilometer of 0, so that rounding stays well under the tolerance. A radius,
+  the height of a pivot or of the body, a beam's width in x and a ground's length are at least 1 mm.
+  A joint's travel is from 0 to 180 degrees each way.
+- Designs need different names, whatever their case, and so do the parts of one design, as spelled.
+- A seed always gives the same ground for the same `--length` and `--rocks`.
+- `--out` may not name an input.
+- In the picture, every rover's wheels turn at the same average rate, and the race starts again 4 s
+  after the last one stops. A bubble reaches the end of its vial at 25 degrees. A viewer that can't
+  animate shows where each rover ended.
