@@ -103,6 +103,8 @@ pub fn Pose.fault(self, rover: Design, course: Ground) -> Fault? {
       and (every joint in rover.joints { is_within_travel(joint, @bend(joint)) })
   }
 
+  claim if result is some(:belly_scrape(_)) { @belly(rover, course).height < 0.0 }
+  claim if result is some(:arm_scrape(beam, _)) { @arm_clearance(rover, course, beam).height < 0.0 }
   claim if result is some(:joint_limit(joint)) { not is_within_travel(joint, @bend(joint)) }
 
   belly = @belly(rover, course)
