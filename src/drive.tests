@@ -1,7 +1,8 @@
 import ./design_file
-import ./geometry { Point, point }
+import ./geometry { point }
 import ./ground
-import ./samples { Across, Up, cart, rocker_bogie, stilts }
+import ./model
+import ./samples { Across, Moves, Up, cart, rocker_bogie, stilts }
 import ./terrain
 
 fn drive_over(rover: Design, profile: Str, step: Step = 2.0) -> Run {
@@ -54,21 +55,6 @@ fn rovers() -> List<Design> {
 }
 
 type Choice = Int where 0 <= it < 7
-type Moves = List<(Across, Up)> where it.size <= 12
-
-// The distance to the nearest ground, found by trying every stretch of it.
-fn distance_to_ground(course: Ground, from: Point) -> F64 {
-  far = point(1e5, 0.0)
-  points = [course.start().minus(far)] + course.points + [course.finish().plus(far)]
-  var nearest = F64.infinity()
-  for i in 1..points.size {
-    along = points[i].minus(points[i - 1])
-    share = from.minus(points[i - 1]).dot(along) / max(along.dot(along), 1e-30)
-    nearest = min(nearest, from.distance_to(points[i - 1].toward(points[i], share.clamp(0.0, 1.0))))
-  }
-
-  nearest
-}
 
 test "on any ground, wheels touch it, beams stay rigid and nothing jumps" (
   choice: Choice,
@@ -79,7 +65,7 @@ test "on any ground, wheels touch it, beams stay rigid and nothing jumps" (
   stances = drive(rover, course, 5.0).stances
   for at, stance in stances {
     for i, axle in stance.pose.axles {
-      expect distance_to_ground(course, axle).is_near(rover.wheels[i].radius, 0.01)
+      expect model.distance_to_ground(course, axle).is_near(rover.wheels[i].radius, 0.01)
       expect axle.distance_to(stances[max(at - 1, 0)].pose.axles[i]) <= 7.501
     }
 

@@ -82,7 +82,7 @@ pub fn Ground.clearance(self, one_end: Point, other_end: Point) -> Clearance {
   // Both are straight between their corners, so the least room is at a corner of one of them.
   for corner in @points_between(left.x, right.x) {
     if left.x < corner.x < right.x {
-      above = left.toward(right, (corner.x - left.x) / (right.x - left.x))
+      above = point(corner.x, left.toward(right, (corner.x - left.x) / (right.x - left.x)).y)
       least = least.or_lower(Clearance { at: above, height: above.y - corner.y })
     }
   }

@@ -1,6 +1,8 @@
+import random
 import ./geometry { point }
 import ./ground
-import ./samples { cart, rocker_bogie }
+import ./model
+import ./samples { Moves, Sketch, cart, rocker_bogie }
 
 fn level() -> Ground { ground.parse("0,0 10,0") }
 
@@ -49,4 +51,46 @@ test "a joint's travel is measured from the beam above it, each way" {
   rover = rocker_bogie()
   expect bent(each(30.0, 70.0), 40.0).fault(rover, level()) is none
   expect bent(each(29.99, 70.01), 40.0).fault(rover, level()) == :joint_limit(rover.joints[0])
+}
+
+test "every edge of the body can scrape, wherever its outline begins" {
+  var rover = cart()
+  first = each(0..4)
+  rover.body = rover.body[first..] + rover.body[..first]
+  pose = Pose(rover, point(0.0, 140.0), [0.0])
+  spike = ground.parse("-1,0 0,101 1,0")
+  expect pose.belly(rover, spike) == Clearance { at: point(0.0, 100.0), height: -1.0 }
+  expect pose.fault(rover, spike) == :belly_scrape(point(0.0, 100.0))
+}
+
+test "a beam that hangs from a bogie is measured from that bogie, and not from the chassis" {
+  rover = samples.nested_bogies()
+  (inner, is_stopped) = each((0.0, true), (29.0, true), (31.0, false), (69.0, false), (71.0, true))
+  pose = Pose(rover, point(0.0, 2000.0), [inner.to_radians(), 40.0.to_radians(), 0.0])
+  expect pose.fault(rover, level()) == if is_stopped { :joint_limit(rover.joints[0]) } else { none }
+}
+
+test "in any pose of any rover, the cause is the first one that a plain model finds" (
+  sketch: Sketch,
+  moves: Moves,
+  seed: Int,
+) {
+  (rover, course) = (samples.design_of(sketch), samples.ground_of(moves))
+  var rng = random.new(seed)
+  for _ in 0..20 {
+    origin = point(rng.float() * course.length(), 100.0 + 600.0 * rng.float())
+    pose = Pose(rover, origin, rover.beams.map(_ => 1.2 * rng.float() - 0.6))
+    belly = model.room_under_body(rover, pose, course)
+    arms = List.filled_by(rover.beams.size, i => model.room_under_arms(rover, pose, course, i))
+    scraped = arms.find_where(room => room < 0.0)
+    stopped = rover.joints.first_where(joint => model.travel_left(rover, pose, joint) < 0.0)
+    expect pose.belly(rover, course).height.is_near(belly, 1e-6)
+    match pose.fault(rover, course) {
+      some(:belly_scrape(at)) => expect belly < 0.0 and model.room_under(course, at, at) < 0.0
+      some(:arm_scrape(beam, at)) =>
+        expect belly >= 0.0 and scraped == beam and model.room_under(course, at, at) < 0.0
+      some(:joint_limit(joint)) => expect belly >= 0.0 and scraped is none and stopped == joint
+      none => expect belly >= 0.0 and scraped is none and stopped is none
+    }
+  }
 }

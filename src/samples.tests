@@ -74,3 +74,82 @@ pub fn stilts() -> Design {
       chassis frame at 0,900 joins rear front
     """)[0]
 }
+
+// A rover with two to five wheels, whose beams can make any tree.
+pub data Sketch { hull: Hull, rear: Tire, links: List<Link> } where 1 <= links.size <= 4
+
+// Adds a wheel at the front, and a beam that joins two neighboring parts, which `pick` chooses.
+pub data Link { tire: Tire, pick: u8, is_flipped: Bool, pivot: Pivot, travel: Travel }
+
+pub table Tire | radius: Int | gap: Int {
+  usual        | 60          | 240
+  small        | 25          | 120
+  far          | 50          | 346
+}
+
+pub table Pivot | height: Int | share: F64 {
+  usual         | 190         | 0.5
+  low           | 70          | 0.5
+  tall          | 300         | 0.3
+}
+
+pub table Travel | degrees: Str {
+  free           | "180"
+  usual          | "45"
+  uneven         | "10 30"
+  one_way        | "0 60"
+}
+
+pub table Hull | outline: Str {
+  high         | "-20,900 20,900 0,950"
+  slab         | "120,100 120,160 -120,160 -120,100"
+  keel         | "-10,160 0,40 10,160"
+}
+
+pub fn design_of(sketch: Sketch) -> Design {
+  var x = -sketch.links.sum(link => link.tire.gap) / 2
+  var text = "design Sketch\nbody {sketch.hull.outline}\nwheel w at {x} radius {sketch.rear.radius}"
+  var loose = List<(Text, F64)>()
+  loose.push(("w", F64(x)))
+  for i, link in sketch.links {
+    x += link.tire.gap
+    text.add("\nwheel w{i} at {x} radius {link.tire.radius}")
+    loose.push(("w{i}", F64(x)))
+  }
+
+  for i, link in sketch.links {
+    at = Int(link.pick) % (loose.size - 1)
+    (front, front_x) = loose.remove(at + 1)
+    (rear, rear_x) = loose[at]
+    pivot_x = rear_x + (front_x - rear_x) * link.pivot.share
+    ends = if link.is_flipped { "{front} {rear}" } else { "{rear} {front}" }
+    beam = "b{i} at {pivot_x},{link.pivot.height} joins {ends}"
+    text.add(
+      if loose.size == 1 {
+        "\nchassis {beam}"
+      } else {
+        "\nbeam {beam} travel {link.travel.degrees}"
+      }
+    )
+    loose[at] = ("b{i}", pivot_x)
+  }
+
+  design_file.parse(text)[0]
+}
+
+// The front bogie hangs from another bogie, and can tip 10 degrees down and 30 up from it.
+pub fn nested_bogies() -> Design {
+  design_file.parse("""
+    design Nested bogies
+      body -120,330 120,330 120,400 -120,400
+      wheel first at -450 radius 50
+      wheel second at -100 radius 50
+      wheel third at 200 radius 50
+      wheel fourth at 400 radius 50
+      beam inner at 300,150 joins third fourth travel 10 30
+      beam outer at 150,250 joins second inner travel 60
+      chassis rocker at 0,350 joins first outer
+    """)[0]
+}
+
+pub type Moves = List<(Across, Up)> where it.size <= 12
