@@ -65,6 +65,14 @@ fn write_results(result: race.Race, out: Path?) {
 }
 
 fn run(options: Options) {
+  claim before race.race(_, _, step) { identical(step, options.step) }
+  claim before terrain.generate(seed, length, rocks) {
+    options.ground is none
+      and seed == (options.seed else 1)
+      and length == (options.length else 8000)
+      and rocks == (options.rocks else 180)
+  }
+
   check_output(options)
   rovers = load(options.designs.path(), options.designs.text(), design_file.parse)
   course = if options.ground is some(file) {

@@ -15,6 +15,16 @@ const yard_ranking = """
 
   """
 
+const bump = "0,0 100,0 150,40 200,0 300,0"
+
+const buggy = """
+  design Buggy
+    body -20,400 20,400 0,450
+    wheel rear at -200 radius 80
+    wheel front at 200 radius 80
+    chassis frame at 0,400 joins rear front
+  """
+
 fn with_tool(scene: fn()) {
   scenarios.run(main, autostart: false, files: [("club", samples.club), ("yard", yard)], scene)
 }
@@ -85,4 +95,22 @@ test "a seed repeats its race, and can't be mixed with a drawn ground" with scen
       expect run_command("club --ground yard {option}").stderr.contains("--ground can't be used")
     }
   })
+}
+
+test "each option reaches the race, and has the default that README.md gives" with scenarios {
+  (options, course, step) = each(
+    ("", terrain.generate(1, 8000, 180), 2.0),
+    ("--seed 4 --length 900 --rocks 70 --step 7", terrain.generate(4, 900, 70), 7.0),
+    ("--ground bump --step 0.5", ground.parse(bump), 0.5),
+  )
+  expected = race.race(design_file.parse(buggy), course, step)
+  with_tool(() => {
+    write_file("buggy", buggy)
+    write_file("bump", bump)
+    expect run_command("buggy {options}".trim())
+      == CommandResult { stdout: picture.draw(expected), stderr: report.ranking(expected) }
+  })
+
+  // The picture depends on the step, so a wrong one can't pass.
+  expect picture.draw(expected) != picture.draw(race.race(design_file.parse(buggy), course, 10.0))
 }
