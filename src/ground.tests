@@ -1,3 +1,7 @@
+import random
+import ./model
+import ./samples { Moves }
+
 const step = "0,0 100,0 100,80 200,80 300,30"
 
 test "a drawn ground keeps its points" {
@@ -38,4 +42,24 @@ test "an edge's clearance finds a spike between its ends" {
   expect ground.clearance(rear, front) == Clearance { at: point(50.0, 25.0), height: -5.0 }
   expect ground.clearance(front, rear) == ground.clearance(rear, front)
   expect ground.clearance(point(60.0, 9.0), point(60.0, 4.0)).height == 4.0
+}
+
+test "on any ground, a wheel's gap and an edge's clearance are what a plain model finds" (
+  moves: Moves,
+  seed: Int,
+) {
+  course = samples.ground_of(moves)
+  var rng = random.new(seed)
+  for _ in 0..30 {
+    (a, b) = (somewhere_near(edit rng, course), somewhere_near(edit rng, course))
+    distance = model.distance_to_ground(course, a).copysign(model.room_under(course, a, a))
+    expect course.wheel_gap(a, 20.0).is_near(distance - 20.0, 1e-6)
+    expect course.clearance(a, b).height.is_near(model.room_under(course, a, b), 1e-6)
+  }
+}
+
+// Half of these are straight above or below one of the ground's corners.
+fn somewhere_near(edit rng: random.Rng, course: Ground) -> Point {
+  aside = if rng.below(2) == 0 { 0.0 } else { 400.0 * rng.float() - 200.0 }
+  course.points[rng.below(course.points.size)].plus(point(aside, 400.0 * rng.float() - 150.0))
 }

@@ -51,6 +51,16 @@ pub fn Pose.bend(self, joint: Joint) -> F64 {
 }
 
 pub fn Pose.keeps_lengths(self, rover: Design) -> Bool {
+  claim if result {
+    every i, beam in rover.beams {
+      every end in beam.ends {
+        @position(end)
+          .distance_to(@pivots[i])
+          .is_near(rover.position(end).distance_to(beam.pivot), 0.000001)
+      }
+    }
+  }
+
   for i, beam in rover.beams {
     for end in beam.ends {
       length = @position(end).distance_to(@pivots[i])
@@ -63,6 +73,10 @@ pub fn Pose.keeps_lengths(self, rover: Design) -> Bool {
 
 // This measures against the ground's own points, and shares nothing with the solver's tracks.
 pub fn Pose.is_grounded(self, rover: Design, course: Ground) -> Bool {
+  claim if result {
+    every i, wheel in rover.wheels { course.wheel_gap(@axles[i], wheel.radius).abs() <= 0.01 }
+  }
+
   for i, wheel in rover.wheels {
     if not (course.wheel_gap(@axles[i], wheel.radius).abs() <= wheel_tolerance) { return false }
   }
