@@ -2,6 +2,10 @@
 import ./geometry { Point, point }
 import ./reading { Mistake }
 
+// How many millimeters a part may press into the ground and still be only touching it. Without
+// this, rounding would stop a belly that slides over a rock exactly as tall as its clearance.
+pub const touch_tolerance = 0.0001
+
 // Two points with the same x make a vertical step. The ground never overhangs.
 pub type Ground { pub readonly points: List<Point> }
   claim @points.size >= 2
@@ -88,6 +92,35 @@ pub fn Ground.clearance(self, one_end: Point, other_end: Point) -> Clearance {
   }
 
   least
+}
+
+// Returns where a straight edge cuts into the ground, if it does more than touch it.
+pub fn Ground.scrape(self, one_end: Point, other_end: Point) -> Point? {
+  claim if result is not none { not (@clearance(one_end, other_end).height >= -0.0001) }
+  claim if result is none {
+    @clearance(one_end, other_end).height >= -0.0001
+      or is_freed_by(point(-0.0001, 0.0001), self, one_end, other_end)
+      or is_freed_by(point(0.0001, 0.0001), self, one_end, other_end)
+  }
+
+  least = @clearance(one_end, other_end)
+  if least.height >= -touch_tolerance { return none }
+
+  // An edge can also touch a wall from the side. A spike with no width isn't a wall, or a thin part
+  // could touch it from behind in one pose and from the front in the next.
+  for away in [-touch_tolerance, touch_tolerance] {
+    nudge = point(away, touch_tolerance)
+    is_wall = @height_at(least.at.x - 3.0 * away) > least.at.y
+    if is_wall and @clearance(one_end.plus(nudge), other_end.plus(nudge)).height >= 0.0 {
+      return none
+    }
+  }
+
+  least.at
+}
+
+spec fn is_freed_by(nudge: Point, course: Ground, one_end: Point, other_end: Point) -> Bool {
+  course.clearance(one_end.plus(nudge), other_end.plus(nudge)).height >= 0.0
 }
 
 pub fn Clearance.or_lower(self, other: Clearance) -> Clearance {

@@ -44,6 +44,19 @@ test "an edge's clearance finds a spike between its ends" {
   expect ground.clearance(point(60.0, 9.0), point(60.0, 4.0)).height == 4.0
 }
 
+test "an edge that touches a rock's top or a wall's face doesn't scrape, and a deeper one does" {
+  block = parse("0,0 50,0 50,30 70,30 70,0 100,0")
+  (from, to, into_rock) = each(
+    (point(0.0, 30.0), point(100.0, 30.0), point(0.0, -1.0)),
+    (point(0.0, 10.0), point(50.0, 10.0), point(1.0, 0.0)),
+    (point(70.0, 10.0), point(70.0, 40.0), point(-1.0, 0.0)),
+  )
+  for (depth, scrapes) in [(0.0, false), (0.00009, false), (0.00011, true)] {
+    shift = into_rock.scaled(depth)
+    expect (block.scrape(from.plus(shift), to.plus(shift)) is not none) == scrapes
+  }
+}
+
 test "on any ground, a wheel's gap and an edge's clearance are what a plain model finds" (
   moves: Moves,
   seed: Int,

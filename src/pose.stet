@@ -95,37 +95,71 @@ pub fn Pose.belly(self, rover: Design, course: Ground) -> Clearance {
   least
 }
 
-fn Pose.arm_clearance(self, rover: Design, course: Ground, beam: Int) -> Clearance {
-  [first, second] = rover.beams[beam].ends
-  course.clearance(@pivots[beam], @position(first))
-    .or_lower(course.clearance(@pivots[beam], @position(second)))
-}
+// A straight part that can hit the ground: an arm of a beam, or with no beam, a side of the body.
+pub data Edge { beam: Int?, from: Point, to: Point }
 
-spec fn is_within_travel(joint: Joint, bend: F64) -> Bool {
-  bend >= -joint.down - 0.0001 and bend <= joint.up + 0.0001
+// The body's edges come first, since a belly's scrape is named before an arm's.
+pub fn Pose.edges(self, rover: Design) -> List<Edge> {
+  corners = rover.body.map(drawn => @on_body(rover, drawn))
+  sides = List.filled_by(corners.size, i => {
+    Edge { beam: none, from: corners[i], to: corners[(i + 1) % corners.size] }
+  })
+
+  arms = List.filled_by(2 * rover.beams.size, i => {
+    Edge { beam: i / 2, from: @pivots[i / 2], to: @position(rover.beams[i / 2].ends[i % 2]) }
+  })
+
+  sides + arms
 }
 
 // What rules out a pose whose wheels are all on the ground.
 pub type Fault = belly_scrape(at: Point) | arm_scrape(beam: Int, at: Point) | joint_limit(Joint)
 
+pub fn Edge.scraped_at(self, at: Point) -> Fault {
+  if @beam is some(beam) { :arm_scrape(beam, at) } else { :belly_scrape(at) }
+}
+
+// The side of the body from one corner to the next, or from the last back to the first.
+spec fn side_scrapes(pose: Pose, rover: Design, course: Ground, corner: Int) -> Bool {
+  next = if corner == rover.body.size - 1 { 0 } else { corner + 1 }
+  course.scrape(pose.on_body(rover, rover.body[corner]), pose.on_body(rover, rover.body[next]))
+    is not none
+}
+
+spec fn arm_scrapes(pose: Pose, rover: Design, course: Ground, beam: Int) -> Bool {
+  course.scrape(pose.pivots[beam], pose.position(rover.beams[beam].ends[0])) is not none
+    or course.scrape(pose.pivots[beam], pose.position(rover.beams[beam].ends[1])) is not none
+}
+
+spec fn is_within_travel(pose: Pose, joint: Joint) -> Bool {
+  bend = (pose.angles[joint.beam] - pose.angles[joint.parent]).to_degrees()
+  bend >= -joint.down - 0.0001 and bend <= joint.up + 0.0001
+}
+
 pub fn Pose.fault(self, rover: Design, course: Ground) -> Fault? {
   claim if result is none {
-    not (@belly(rover, course).height < 0.0)
-      and (every beam in 0..rover.beams.size {
-        not (@arm_clearance(rover, course, beam).height < 0.0)
-      })
-      and (every joint in rover.joints { is_within_travel(joint, @bend(joint)) })
+    (every corner in 0..rover.body.size { not side_scrapes(self, rover, course, corner) })
+      and (every beam in 0..rover.beams.size { not arm_scrapes(self, rover, course, beam) })
+      and (every joint in rover.joints { is_within_travel(self, joint) })
   }
 
-  claim if result is some(:belly_scrape(_)) { @belly(rover, course).height < 0.0 }
-  claim if result is some(:arm_scrape(beam, _)) { @arm_clearance(rover, course, beam).height < 0.0 }
-  claim if result is some(:joint_limit(joint)) { not is_within_travel(joint, @bend(joint)) }
+  claim if result is some(:belly_scrape(_)) {
+    any corner in 0..rover.body.size { side_scrapes(self, rover, course, corner) }
+  }
 
-  belly = @belly(rover, course)
-  if belly.height < 0.0 { return :belly_scrape(belly.at) }
-  for beam in 0..rover.beams.size {
-    arm = @arm_clearance(rover, course, beam)
-    if arm.height < 0.0 { return :arm_scrape(beam, arm.at) }
+  claim if result is some(:arm_scrape(beam, _)) { arm_scrapes(self, rover, course, beam) }
+  claim if result is some(:joint_limit(joint)) { not is_within_travel(self, joint) }
+
+  edges = @edges(rover)
+  for edge in edges {
+    if course.scrape(edge.from, edge.to) is some(at) { return edge.scraped_at(at) }
+  }
+
+  prove every beam in 0..rover.beams.size { not arm_scrapes(self, rover, course, beam) } by {
+    spec (first, second) =
+      (edges[rover.body.size + 2 * beam], edges[rover.body.size + 2 * beam + 1])
+    prove course.scrape(first.from, first.to) is none
+      and course.scrape(second.from, second.to) is none
   }
 
   for joint in rover.joints {

@@ -82,15 +82,16 @@ test "in any pose of any rover, the cause is the first one that a plain model fi
     pose = Pose(rover, origin, rover.beams.map(_ => 1.2 * rng.float() - 0.6))
     belly = model.room_under_body(rover, pose, course)
     arms = List.filled_by(rover.beams.size, i => model.room_under_arms(rover, pose, course, i))
-    scraped = arms.find_where(room => room < 0.0)
-    stopped = rover.joints.first_where(joint => model.travel_left(rover, pose, joint) < 0.0)
+    scrapes_belly = belly < -0.0001
+    scraped = arms.find_where(room => room < -0.0001)
+    stopped = rover.joints.first_where(joint => model.travel_left(rover, pose, joint) < -0.0001)
     expect pose.belly(rover, course).height.is_near(belly, 1e-6)
     match pose.fault(rover, course) {
-      some(:belly_scrape(at)) => expect belly < 0.0 and model.room_under(course, at, at) < 0.0
+      some(:belly_scrape(at)) => expect scrapes_belly and model.room_under(course, at, at) < 0.0
       some(:arm_scrape(beam, at)) =>
-        expect belly >= 0.0 and scraped == beam and model.room_under(course, at, at) < 0.0
-      some(:joint_limit(joint)) => expect belly >= 0.0 and scraped is none and stopped == joint
-      none => expect belly >= 0.0 and scraped is none and stopped is none
+        expect not scrapes_belly and scraped == beam and model.room_under(course, at, at) < 0.0
+      some(:joint_limit(joint)) => expect not scrapes_belly and scraped is none and stopped == joint
+      none => expect not scrapes_belly and scraped is none and stopped is none
     }
   }
 }

@@ -47,7 +47,9 @@ fn enter(rover: Design, course: Ground, step: Step) -> Entry {
     clearance = min(clearance, stance.pose.belly(rover, course).height)
   }
 
-  Entry { rover, score: score(run, course), clearance, run }
+  // A body that only touches the ground can measure as being in it, by a hair or by a wall's
+  // height.
+  Entry { rover, score: score(run, course), clearance: max(clearance, 0.0), run }
 }
 
 fn score(run: Run, course: Ground) -> Score {

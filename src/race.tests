@@ -1,4 +1,5 @@
 import ./design_file
+import ./geometry { point }
 import ./ground
 import ./samples { cart, rocker_bogie }
 
@@ -44,4 +45,20 @@ test "a design's run doesn't depend on who else is in the race" {
   together = race(rovers, course, 5.0).entries
   expect together.size == rovers.size
   for rover in rovers { expect together.has(race([rover], course, 5.0).entries[0]) }
+}
+
+test "a belly that slides over a rock exactly as tall as its clearance isn't stopped" {
+  low = Design { ..cart(), body: [point(-140.0, 40.0), point(140.0, 40.0), point(0.0, 160.0)] }
+  entry = race([low], ground.parse("0,0 70,0 70,40 70,0 900,0"), each(0.7, 2.0, 10.0)).entries[0]
+  expect entry.score.is_finished and entry.clearance.is_near(0.0, 1e-4) and entry.clearance >= 0.0
+}
+
+test "a nose that touches a wall just as the front wheel does isn't stopped" {
+  flush = Design {
+    ..samples.stilts(),
+    body: [point(240.0, 110.0), point(250.0, 100.0), point(230.0, 300.0)],
+  }
+
+  entry = race([flush], ground.parse("0,0 300,0 300,101 900,101"), each(0.7, 2.0, 10.0)).entries[0]
+  expect entry.score.is_finished and entry.clearance >= 0.0
 }
