@@ -42,17 +42,24 @@ pub fn Ground.start(self) -> Point { @points[0] }
 pub fn Ground.finish(self) -> Point { @points[@points.size - 1] }
 pub fn Ground.length(self) -> F64 { @finish().x - @start().x }
 
-// Returns the points from `left` to `right`, both included.
-fn Ground.points_between(self, left: F64, right: F64) -> [Point] {
-  @points[@points.partition_point(p => p.x < left)..@points.partition_point(p => p.x <= right)]
-}
+// Returns the position of the first point that isn't to the left of x.
+fn Ground.first_from(self, x: F64) -> Int { @points.partition_point(p => p.x < x) }
 
 // Returns the height at x. At a vertical step, that's its top.
 pub fn Ground.height_at(self, x: F64) -> F64 {
-  if @points_between(x, x).max_by(p => p.y) is some(top) { return top.y }
-  next = @points.partition_point(p => p.x < x)
-  if next == 0 { return @start().y }
+  next = @first_from(x)
   if next == @points.size { return @finish().y }
+  if @points[next].x == x {
+    var top = @points[next].y
+    for corner in @points[next..] {
+      if corner.x > x { break }
+      top = max(top, corner.y)
+    }
+
+    return top
+  }
+
+  if next == 0 { return @start().y }
   (from, to) = (@points[next - 1], @points[next])
   from.toward(to, (x - from.x) / (to.x - from.x)).y
 }
@@ -64,7 +71,7 @@ pub fn Ground.wheel_gap(self, axle: Point, radius: F64) -> F64 {
   // No ground further to the side than this can be nearer than the ground straight below.
   reach = height.abs()
   var nearest = reach
-  first = max(@points.partition_point(p => p.x < axle.x - reach), 1)
+  first = max(@first_from(axle.x - reach), 1)
   for i in first..@points.size {
     if @points[i - 1].x > axle.x + reach { break }
     nearest = min(nearest, axle.distance_to_segment(@points[i - 1], @points[i]))
@@ -84,8 +91,9 @@ pub fn Ground.clearance(self, one_end: Point, other_end: Point) -> Clearance {
   least = least.or_lower(Clearance { at: right, height: right.y - @height_at(right.x) })
 
   // Both are straight between their corners, so the least room is at a corner of one of them.
-  for corner in @points_between(left.x, right.x) {
-    if left.x < corner.x < right.x {
+  for corner in @points[@first_from(left.x)..] {
+    if corner.x >= right.x { break }
+    if corner.x > left.x {
       above = point(corner.x, left.toward(right, (corner.x - left.x) / (right.x - left.x)).y)
       least = least.or_lower(Clearance { at: above, height: above.y - corner.y })
     }
