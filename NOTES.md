@@ -14,7 +14,8 @@
 ## Rules that must always hold
 1. No arm of a beam stretches or shrinks.
 2. Every wheel touches the ground, within 0.01 mm, on steps too. None floats and none sinks.
-3. A rover stops at its first scrape, joint limit or unsolvable pose, and the true cause is named.
+3. A rover stops at its first scrape, joint limit or unsolvable pose, and the true cause is named. That
+   holds between poses too, whatever the step.
 4. A rover isn't stopped while it has a way on, and isn't called finished until it's across.
 5. Every design faces exactly the same list of ground points, whatever else is in the race.
 6. A design that got further never ranks below one that didn't, and less tilt breaks a tie.

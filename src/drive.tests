@@ -1,3 +1,4 @@
+import ./design { Joint }
 import ./design_file
 import ./geometry { point }
 import ./ground
@@ -97,7 +98,7 @@ test "a coarse step stops where a fine one does, for the same cause" {
     (:blocked(:joint_limit(_), a), :blocked(:joint_limit(_), b))
         | (:blocked(:belly_scrape(_), a), :blocked(:belly_scrape(_), b))
         | (:blocked(:arm_scrape(_, _), a), :blocked(:arm_scrape(_, _), b)) => {
-      expect a.origin().distance_to(b.origin()) < 0.01
+      expect a.pose.origin().distance_to(b.pose.origin()) < 0.01
     }
     else => panic("the endings differ")
   }
@@ -135,4 +136,42 @@ test "a rover gets around a corner at which its fastest wheel changes and revers
     108.00000001000001,-899988.9280848069
     """
   expect drive_over(rover, profile).ending == :finished
+}
+
+test "a keel that clips a rock between two poses is stopped there, whatever the step" {
+  run = drive_over(samples.keel(10.0), "0,0 280,0 300,103 320,0 900,0", each(0.1, 2.0, 7.0, 10.0))
+  :blocked(:belly_scrape(at), _) = run.ending else panic("it should scrape")
+  expect at.distance_to(point(280.0 + 20.0 * 100.0 / 103.0, 100.0)) < 0.01
+}
+
+test "a keel with no width is stopped by a spike with none, unless it only touches" {
+  (height, step) = (each(100.0, 100.001), each(0.3, 2.0, 10.0))
+  run = drive_over(samples.keel(0.0), "0,0 300,0 300,{height} 300,0 900,0", step)
+  if height == 100.0 {
+    expect run.ending == :finished
+  } else {
+    expect run.ending is :blocked(:belly_scrape(at), _)
+      and at.distance_to(point(300.0, 100.0)) < 0.01
+  }
+}
+
+test "a pebble that a wheel could cross in one advance still tips a joint past its travel" {
+  var stiff = rocker_bogie()
+  (travel, step) = (each(0.03, 0.05), each(0.5, 2.0, 10.0))
+  stiff.joints[0] = Joint { ..stiff.joints[0], down: 1.0, up: travel }
+
+  // It tips the bogie by 0.043 degrees, and the rocker by 0.009.
+  run = drive_over(stiff, "0,0 305,0 305,0.15 305,0 900,0", step)
+  expect if travel < 0.034 {
+    run.ending is :blocked(:joint_limit(_), _)
+  } else {
+    run.ending == :finished
+  }
+}
+
+test "a joint that rests at its limit doesn't shorten the advances" {
+  var rover = rocker_bogie()
+  rover.joints[0].down = 0.0
+  run = drive_over(rover, "990000,-990000 1000000,-990000", 10.0)
+  expect run.ending == :finished and run.stances.size < 1100
 }

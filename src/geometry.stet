@@ -35,6 +35,14 @@ pub fn Point.distance_to_segment(self, from: Point, to: Point) -> F64 {
   along.cross(@minus(from)).abs() / along.length()
 }
 
+// Returns the distance between the segments from a to b and from c to d, which mustn't cross.
+pub fn gap_between(a: Point, b: Point, c: Point, d: Point) -> F64 {
+  min(
+    min(a.distance_to_segment(c, d), b.distance_to_segment(c, d)),
+    min(c.distance_to_segment(a, b), d.distance_to_segment(a, b)),
+  )
+}
+
 // Returns the lower left and upper right corners of the box around the points.
 pub fn bounds(points: [Point]) -> (Point, Point) {
   require points.size > 0

@@ -81,6 +81,22 @@ pub fn Ground.wheel_gap(self, axle: Point, radius: F64) -> F64 {
   nearest.copysign(height) - radius
 }
 
+// Returns whether any ground is nearer than `reach` to a straight edge that doesn't cut into it.
+pub fn Ground.is_within(self, reach: F64, a: Point, b: Point) -> Bool {
+  (left, right) = (min(a.x, b.x) - reach, max(a.x, b.x) + reach)
+  bottom = min(a.y, b.y) - reach
+  first = @first_from(left)
+  var from = @points.get(first - 1) else point(left, @start().y)
+  for i in first..=@points.size {
+    to = @points.get(i) else point(right, @finish().y)
+    if max(from.y, to.y) > bottom and geometry.gap_between(a, b, from, to) < reach { return true }
+    if to.x > right { break }
+    from = to
+  }
+
+  false
+}
+
 // A point on the rover, and its height above the ground straight below it.
 pub data Clearance { at: Point, height: F64 }
 

@@ -133,7 +133,7 @@ fn trouble_spot(entry: Entry, pen: F64) -> Html {
   at = match entry.run.ending {
     :finished | :unsolvable => return ""
     :blocked(:belly_scrape(scraped), _) | :blocked(:arm_scrape(_, scraped), _) => scraped
-    :blocked(:joint_limit(joint), ruled_out) => ruled_out.pivots[joint.beam]
+    :blocked(:joint_limit(joint), ruled_out) => ruled_out.pose.pivots[joint.beam]
   }
 
   scenery.upright(at, pen, "<circle class='spot' r='15' stroke-width='2.5'/>")

@@ -33,7 +33,7 @@ pub fn outcome(entry: Entry) -> Text {
     :blocked(:arm_scrape(beam, at), _) =>
       "scrape: arm of {beams[beam].name} at x = {at.x.to_fixed(0)}"
     :blocked(:joint_limit(joint), ruled_out) => {
-      limit = if ruled_out.bend(joint) > 0.0 {
+      limit = if ruled_out.pose.bend(joint) > 0.0 {
         "{joint.up}° nose up"
       } else {
         "{joint.down}° nose down"

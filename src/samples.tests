@@ -153,3 +153,14 @@ pub fn nested_bogies() -> Design {
 }
 
 pub type Moves = List<(Across, Up)> where it.size <= 12
+
+// A cart whose body is only a keel, with its tip 100 mm above the ground.
+pub fn keel(half_width: F64) -> Design {
+  design_file.parse("""
+    design Keel
+      body {-half_width},160 0,100 {half_width},160
+      wheel rear at -200 radius 50
+      wheel front at 200 radius 50
+      chassis frame at 0,300 joins rear front
+    """)[0]
+}

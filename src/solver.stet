@@ -28,6 +28,7 @@ pub data Stance {
   travels: List<F64>,  // how far each axle is along its track
   speeds: List<F64>,   // how fast each was just moving along it, as a share of the fastest
   rolled: F64,         // how far the average wheel has turned since the start, in either direction
+  swerve: F64,         // the furthest that an axle can have left a straight line on its way here
 }
 
 pub fn Stance.mean_travel(self) -> F64 { @travels.sum() / F64(@travels.size) }
@@ -58,7 +59,7 @@ pub fn Solver.start(self, line: Point) -> Stance {
   origin = @rover.beams[@rover.chassis()].pivot.plus(shift)
   pose = Pose(@rover, origin, List.filled(@rover.beams.size, 0.0))
   travels = List.filled_by(@tracks.size, i => @tracks[i].travel_before_start(pose.axles[i].x))
-  Stance { pose, travels, speeds: List.filled(travels.size, 1.0), rolled: 0.0 }
+  Stance { pose, travels, speeds: List.filled(travels.size, 1.0), rolled: 0.0, swerve: 0.0 }
 }
 
 // Returns the stance after one wheel has moved by `distance`, and no other much further. Returns
@@ -118,11 +119,14 @@ fn Solver.moved(self, from: Stance, pose: Pose, travels: [F64], distance: F64) -
   moves = List.filled_by(travels.size, i => travels[i] - from.travels[i])
   longest = (try moves.max_by(move => move.abs())).abs()
   if longest > reach(distance) { return none }
+  var swerve = 0.0
   for i, move in moves {
     (before, after) = (@tracks[i].place(from.travels[i]), @tracks[i].place(travels[i]))
     for heading in [before.heading, after.heading] {
       if before.axle.plus(heading.scaled(move)).distance_to(after.axle) > max_swerve { return none }
     }
+
+    swerve = max(swerve, greatest_bulge(move.abs(), before.axle.distance_to(after.axle)))
   }
 
   Stance {
@@ -130,7 +134,14 @@ fn Solver.moved(self, from: Stance, pose: Pose, travels: [F64], distance: F64) -
     travels: copy travels,
     speeds: moves.map(move => move / longest),
     rolled: from.rolled + moves.sum(move => move.abs()) / F64(moves.size),
+    swerve,
   }
+}
+
+// Returns how far a path of this length can be from the chord between its ends. That notices a
+// pebble which a wheel rolls right over in one advance. A difference of 1e-8 mm is only rounding.
+fn greatest_bulge(length: F64, chord: F64) -> F64 {
+  (max(length - chord - 1e-8, 0.0) * (length + chord)).sqrt() / 2.0
 }
 
 // Returns one step of Newton's method: the changes in travel that bring each beam's ends to the
