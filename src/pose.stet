@@ -1,7 +1,7 @@
 // Where all of a rover's parts are at one moment, and the rules that a pose has to meet.
 import ./design { Design, Joint, Part }
 import ./geometry { Point }
-import ./ground { Clearance, Ground }
+import ./ground { Ground }
 
 pub const wheel_tolerance = 0.01    // mm between a wheel's rim and the ground
 pub const arm_tolerance = 0.000001  // mm, for rounding
@@ -84,15 +84,8 @@ pub fn Pose.is_grounded(self, rover: Design, course: Ground) -> Bool {
   true
 }
 
-// Returns the point of the body's outline with the least room under it.
-pub fn Pose.belly(self, rover: Design, course: Ground) -> Clearance {
-  corners = rover.body.map(drawn => @on_body(rover, drawn))
-  var least = course.clearance(corners[corners.size - 1], corners[0])
-  for i in 1..corners.size {
-    least = least.or_lower(course.clearance(corners[i - 1], corners[i]))
-  }
-
-  least
+pub fn Pose.corners(self, rover: Design) -> List<Point> {
+  rover.body.map(drawn => @on_body(rover, drawn))
 }
 
 // A straight part that can hit the ground: an arm of a beam, or with no beam, a side of the body.
@@ -100,7 +93,7 @@ pub data Edge { beam: Int?, from: Point, to: Point }
 
 // The body's edges come first, since a belly's scrape is named before an arm's.
 pub fn Pose.edges(self, rover: Design) -> List<Edge> {
-  corners = rover.body.map(drawn => @on_body(rover, drawn))
+  corners = @corners(rover)
   sides = List.filled_by(corners.size, i => {
     Edge { beam: none, from: corners[i], to: corners[(i + 1) % corners.size] }
   })

@@ -59,7 +59,6 @@ test "every edge of the body can scrape, wherever its outline begins" {
   rover.body = rover.body[first..] + rover.body[..first]
   pose = Pose(rover, point(0.0, 140.0), [0.0])
   spike = ground.parse("-1,0 0,101 1,0")
-  expect pose.belly(rover, spike) == Clearance { at: point(0.0, 100.0), height: -1.0 }
   expect pose.fault(rover, spike) == :belly_scrape(point(0.0, 100.0))
 }
 
@@ -85,7 +84,6 @@ test "in any pose of any rover, the cause is the first one that a plain model fi
     scrapes_belly = belly < -0.0001
     scraped = arms.find_where(room => room < -0.0001)
     stopped = rover.joints.first_where(joint => model.travel_left(rover, pose, joint) < -0.0001)
-    expect pose.belly(rover, course).height.is_near(belly, 1e-6)
     match pose.fault(rover, course) {
       some(:belly_scrape(at)) => expect scrapes_belly and model.room_under(course, at, at) < 0.0
       some(:arm_scrape(beam, at)) =>

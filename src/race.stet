@@ -42,14 +42,25 @@ pub fn race(rovers: [Design], course: Ground, step: Step) -> Race {
 
 fn enter(rover: Design, course: Ground, step: Step) -> Entry {
   run = drive.drive(rover, course, step)
-  var clearance = F64.infinity()
+  Entry { rover, score: score(run, course), clearance: least_clearance(rover, run, course), run }
+}
+
+fn least_clearance(rover: Design, run: Run, course: Ground) -> F64 {
+  var least = F64.infinity(), before = run.stances[0].pose.corners(rover)
   for stance in run.stances {
-    clearance = min(clearance, stance.pose.belly(rover, course).height)
+    corners = stance.pose.corners(rover)
+    for i, corner in corners {
+      least = min(least, course.clearance(corner, corners[(i + 1) % corners.size]).height)
+
+      // A corner is lowest as it passes over a rock's tip, which is seldom at a pose.
+      least = min(least, course.clearance(before[i], corner).height)
+    }
+
+    before = corners
   }
 
-  // A body that only touches the ground can measure as being in it, by a hair or by a wall's
-  // height.
-  Entry { rover, score: score(run, course), clearance: max(clearance, 0.0), run }
+  // A body that only touches the ground can measure as in it, by a hair or by a wall's height.
+  max(least, 0.0)
 }
 
 fn score(run: Run, course: Ground) -> Score {

@@ -1,7 +1,8 @@
 import ./design_file
 import ./geometry { point }
 import ./ground
-import ./samples { cart, rocker_bogie }
+import ./model
+import ./samples { Moves, Sketch, cart, rocker_bogie }
 
 fn entry_with(name: Str, distance: Size, is_finished: Bool, tilt: Size) -> Entry {
   Entry {
@@ -61,4 +62,34 @@ test "a nose that touches a wall just as the front wheel does isn't stopped" {
 
   entry = race([flush], ground.parse("0,0 300,0 300,101 900,101"), each(0.7, 2.0, 10.0)).entries[0]
   expect entry.score.is_finished and entry.clearance >= 0.0
+}
+
+test "the clearance is the least that there was, between poses too" {
+  course = ground.parse("0,0 280,0 300,97 320,0 900,0")
+  entry = race([samples.keel(10.0)], course, each(0.5, 2.0, 10.0)).entries[0]
+  expect entry.score.is_finished and entry.clearance.is_near(3.0, 1e-4)
+}
+
+test "the clearance is under whichever side is lowest, wherever the outline begins" {
+  var rover = cart()
+  first = each(0..4)
+  rover.body = rover.body[first..] + rover.body[..first]
+  run = Run {
+    stances: [drive.drive(rover, ground.parse("130,0 140,0"), 10.0).stances[0]],
+    ending: :finished,
+  }
+
+  expect least_clearance(rover, run, ground.parse("-131,0 -130,70 -129,0")) == 30.0
+}
+
+test "in any run, the clearance is no more than a plain model finds at any pose" (
+  sketch: Sketch,
+  moves: Moves,
+) {
+  set_time_limit(120s)
+  (rover, course) = (samples.design_of(sketch), samples.ground_of(moves))
+  entry = race([rover], course, 10.0).entries[0]
+  for stance in entry.run.stances {
+    expect entry.clearance <= max(model.room_under_body(rover, stance.pose, course), 0.0) + 1e-6
+  }
 }
