@@ -11,14 +11,22 @@ pub type Step = F64 where 0.1 <= it <= 10.0, "has to be between 0.1 and 10"
 const resolution = 0.001  // mm of advance, within which a stop is located
 
 // A blocked run keeps the stance that was ruled out, which comes just after its last one.
-pub type Ending = finished | blocked(fault: Fault, ruled_out: Stance) | unsolvable
+pub type Ending = finished | blocked(fault: Fault, ruled_out: Stance) | unsolvable(Impasse)
+
+// The evidence that there's no way on from a run's last stance: an advance so short that the solver
+// should have managed it, or else the way that it did find, which gains no ground.
+pub type Impasse = dead_end(advance: F64) | retreat(stances: List<Stance>)
 
 pub data Run { stances: List<Stance>, ending: Ending }
 
 pub fn Run.last(self) -> Stance { @stances[@stances.size - 1] }
 
 pub fn drive(rover: Design, course: Ground, step: Step) -> Run {
+  // A run begins at the start, and leaves out none of the solver's advances.
   claim result.stances.size > 0
+    and identical(result.stances[0], Solver(rover, course).start(course.start()))
+  claim is_path(result.stances, Solver(rover, course), step)
+
   claim every stance in result.stances { is_allowed(stance.pose, rover, course) }
 
   claim every i in 1..result.stances.size {
@@ -37,6 +45,20 @@ pub fn drive(rover: Design, course: Ground, step: Step) -> Run {
   // The rover is driven right up to it.
   claim if result.ending is :blocked(_, ruled_out) { result.last().distance_to(ruled_out) < 0.001 }
 
+  // A rover is only called unsolvable if the solver can't move it by even 0.001 mm, or if the way
+  // on rolls its wheels more than a diameter and never gains any ground.
+  claim if result.ending is :unsolvable(:dead_end(tried)) {
+    0.0 < tried < 0.001 and Solver(rover, course).advance(result.last(), tried) is none
+  }
+
+  claim if result.ending is :unsolvable(:retreat(way)) {
+    way.size > 0
+      and identical(way[0], result.last())
+      and is_path(way, Solver(rover, course), step)
+      and (every stance in way { not (stance.mean_travel() > way[0].mean_travel()) })
+      and way[way.size - 1].rolled - way[0].rolled > mean_diameter(rover)
+  }
+
   // No wheel is left short of the finish line by a rover that's said to have finished.
   claim if result.ending is :finished {
     every axle in result.last().pose.axles { axle.x >= course.finish().x }
@@ -54,6 +76,12 @@ pub fn drive(rover: Design, course: Ground, step: Step) -> Run {
     invariant 0 <= furthest < stances.size
     invariant every stance in stances { is_allowed(stance.pose, rover, course) }
     invariant every i in 1..stances.size { is_swept(stances[i - 1], stances[i], rover, course) }
+    invariant identical(stances[0], start) and is_path(stances, solver, step)
+    invariant advance <= step
+    invariant every i in furthest..stances.size - 1 {
+      not (stances[i].mean_travel() > stances[furthest].mean_travel())
+    }
+
     invariant if ahead is some(seen) { shows(seen.stance.pose, seen.fault, rover, course) }
 
     here = stances[stances.size - 1]
@@ -61,8 +89,9 @@ pub fn drive(rover: Design, course: Ground, step: Step) -> Run {
 
     if here.mean_travel() > stances[furthest].mean_travel() { furthest = stances.size - 1 }
     if here.rolled - stances[furthest].rolled > max_shuffle(rover) {
+      way = copy stances[furthest..]
       stances.truncate(furthest + 1)
-      return Run { stances, ending: :unsolvable }
+      return Run { stances, ending: :unsolvable(:retreat(way)) }
     }
 
     // Once a fault has been seen, only close in on it. A longer advance might skip over it.
@@ -72,12 +101,16 @@ pub fn drive(rover: Design, course: Ground, step: Step) -> Run {
         return Run { stances, ending: :blocked(obstacle.fault, obstacle.stance) }
       }
 
-      advance = min(advance, room / (max_overrun + 1.0))
+      closing = room / (max_overrun + 1.0)
+      if closing < advance { advance = closing }
     }
 
     next = solver.advance(here, advance) else {
-      if advance < resolution { return Run { stances, ending: :unsolvable } }
-      advance /= 2.0
+      if advance < resolution {
+        return Run { stances, ending: :unsolvable(:dead_end(advance)) }
+      }
+
+      advance = halved(advance)
       continue
     }
 
@@ -89,14 +122,27 @@ pub fn drive(rover: Design, course: Ground, step: Step) -> Run {
     // Both poses are clear, but the way between them may not be. Shorter advances will tell.
     passage = sweep.passage(rover, course, here.pose, next.pose, next.swerve)
     if passage is not :clear and not (here.distance_to(next) < resolution) {
-      advance /= 2.0
+      advance = halved(advance)
       continue
     }
 
     if passage is :scrapes(fault) { return Run { stances, ending: :blocked(fault, next) } }
+    prove follows(here, next, solver, step)
     stances.push(next)
     advance = min(advance * 2.0, step)
   }
+}
+
+spec fn mean_diameter(rover: Design) -> F64 {
+  2.0 * rover.wheels.sum(wheel => wheel.radius) / F64(rover.wheels.size)
+}
+
+spec fn is_path(stances: [Stance], solver: Solver, step: F64) -> Bool {
+  every i in 1..stances.size { follows(stances[i - 1], stances[i], solver, step) }
+}
+
+spec fn follows(from: Stance, to: Stance, solver: Solver, step: F64) -> Bool {
+  0.0 < to.stride <= step and solver.advance(from, to.stride) is some(next) and identical(next, to)
 }
 
 spec fn is_allowed(pose: Pose, rover: Design, course: Ground) -> Bool {
@@ -124,7 +170,16 @@ spec fn shows(pose: Pose, fault: Fault, rover: Design, course: Ground) -> Bool {
 // A wheel that climbs a wall can drag the others backward. This is how far they may roll without
 // gaining any ground, before that counts as retreating and not as a way on.
 fn max_shuffle(rover: Design) -> F64 {
+  claim identical(result, mean_diameter(rover))
+
   2.0 * rover.wheels.sum(wheel => wheel.radius) / F64(rover.wheels.size)
+}
+
+fn halved(advance: F64) -> F64 {
+  require 0.0 < advance <= 10.0
+  claim result <= advance
+
+  advance / 2.0
 }
 
 type Obstacle { fault: Fault, stance: Stance }

@@ -47,7 +47,7 @@ test "a rover jams when its rear wheel meets a wall as its front one drops down 
   // The rear axle is held at x = -50 and the front at x = 345, so they can only rise or fall
   // together.
   run = drive_over(stilts(), "0,0 0,170 295,170 295,-300 900,-300")
-  expect run.ending == :unsolvable
+  expect run.ending is :unsolvable(:retreat(_))
   expect run.last().pose.axles[0].x.is_near(-50.0, 0.01)
 }
 

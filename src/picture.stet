@@ -131,7 +131,7 @@ fn followed(entry: Entry, stage: Stage, world: Html) -> Html {
 // Rings the place that scraped, or the joint that ran out of travel.
 fn trouble_spot(entry: Entry, pen: F64) -> Html {
   at = match entry.run.ending {
-    :finished | :unsolvable => return ""
+    :finished | :unsolvable(_) => return ""
     :blocked(:belly_scrape(scraped), _) | :blocked(:arm_scrape(_, scraped), _) => scraped
     :blocked(:joint_limit(joint), ruled_out) => ruled_out.pose.pivots[joint.beam]
   }

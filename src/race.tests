@@ -7,7 +7,7 @@ import ./samples { Moves, Sketch, cart, rocker_bogie }
 fn entry_with(name: Str, distance: Size, is_finished: Bool, tilt: Size) -> Entry {
   Entry {
     rover: Design { ..cart(), name },
-    run: Run { stances: [], ending: :unsolvable },
+    run: Run { stances: [], ending: :unsolvable(:dead_end(0.0)) },
     score: Score { distance, is_finished, tilt },
     clearance: 0.0,
   }

@@ -28,7 +28,7 @@ pub fn outcome(entry: Entry) -> Text {
   beams = entry.rover.beams
   match entry.run.ending {
     :finished => "finished"
-    :unsolvable => "unsolvable pose: can't go forward with every wheel down"
+    :unsolvable(_) => "unsolvable pose: can't go forward with every wheel down"
     :blocked(:belly_scrape(at), _) => "scrape: belly at x = {at.x.to_fixed(0)}"
     :blocked(:arm_scrape(beam, at), _) =>
       "scrape: arm of {beams[beam].name} at x = {at.x.to_fixed(0)}"

@@ -28,6 +28,7 @@ pub data Stance {
   travels: List<F64>,  // how far each axle is along its track
   speeds: List<F64>,   // how fast each was just moving along it, as a share of the fastest
   rolled: F64,         // how far the average wheel has turned since the start, in either direction
+  stride: F64,         // how far the leader moved on its way here
   swerve: F64,         // the furthest that an axle can have left a straight line on its way here
 }
 
@@ -59,20 +60,30 @@ pub fn Solver.start(self, line: Point) -> Stance {
   origin = @rover.beams[@rover.chassis()].pivot.plus(shift)
   pose = Pose(@rover, origin, List.filled(@rover.beams.size, 0.0))
   travels = List.filled_by(@tracks.size, i => @tracks[i].travel_before_start(pose.axles[i].x))
-  Stance { pose, travels, speeds: List.filled(travels.size, 1.0), rolled: 0.0, swerve: 0.0 }
+  Stance {
+    pose,
+    travels,
+    speeds: List.filled(travels.size, 1.0),
+    rolled: 0.0,
+    stride: 0.0,
+    swerve: 0.0,
+  }
 }
 
 // Returns the stance after one wheel has moved by `distance`, and no other much further. Returns
 // none if the path turns too sharply for so long an advance, or if it ends here.
 pub fn Solver.advance(self, from: Stance, distance: F64) -> Stance? {
+  require distance > 0.0
+  claim if result is some(next) { identical(next.stride, distance) }
+
   fastest = try from.speeds.find_max_by(speed => speed.abs())
-  if @lead_with(from, fastest, from.speeds[fastest].sign() * distance) is some(next) { return next }
+  if @lead_with(from, fastest, from.speeds[fastest].sign(), distance) is some(next) { return next }
 
   // Only a short advance gets around a sharp corner, so a long one isn't worth more tries.
   if distance > max_swerve { return none }
-  for change in [distance, -distance] {
+  for direction in [1.0, -1.0] {
     for leader in 0..@tracks.size {
-      if @lead_with(from, leader, change) is some(next) { return next }
+      if @lead_with(from, leader, direction, distance) is some(next) { return next }
     }
   }
 
@@ -81,10 +92,10 @@ pub fn Solver.advance(self, from: Stance, distance: F64) -> Stance? {
 
 // Moves the leader, guesses that the others carry on as they were, and corrects them by Newton's
 // method.
-fn Solver.lead_with(self, from: Stance, leader: Int, change: F64) -> Stance? {
+fn Solver.lead_with(self, from: Stance, leader: Int, direction: F64, distance: F64) -> Stance? {
   n = @tracks.size
-  var travels = List.filled_by(n, i => from.travels[i] + from.speeds[i] * change.abs())
-  travels[leader] = from.travels[leader] + change
+  var travels = List.filled_by(n, i => from.travels[i] + from.speeds[i] * distance)
+  travels[leader] = from.travels[leader] + direction * distance
   for iteration in 0..max_iterations {
     places = List.filled_by(n, i => @tracks[i].place(travels[i]))
     pose = Frame(@rover, places.map(place => place.axle)).rigid_pose(@rover, from.pose)
@@ -92,14 +103,14 @@ fn Solver.lead_with(self, from: Stance, leader: Int, change: F64) -> Stance? {
 
     // Carrying straight on can't be the way back. It has to be allowed without the determinant,
     // which is zero while two wheels climb two walls side by side.
-    if is_solved and iteration == 0 and from.speeds[leader] * change > 0.0 {
-      return @moved(from, pose, travels, change.abs())
+    if is_solved and iteration == 0 and from.speeds[leader] * direction > 0.0 {
+      return @moved(from, pose, travels, distance)
     }
 
     solution = try correction(@rover, places, leader)
     if is_solved {
-      if solution.determinant_sign * change.sign() != @onward { return none }
-      return @moved(from, pose, travels, change.abs())
+      if solution.determinant_sign * direction != @onward { return none }
+      return @moved(from, pose, travels, distance)
     }
 
     for i, amount in solution.values { travels[i] += amount }
@@ -134,6 +145,7 @@ fn Solver.moved(self, from: Stance, pose: Pose, travels: [F64], distance: F64) -
     travels: copy travels,
     speeds: moves.map(move => move / longest),
     rolled: from.rolled + moves.sum(move => move.abs()) / F64(moves.size),
+    stride: distance,
     swerve,
   }
 }
