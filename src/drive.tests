@@ -3,8 +3,9 @@ import ./design_file
 import ./geometry { point }
 import ./ground
 import ./model
-import ./samples { Across, Moves, Up, cart, rocker_bogie, stilts }
+import ./samples { Across, Moves, Sketch, Up, cart, rocker_bogie, stilts }
 import ./terrain
+import ./way_on
 
 fn drive_over(rover: Design, profile: Str, step: Step = 2.0) -> Run {
   drive(rover, ground.parse(profile), step)
@@ -174,4 +175,52 @@ test "a joint that rests at its limit doesn't shorten the advances" {
   rover.joints[0].down = 0.0
   run = drive_over(rover, "990000,-990000 1000000,-990000", 10.0)
   expect run.ending == :finished and run.stances.size < 1100
+}
+
+// Returns whether a search of the grid agrees with how the run ended. Both measure a retreat only
+// at their own poses, so either answer will do within 5 mm of the allowance.
+fn search_agrees(run: Run, rover: Design, course: Ground, grain: F64) -> Bool {
+  diameter = rover.wheels.sum(wheel => 2.0 * wheel.radius) / F64(rover.wheels.size)
+  match run.ending {
+    :finished => way_on.longest_retreat(rover, course, grain) < diameter + 5.0
+    :unsolvable(_) => way_on.longest_retreat(rover, course, grain) > diameter - 5.0
+    :blocked(_, _) => true
+  }
+}
+
+test "a rover is unsolvable just when another search finds no way on" (sketch: Sketch, seed: u16) {
+  set_time_limit(120s)
+  var rover = samples.design_of(Sketch { ..sketch, hull: :high })
+  for edit joint in rover.joints { (joint.down, joint.up) = (180.0, 180.0) }
+  course = terrain.generate(Int(seed), 1500, 250)
+  run = drive(rover, course, 2.0)
+
+  // Where two paths nearly cross, a coarse grid can take the wrong one.
+  expect search_agrees(run, rover, course, 1.0) or search_agrees(run, rover, course, 0.05)
+}
+
+test "the other search finds a jam too" {
+  course = ground.parse("0,0 0,170 295,170 295,-300 900,-300")
+  expect way_on.longest_retreat(stilts(), course, 1.0) > 100.0
+  expect way_on.longest_retreat(stilts(), ground.parse("0,0 900,100"), 1.0) < 1e-9
+}
+
+// A path of poses can turn back, but it can't just end. So a dead end is the solver's failure.
+test "the solver finds a next pose on any ground, and a named cause is really there" (
+  sketch: Sketch,
+  moves: Moves,
+) {
+  set_time_limit(120s)
+  (rover, course) = (samples.design_of(sketch), samples.ground_of(moves))
+  run = drive(rover, course, 10.0)
+  expect run.ending is not :unsolvable(:dead_end(_))
+  match run.ending {
+    :blocked(:belly_scrape(at), end) | :blocked(:arm_scrape(_, at), end) => {
+      expect model.distance_to_ground(course, at) < 0.02
+      expect end.pose.edges(rover).any(edge => at.distance_to_segment(edge.from, edge.to) < 0.02)
+    }
+    :blocked(:joint_limit(joint), end) =>
+      expect -0.01 < model.travel_left(rover, end.pose, joint) < 0.0
+    :finished | :unsolvable(_) => {}
+  }
 }
