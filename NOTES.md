@@ -26,10 +26,11 @@
   last axle passes the last point. Distance is never below 0 or above the course's length.
 - Places go by distance in whole millimeters and tilt in tenths of a degree, as they're shown. Equal
   scores share a place, and stay in the file's order.
-- A stop is located to within 0.001 mm of advance. If several causes come at once, the belly is named
+- A stop or a finish is located to within 0.001 mm of advance. If several causes come at once, the belly is named
   first, then an arm, then a joint.
 - Touching the ground or a wall's face, or resting at a joint's limit, isn't a stop. To allow for
-  rounding, that means within 0.0001 mm or 0.0001 degrees. A body that touches has 0 mm of clearance.
+  rounding, that means within 0.0001 mm or 0.0001 degrees. A body that touches or scrapes has 0 mm
+  of clearance.
 - A rover that would have to back up too far is shown stopped where it had gained the most ground.
 - Clearance is measured straight down. Only the ground can be hit: a rover's own parts pass each other.
 - A wheel bridges a trench that's exactly as wide as it is, and drops into a wider one.

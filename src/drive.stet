@@ -121,7 +121,10 @@ pub fn drive(rover: Design, course: Ground, step: Step) -> Run {
 
     // Both poses are clear, but the way between them may not be. Shorter advances will tell.
     passage = sweep.passage(rover, course, here.pose, next.pose, next.swerve)
-    if passage is not :clear and not (here.distance_to(next) < resolution) {
+
+    // The finish is located as closely as a stop, so that no tilt beyond it counts.
+    needs_care = passage is not :clear or is_across(next.pose, course)
+    if needs_care and not (here.distance_to(next) < resolution) {
       advance = halved(advance)
       continue
     }

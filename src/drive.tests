@@ -14,7 +14,7 @@ fn drive_over(rover: Design, profile: Str, step: Step = 2.0) -> Run {
 test "a rover finishes when its last wheel is across" {
   run = drive_over(rocker_bogie(), "0,0 1000,0")
   expect run.ending == :finished
-  expect 1000.0 <= run.last().pose.axles[0].x < 1002.001
+  expect 1000.0 <= run.last().pose.axles[0].x < 1000.001
 }
 
 test "a bogie stops where it runs out of travel, going up or down" {

@@ -46,6 +46,9 @@ fn enter(rover: Design, course: Ground, step: Step) -> Entry {
 }
 
 fn least_clearance(rover: Design, run: Run, course: Ground) -> F64 {
+  // A belly that runs into a wall had room straight below it until then.
+  if run.ending is :blocked(:belly_scrape(_), _) { return 0.0 }
+
   var least = F64.infinity(), before = run.stances[0].pose.corners(rover)
   for stance in run.stances {
     corners = stance.pose.corners(rover)

@@ -93,3 +93,16 @@ test "in any run, the clearance is no more than a plain model finds at any pose"
     expect entry.clearance <= max(model.room_under_body(rover, stance.pose, course), 0.0) + 1e-6
   }
 }
+
+test "tilt beyond the finish doesn't count, whatever the step" {
+  // At the line, the front axle is down the cliff and 50 mm out: acos(50 / 400) is 82.8 degrees.
+  cliff = ground.parse("0,0 100,0 100,-2000")
+  expect race([samples.stilts()], cliff, each(0.5, 2.0, 7.0, 10.0)).entries[0].score
+    == Score { distance: 100, is_finished: true, tilt: 828 }
+}
+
+test "a belly that runs into a wall has no clearance, whatever the step" {
+  low = Design { ..cart(), body: [point(-140.0, 40.0), point(260.0, 40.0), point(0.0, 160.0)] }
+  entry = race([low], ground.parse("0,0 70,0 70,90 900,90"), each(0.7, 2.0, 10.0)).entries[0]
+  expect entry.run.ending is :blocked(:belly_scrape(_), _) and entry.clearance == 0.0
+}
