@@ -224,3 +224,35 @@ test "the solver finds a next pose on any ground, and a named cause is really th
     :finished | :unsolvable(_) => {}
   }
 }
+
+test "a rover gets around a corner at which its wheels overrun the leader" {
+  rover = design_file.parse("""
+    design Crane
+      body 298.5,240 448.5,180 598.5,180
+      wheel first at 0 radius 20
+      wheel second at 270 radius 40
+      wheel third at 450 radius 20
+      wheel fourth at 510 radius 20
+      beam inner at 135,370 joins first second travel 45
+      beam outer at 387,260 joins inner third travel 20 35
+      chassis rocker at 448.5,400 joins fourth outer
+    """)[0]
+  profile = "0,0 10,0 290,20 290,40 330,40 330,50 330,10 330,20 610,30 610,10"
+  expect drive_over(rover, profile, each(0.5, 2.0, 10.0)).ending == :finished
+}
+
+test "a pose that's right in a corner, and facing the way back, isn't a dead end" {
+  rover = design_file.parse("""
+    design Stork
+      body 134.6,290 284.6,230 434.6,230
+      wheel first at 0 radius 60
+      wheel second at 150 radius 10
+      wheel third at 220 radius 60
+      wheel fourth at 330 radius 60
+      beam inner at 206,370 joins third second travel 0 90
+      beam outer at 103,270 joins first inner travel 20 35
+      chassis rocker at 284.6,170 joins fourth outer
+    """)[0]
+  run = drive_over(rover, "0,0 10,0 10,10 10,50 150,50 180,50 300,-10 590,-20")
+  expect run.ending is :unsolvable(:retreat(_))
+}

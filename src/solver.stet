@@ -77,24 +77,37 @@ pub fn Solver.advance(self, from: Stance, distance: F64) -> Stance? {
   claim if result is some(next) { identical(next.stride, distance) }
 
   fastest = try from.speeds.find_max_by(speed => speed.abs())
-  if @lead_with(from, fastest, from.speeds[fastest].sign(), distance) is some(next) { return next }
+  if @lead_with(from, fastest, from.speeds[fastest].sign(), distance, 1.0) is some(next) {
+    return next
+  }
 
   // Only a short advance gets around a sharp corner, so a long one isn't worth more tries.
   if distance > max_swerve { return none }
-  for direction in [1.0, -1.0] {
-    for leader in 0..@tracks.size {
-      if @lead_with(from, leader, direction, distance) is some(next) { return next }
+
+  // A guess on the wrong side of the corner can lead only to the way back, so both sides are tried.
+  for carry in [1.0, -1.0] {
+    for direction in [1.0, -1.0] {
+      for leader in 0..@tracks.size {
+        if @lead_with(from, leader, direction, distance, carry) is some(next) { return next }
+      }
     }
   }
 
   none
 }
 
-// Moves the leader, guesses that the others carry on as they were, and corrects them by Newton's
-// method.
-fn Solver.lead_with(self, from: Stance, leader: Int, direction: F64, distance: F64) -> Stance? {
+// Moves the leader, guesses that the others carry on as they were, or turn back if `carry` is -1,
+// and corrects them by Newton's method.
+fn Solver.lead_with(
+  self,
+  from: Stance,
+  leader: Int,
+  direction: F64,
+  distance: F64,
+  carry: F64,
+) -> Stance? {
   n = @tracks.size
-  var travels = List.filled_by(n, i => from.travels[i] + from.speeds[i] * distance)
+  var travels = List.filled_by(n, i => from.travels[i] + carry * from.speeds[i] * distance)
   travels[leader] = from.travels[leader] + direction * distance
   for iteration in 0..max_iterations {
     places = List.filled_by(n, i => @tracks[i].place(travels[i]))
@@ -103,7 +116,7 @@ fn Solver.lead_with(self, from: Stance, leader: Int, direction: F64, distance: F
 
     // Carrying straight on can't be the way back. It has to be allowed without the determinant,
     // which is zero while two wheels climb two walls side by side.
-    if is_solved and iteration == 0 and from.speeds[leader] * direction > 0.0 {
+    if is_solved and iteration == 0 and carry > 0.0 and from.speeds[leader] * direction > 0.0 {
       return @moved(from, pose, travels, distance)
     }
 
