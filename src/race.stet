@@ -31,6 +31,8 @@ pub fn race(rovers: [Design], course: Ground, step: Step) -> Race {
     identical(entry.run, drive.drive(entry.rover, course, step))
   }
 
+  claim every entry in result.entries { entry.score == score(entry.run, course) }
+
   claim every i in 0..result.entries.size {
     every j in i + 1..result.entries.size {
       not beats(result.entries[j].score, result.entries[i].score)
@@ -67,17 +69,45 @@ fn least_clearance(rover: Design, run: Run, course: Ground) -> F64 {
 }
 
 fn score(run: Run, course: Ground) -> Score {
-  var furthest = course.start().x, tilt = 0.0
-  for stance in run.stances {
-    for axle in stance.pose.axles { furthest = max(furthest, axle.x) }
-    tilt = max(tilt, stance.pose.tilt().abs())
-  }
+  claim result.is_finished == (run.ending is :finished)
 
   Score {
-    distance: rounded(min(furthest, course.finish().x) - course.start().x),
+    distance: rounded(min(furthest_x(run, course.start().x), course.finish().x) - course.start().x),
     is_finished: run.ending is :finished,
-    tilt: rounded(tilt.to_degrees() * 10.0),
+    tilt: rounded(greatest_tilt(run).to_degrees() * 10.0),
   }
+}
+
+fn furthest_x(run: Run, start: F64) -> F64 {
+  claim not (result < start)
+  claim every stance in run.stances {
+    every axle in stance.pose.axles { not (axle.x > result) }
+  }
+
+  claim identical(result, start) or any stance in run.stances {
+    any axle in stance.pose.axles { axle.x == result }
+  }
+
+  var furthest = start
+  for stance in run.stances {
+    for axle in stance.pose.axles {
+      if axle.x > furthest { furthest = axle.x }
+    }
+  }
+
+  furthest
+}
+
+fn greatest_tilt(run: Run) -> F64 {
+  claim every stance in run.stances { not (stance.pose.tilt().abs() > result) }
+  claim result == 0.0 or any stance in run.stances { stance.pose.tilt().abs() == result }
+
+  var greatest = 0.0
+  for stance in run.stances {
+    if stance.pose.tilt().abs() > greatest { greatest = stance.pose.tilt().abs() }
+  }
+
+  greatest
 }
 
 fn rounded(amount: F64) -> Size {

@@ -106,3 +106,11 @@ test "a belly that runs into a wall has no clearance, whatever the step" {
   entry = race([low], ground.parse("0,0 70,0 70,90 900,90"), each(0.7, 2.0, 10.0)).entries[0]
   expect entry.run.ending is :blocked(:belly_scrape(_), _) and entry.clearance == 0.0
 }
+
+test "a rover that slips back before it stops scores the furthest that it got" {
+  // It jams with its front axle at x = 345, and this puts it back at the start after that.
+  course = ground.parse("0,0 0,170 295,170 295,-300 900,-300")
+  var run = drive.drive(samples.stilts(), course, 2.0)
+  run.stances.push(run.stances[0])
+  expect score(run, course).distance == 345
+}
