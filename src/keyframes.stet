@@ -4,7 +4,7 @@ import ./design { Design }
 import ./pose { Pose }
 import ./solver { Stance }
 
-// How many millimeters a blended axle or corner of the body may be from the solved one.
+// How many millimeters a blended axle, pivot or corner of the body may be from the solved one.
 const max_stray = 0.25
 
 // The first and last stances are always kept.
@@ -56,5 +56,6 @@ fn blend(rover: Design, from: Pose, to: Pose, share: F64) -> Pose {
 
 fn is_close(rover: Design, a: Pose, b: Pose) -> Bool {
   (every i, axle in a.axles { axle.distance_to(b.axles[i]) <= max_stray })
+    and (every i, pivot in a.pivots { pivot.distance_to(b.pivots[i]) <= max_stray })
     and rover.body.all(p => a.on_body(rover, p).distance_to(b.on_body(rover, p)) <= max_stray)
 }

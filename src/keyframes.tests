@@ -1,4 +1,5 @@
 import ./drive
+import ./geometry { point }
 import ./ground
 import ./samples { cart }
 
@@ -18,4 +19,13 @@ test "over a step, few stances are kept, and wheels stay down halfway between th
       expect course.wheel_gap(axle, 50.0).abs() < 0.3
     }
   }
+}
+
+test "a tall pivot that strays counts, even if the wheels and the body don't" {
+  var rover = samples.stilts()
+  rover.body = [point(-9.0, 60.0), point(9.0, 60.0), point(0.0, 70.0)]
+  level = Pose(rover, point(0.0, 900.0), [0.0])
+  tipped = Pose(rover, point(0.0, 50.0).plus(point(0.0, 850.0).turned(0.001)), [0.001])
+  expect tipped.axles[1].distance_to(level.axles[1]) < max_stray
+  expect not is_close(rover, level, tipped)
 }

@@ -1,6 +1,8 @@
 import ./design_file
 import ./ground
-import ./samples { cart }
+import ./model
+import ./samples { Moves, Sketch, cart }
+import ./viewer { find_all }
 
 test "every lane shows the one ground, whose points aren't rounded" {
   course = ground.parse("0,0 200.123456,0 200.123456,110 900,110")
@@ -33,4 +35,46 @@ test "a long name is shortened to fit its panel" {
   rover = Design { ..cart(), name: "Cart with a much longer name" }
   expect draw(race.race([rover], ground.parse("0,0 9,0"), 2.0))
     .contains("1. Cart with a much longe…<")
+}
+
+fn are_near(drawn: [Point], solved: [Point]) -> Bool {
+  drawn.size == solved.size
+    and solved.all(p => drawn.any(q => p.distance_to(q) < 0.3))
+    and drawn.all(p => solved.any(q => p.distance_to(q) < 0.3))
+}
+
+test "each lane shows its own rover's wheels, arms and body where they were solved" (
+  sketch: Sketch,
+  moves: Moves,
+) {
+  set_time_limit(120s)
+  result =
+    race.race([samples.design_of(sketch), samples.nested_bogies()], samples.ground_of(moves), 10.0)
+  length = Stage(result.entries).timeline.length
+
+  // What follows the ground in a lane is in the ground's own coordinates.
+  svg = draw(result)
+  lanes = svg.split_text("<use href='#ground'/>").list()[1..]
+  for i, entry in result.entries {
+    (rover, stances) = (entry.rover, entry.run.stances)
+    for at in reverse 0..stances.size by stances.size / 8 + 1 {
+      (now, time) = (stances[at].pose, stances[at].rolled / length)
+      var arms = copy now.pivots
+      for beam in rover.beams { arms.extend(beam.ends.map(end => now.position(end))) }
+      expect are_near(find_all(lanes[i], "use href='#wheel'", time), now.axles)
+      expect are_near(find_all(lanes[i], "polyline class='arm'", time), arms)
+      expect are_near(
+        find_all(lanes[i], "polygon class='body'", time),
+        model.body_corners(rover, now),
+      )
+    }
+
+    // It stays where it ended until the race starts again.
+    expect are_near(find_all(lanes[i], "use href='#wheel'", 0.999), entry.run.last().pose.axles)
+    expect are_near(find_all(lanes[i], "circle class='spot'", 0.999), match entry.run.ending {
+      :blocked(:belly_scrape(at), _) | :blocked(:arm_scrape(_, at), _) => [at]
+      :blocked(:joint_limit(joint), _) => [entry.run.last().pose.pivots[joint.beam]]
+      :finished | :unsolvable(_) => []
+    })
+  }
 }
