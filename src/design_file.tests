@@ -1,3 +1,5 @@
+import ./samples
+
 const trike = """
   design Big trike
     body -100,150 100,150 0,200
@@ -71,3 +73,10 @@ test "a file needs designs, each with its own name and one body" {
 }
 
 expect parse(trike.replace("Big trike", "Big, red trike # mark 2"))[0].name == "Big, red trike"
+
+test "a beam's joint is with the beam that it hangs from, however deep" {
+  expect samples.nested_bogies().joints == [
+    Joint { beam: 0, parent: 1, down: 10.0, up: 30.0 },
+    Joint { beam: 1, parent: 2, down: 60.0, up: 60.0 },
+  ]
+}
