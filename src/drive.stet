@@ -10,6 +10,10 @@ pub type Step = F64 where 0.1 <= it <= 10.0, "has to be between 0.1 and 10"
 
 const resolution = 0.001  // mm of advance, within which a stop is located
 
+// An advance of fewer millimeters than this is taken to be straight. A rover may stay beside a
+// limit for a long way, and at much shorter advances it would crawl, and lose its way in rounding.
+const near_enough = 0.02
+
 // A blocked run keeps the stance that was ruled out, which comes just after its last one.
 pub type Ending = finished | blocked(fault: Fault, ruled_out: Stance) | unsolvable(Impasse)
 
@@ -123,8 +127,10 @@ pub fn drive(rover: Design, course: Ground, step: Step) -> Run {
     passage = sweep.passage(rover, course, here.pose, next.pose, next.swerve)
 
     // The finish is located as closely as a stop, so that no tilt beyond it counts.
-    needs_care = passage is not :clear or is_across(next.pose, course)
-    if needs_care and not (here.distance_to(next) < resolution) {
+    is_last = passage is :scrapes(_) or is_across(next.pose, course)
+    length = here.distance_to(next)
+    if (is_last and not (length < resolution))
+        or (passage is :too_close and not (length < near_enough)) {
       advance = halved(advance)
       continue
     }
@@ -154,11 +160,11 @@ spec fn is_allowed(pose: Pose, rover: Design, course: Ground) -> Bool {
     and pose.fault(rover, course) is none
 }
 
-// An advance that's too close to call is only made if it's shorter than a stop is located to.
+// An advance that's too close to call is only made if it's very short.
 spec fn is_swept(from: Stance, to: Stance, rover: Design, course: Ground) -> Bool {
   match sweep.passage(rover, course, from.pose, to.pose, to.swerve) {
     :clear => true
-    :too_close => from.distance_to(to) < 0.001
+    :too_close => from.distance_to(to) < 0.02
     :scrapes(_) => false
   }
 }

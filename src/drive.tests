@@ -256,3 +256,23 @@ test "a pose that's right in a corner, and facing the way back, isn't a dead end
   run = drive_over(rover, "0,0 10,0 10,10 10,50 150,50 180,50 300,-10 590,-20")
   expect run.ending is :unsolvable(:retreat(_))
 }
+
+test "short advances beside a joint's limit don't turn the solver's error into a crawl or a stop" {
+  // The front beam is nearly vertical, so it magnifies an error a hundred times.
+  rover = design_file.parse("""
+    design Stack
+      body 0,1 606,1 0,10
+      wheel first at 0 radius 300
+      wheel second at 600 radius 100
+      wheel third at 602 radius 100
+      wheel fourth at 604 radius 300
+      beam rear at 300,1 joins first second travel 0 90
+      beam front at 603,1 joins third fourth travel 180
+      chassis rocker at 451.5,300 joins rear front
+    """)[0]
+  run = drive_over(
+    rover,
+    "900000,-900000 900210,-900000 900510,-899999.99 900510,-900000 900810,-899999.99",
+  )
+  expect run.ending is not :unsolvable(_) and run.stances.size < 5000
+}

@@ -76,10 +76,17 @@ pub fn Solver.advance(self, from: Stance, distance: F64) -> Stance? {
   require distance > 0.0
   claim if result is some(next) { identical(next.stride, distance) }
 
+  // A short advance is solved more closely. Otherwise its error could be as large as its move, and
+  // the speeds that the next one is guessed from would be noise.
   fastest = try from.speeds.find_max_by(speed => speed.abs())
-  if @lead_with(from, fastest, from.speeds[fastest].sign(), distance, 1.0) is some(next) {
-    return next
+  usual = Attempt {
+    leader: fastest,
+    direction: from.speeds[fastest].sign(),
+    carry: 1.0,
+    tolerance: precision * min(distance, 1.0),
   }
+
+  if @lead_with(from, usual, distance) is some(next) { return next }
 
   // Only a short advance gets around a sharp corner, so a long one isn't worth more tries.
   if distance > max_swerve { return none }
@@ -88,7 +95,8 @@ pub fn Solver.advance(self, from: Stance, distance: F64) -> Stance? {
   for carry in [1.0, -1.0] {
     for direction in [1.0, -1.0] {
       for leader in 0..@tracks.size {
-        if @lead_with(from, leader, direction, distance, carry) is some(next) { return next }
+        attempt = Attempt { leader, direction, carry, tolerance: precision }
+        if @lead_with(from, attempt, distance) is some(next) { return next }
       }
     }
   }
@@ -96,23 +104,23 @@ pub fn Solver.advance(self, from: Stance, distance: F64) -> Stance? {
   none
 }
 
-// Moves the leader, guesses that the others carry on as they were, or turn back if `carry` is -1,
-// and corrects them by Newton's method.
-fn Solver.lead_with(
-  self,
-  from: Stance,
+type Attempt {
   leader: Int,
-  direction: F64,
-  distance: F64,
-  carry: F64,
-) -> Stance? {
+  direction: F64,  // 1 to move the leader forward, or -1 for backward
+  carry: F64,      // 1 to guess that the others carry on as they were, or -1 that they turn back
+  tolerance: F64,  // mm between an axle and its track
+}
+
+// Moves the leader, guesses where the others go, and corrects them by Newton's method.
+fn Solver.lead_with(self, from: Stance, attempt: Attempt, distance: F64) -> Stance? {
+  Attempt { leader, direction, carry, tolerance } = attempt
   n = @tracks.size
   var travels = List.filled_by(n, i => from.travels[i] + carry * from.speeds[i] * distance)
   travels[leader] = from.travels[leader] + direction * distance
   for iteration in 0..max_iterations {
     places = List.filled_by(n, i => @tracks[i].place(travels[i]))
     pose = Frame(@rover, places.map(place => place.axle)).rigid_pose(@rover, from.pose)
-    is_solved = every i in 0..n { pose.axles[i].distance_to(places[i].axle) <= precision }
+    is_solved = every i in 0..n { pose.axles[i].distance_to(places[i].axle) <= tolerance }
 
     // Carrying straight on can't be the way back. It has to be allowed without the determinant,
     // which is zero while two wheels climb two walls side by side.
