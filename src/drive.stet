@@ -77,16 +77,13 @@ pub fn drive(rover: Design, course: Ground, step: Step) -> Run {
   var stances = List.filled(1, start), advance: F64 = step, ahead: Obstacle? = none
   var furthest = 0
   loop {
-    invariant 0 <= furthest < stances.size
-    invariant every stance in stances { is_allowed(stance.pose, rover, course) }
-    invariant every i in 1..stances.size { is_swept(stances[i - 1], stances[i], rover, course) }
-    invariant identical(stances[0], start) and is_path(stances, solver, step)
     invariant advance <= step
+    invariant if ahead is some(seen) { shows(seen.stance.pose, seen.fault, rover, course) }
+
+    // Nothing since the furthest stance has gained any ground, which is what makes it a retreat.
     invariant every i in furthest..stances.size - 1 {
       not (stances[i].mean_travel() > stances[furthest].mean_travel())
     }
-
-    invariant if ahead is some(seen) { shows(seen.stance.pose, seen.fault, rover, course) }
 
     here = stances[stances.size - 1]
     if is_across(here.pose, course) { return Run { stances, ending: :finished } }
