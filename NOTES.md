@@ -8,14 +8,15 @@
   arm can't pass through a rock either, and the cause says which part it was.
 - **When is a pose unsolvable?** A wheel that climbs a wall can drag the others backward, and with
   enough reversing there's nearly always some pose. Here a rover may roll for one wheel's diameter
-  without gaining ground. If it needs more, or no next pose is found, it stops as unsolvable.
+  without gaining ground. If it needs more, or no next pose is found, it stops as unsolvable. The
+  rolling is measured at poses, so within about two steps of that allowance, `--step` can decide.
 - **How do distance and tilt combine in the ranking?** Distance comes first, and tilt breaks ties.
 
 ## Rules that must always hold
 1. No arm of a beam stretches or shrinks.
 2. Every wheel touches the ground, within 0.01 mm, on steps too. None floats and none sinks.
-3. A rover stops at its first scrape, joint limit or unsolvable pose, and the true cause is named. That
-   holds between poses too, whatever the step.
+3. A rover stops at its first scrape, joint limit or unsolvable pose, and the true cause is named.
+   That holds between poses too, whatever the step.
 4. A rover isn't stopped while it has a way on, and isn't called finished until it's across.
 5. Every design faces exactly the same list of ground points, whatever else is in the race.
 6. A design that got further never ranks below one that didn't, and less tilt breaks a tie.
@@ -26,11 +27,12 @@
   last axle passes the last point. Distance is never below 0 or above the course's length.
 - Places go by distance in whole millimeters and tilt in tenths of a degree, as they're shown. Equal
   scores share a place, and stay in the file's order.
-- A stop or a finish is located to within 0.001 mm of advance. If several causes come at once, the belly is named
-  first, then an arm, then a joint.
+- A stop or a finish is located to within 0.001 mm of advance. If several causes come at once, the
+  belly is named first, then an arm, then a joint.
 - Touching the ground or a wall's face, or resting at a joint's limit, isn't a stop. To allow for
   rounding, that means within 0.0001 mm or 0.0001 degrees. A body that touches or scrapes has 0 mm
   of clearance.
+- An advance of under 0.02 mm is taken to be straight when looking for a stop between its poses.
 - A rover that would have to back up too far is shown stopped where it had gained the most ground.
 - Clearance is measured straight down. Only the ground can be hit: a rover's own parts pass each other.
 - A wheel bridges a trench that's exactly as wide as it is, and drops into a wider one.
