@@ -3,7 +3,6 @@
 // Each corner and pivot moves in nearly a straight line, and each joint turns nearly steadily. This
 // estimates generously how far they could stray from that, and clears an advance only if there's so
 // much room to spare. The estimate shrinks with the advance, and is nothing on straight ground.
-import arrays
 import ./design { Design }
 import ./geometry { Point }
 import ./ground { Ground, touch_tolerance }
@@ -68,20 +67,21 @@ fn beam_plays(rover: Design, before: Pose, after: Pose, swerve: F64) -> List<Pla
 
   var plays = List<Play>()
   for i, beam in rover.beams {
-    ends = arrays.map(beam.ends, end => after.position(end))
+    [a, b] = beam.ends
+    ends = [after.position(a), after.position(b)]
 
     // While the beam turns, either end may get ahead of the other by up to the whole turn. A beam
     // that has hardly moved may have gone out and back, so its turn is scaled to the fastest wheel.
     turn = (after.angles[i] - before.angles[i]).abs() * ends[0].distance_to(ends[1])
-    moves = arrays.map(beam.ends, end => after.position(end).distance_to(before.position(end)))
-    lead = turn * max(fastest / max(max(moves[0], moves[1]), 1e-9), 1.0)
-    strays = arrays.map(
-      beam.ends,
-      end => lead + match end {
+    move = max(ends[0].distance_to(before.position(a)), ends[1].distance_to(before.position(b)))
+    lead = turn * max(fastest / max(move, 1e-9), 1.0)
+    var strays = [lead, lead]
+    for side, end in beam.ends {
+      strays[side] += match end {
         :wheel(_) => swerve_margin * swerve
         :beam(child) => plays[child].stray(after.pivots[child])
-      },
-    )
+      }
+    }
 
     plays.push(Play { ends, strays })
   }
