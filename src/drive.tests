@@ -276,3 +276,26 @@ test "short advances beside a joint's limit don't turn the solver's error into a
   )
   expect run.ending is not :unsolvable(_) and run.stances.size < 5000
 }
+
+// Two wheels under a tall frame, whose arms are steep enough to clear most edges.
+fn tall_cart(wheelbase: F64, radius: F64) -> Design {
+  design_file.parse("""
+    design Tall cart
+      body -10,400 10,400 0,410
+      wheel rear at {-wheelbase / 2.0} radius {radius}
+      wheel front at {wheelbase / 2.0} radius {radius}
+      chassis frame at 0,400 joins rear front
+    """)[0]
+}
+
+fn trench(width: F64, depth: F64, far_wall: F64) -> Text {
+  (far, top) = (100.0 + width, far_wall - depth)
+  "0,0 100,0 100,{-depth} {far},{-depth} {far},{top} 900,{top}"
+}
+
+test "rising between a trench's walls gains no ground, whatever the step" {
+  // The rear wheel has to roll 75 mm back up one wall while the front one climbs the other.
+  run = drive_over(tall_cart(200.0, 25.0), trench(245.0, 180.0, 100.0), each(0.5, 2.0, 10.0))
+  expect run.ending is :unsolvable(:retreat(_))
+  expect run.last().pose.axles[1].distance_to(point(320.0, -155.0)) < 0.1
+}
