@@ -299,3 +299,24 @@ test "rising between a trench's walls gains no ground, whatever the step" {
   expect run.ending is :unsolvable(:retreat(_))
   expect run.last().pose.axles[1].distance_to(point(320.0, -155.0)) < 0.1
 }
+
+// Returns whether two runs end for the same kind of cause, with every axle within `slack` mm.
+fn end_alike(a: Run, b: Run, slack: F64) -> Bool {
+  is_same_cause = match (a.ending, b.ending) {
+    (:finished, :finished) | (:blocked(_, _), :blocked(_, _)) => true
+    (:unsolvable(:retreat(_)), :unsolvable(:retreat(_))) => true
+    else => false
+  }
+
+  is_same_cause
+    and every i, axle in a.last().pose.axles { axle.distance_to(b.last().pose.axles[i]) < slack }
+}
+
+test "in any trench that's too short for it, the step doesn't decide how a rover ends" {
+  set_time_limit(120s)
+  (wheelbase, radius) = (each(200.0, 300.0), each(20.0, 25.0))
+  width = wheelbase + 2.0 * radius - each(5.0, 10.0, 20.0)
+  profile = trench(width, each(100.0, 140.0, 180.0), each(100.0, 140.0))
+  rover = tall_cart(wheelbase, radius)
+  expect end_alike(drive_over(rover, profile, 2.0), drive_over(rover, profile, 10.0), 10.0)
+}
