@@ -14,6 +14,10 @@ const resolution = 0.001  // mm of advance, within which a stop is located
 // limit for a long way, and at much shorter advances it would crawl, and lose its way in rounding.
 const near_enough = 0.02
 
+// A gain of no more millimeters than this may be only rounding. Between a trench's walls, one wheel
+// rolls back exactly as fast as another rolls on.
+const least_gain = 0.01
+
 // A blocked run keeps the stance that was ruled out, which comes just after its last one.
 pub type Ending = finished | blocked(fault: Fault, ruled_out: Stance) | unsolvable(Impasse)
 
@@ -50,7 +54,7 @@ pub fn drive(rover: Design, course: Ground, step: Step) -> Run {
   claim if result.ending is :blocked(_, ruled_out) { result.last().distance_to(ruled_out) < 0.001 }
 
   // A rover is only called unsolvable if the solver can't move it by even 0.001 mm, or if the way
-  // on rolls its wheels more than a diameter and never gains any ground.
+  // on rolls its wheels more than a diameter and never gains over 0.01 mm.
   claim if result.ending is :unsolvable(:dead_end(tried)) {
     0.0 < tried < 0.001 and Solver(rover, course).advance(result.last(), tried) is none
   }
@@ -59,7 +63,7 @@ pub fn drive(rover: Design, course: Ground, step: Step) -> Run {
     way.size > 0
       and identical(way[0], result.last())
       and is_path(way, Solver(rover, course), step)
-      and (every stance in way { not (stance.mean_travel() > way[0].mean_travel()) })
+      and (every stance in way { not (stance.mean_travel() > way[0].mean_travel() + 0.01) })
       and way[way.size - 1].rolled - way[0].rolled > mean_diameter(rover)
   }
 
@@ -82,13 +86,13 @@ pub fn drive(rover: Design, course: Ground, step: Step) -> Run {
 
     // Nothing since the furthest stance has gained any ground, which is what makes it a retreat.
     invariant every i in furthest..stances.size - 1 {
-      not (stances[i].mean_travel() > stances[furthest].mean_travel())
+      not has_gained(stances[furthest], stances[i])
     }
 
     here = stances[stances.size - 1]
     if is_across(here.pose, course) { return Run { stances, ending: :finished } }
 
-    if here.mean_travel() > stances[furthest].mean_travel() { furthest = stances.size - 1 }
+    if has_gained(stances[furthest], here) { furthest = stances.size - 1 }
     if here.rolled - stances[furthest].rolled > max_shuffle(rover) {
       way = copy stances[furthest..]
       stances.truncate(furthest + 1)
@@ -179,6 +183,10 @@ fn max_shuffle(rover: Design) -> F64 {
   claim identical(result, mean_diameter(rover))
 
   2.0 * rover.wheels.sum(wheel => wheel.radius) / F64(rover.wheels.size)
+}
+
+fn has_gained(best: Stance, now: Stance) -> Bool {
+  now.mean_travel() > best.mean_travel() + least_gain
 }
 
 fn halved(advance: F64) -> F64 {

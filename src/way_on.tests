@@ -19,7 +19,7 @@ pub fn longest_retreat(rover: Design, course: Ground, grain: F64) -> F64 {
   var best = path[0], longest = 0.0
   for sample in path {
     if sample.rearmost >= course.finish().x { return longest / F64(rover.wheels.size) }
-    if sample.gained > best.gained { best = sample }
+    if sample.gained > best.gained + 1e-6 { best = sample }
     longest = max(longest, sample.rolled - best.rolled)
   }
 
