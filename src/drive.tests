@@ -320,3 +320,21 @@ test "in any trench that's too short for it, the step doesn't decide how a rover
   rover = tall_cart(wheelbase, radius)
   expect end_alike(drive_over(rover, profile, 2.0), drive_over(rover, profile, 10.0), 10.0)
 }
+
+// The bogie's wheels are almost one above the other, so its beam is nearly vertical.
+fn piggyback(big: F64, small: F64, gap: F64) -> Design {
+  design_file.parse("""
+    design Piggyback
+      body -20,600 20,600 0,650
+      wheel rear at -600 radius {big}
+      wheel middle at 0 radius {big}
+      wheel front at {gap} radius {small}
+      beam bogie at 0,100 joins middle front travel 0 90
+      chassis rocker at -300,400 joins rear bogie
+    """)[0]
+}
+
+test "a joint's limit is named on a steep beam, and isn't taken for a dead end" {
+  run = drive_over(piggyback(300.0, 20.0, 2.0), "0,0 250,0 250,25 500,25", each(0.5, 2.0, 10.0))
+  expect run.ending is :blocked(:joint_limit(_), _)
+}
