@@ -338,3 +338,11 @@ test "a joint's limit is named on a steep beam, and isn't taken for a dead end" 
   run = drive_over(piggyback(300.0, 20.0, 2.0), "0,0 250,0 250,25 500,25", each(0.5, 2.0, 10.0))
   expect run.ending is :blocked(:joint_limit(_), _)
 }
+
+test "the solver finds a next pose for a steep beam, up or down any step" {
+  set_time_limit(120s)
+  rover = piggyback(each(100.0, 300.0), each(20.0, 50.0), each(1.0, 2.0, 10.0))
+  height = each(-50, 25, 100, 200)
+  run = drive_over(rover, "0,0 250,0 250,{height} 500,{height}", each(2.0, 10.0))
+  expect run.ending is not :unsolvable(:dead_end(_))
+}
