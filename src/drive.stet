@@ -2,13 +2,11 @@
 import ./design { Design }
 import ./ground { Ground }
 import ./pose { Fault, Pose }
-import ./solver { Solver, Stance, max_overrun }
+import ./solver { Solver, Stance, max_overrun, resolution }
 import ./sweep
 
 // How many millimeters the leading wheel advances between poses, at most.
 pub type Step = F64 where 0.1 <= it <= 10.0, "has to be between 0.1 and 10"
-
-const resolution = 0.001  // mm of advance, within which a stop is located
 
 // An advance of fewer millimeters than this is taken to be straight. A rover may stay beside a
 // limit for a long way, and at much shorter advances it would crawl, and lose its way in rounding.

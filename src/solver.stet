@@ -12,6 +12,8 @@ import ./linear
 import ./pose { Pose }
 import ./track { Place, Track }
 
+pub const resolution = 0.001  // mm of advance, within which a stop is located
+
 const precision = 1e-5     // mm between an axle and its track
 const max_iterations = 12  // Newton's method needs two or three, or a few more across a corner.
 const run_up = 10.0        // mm from a rover's nose to the start line
@@ -90,12 +92,22 @@ pub fn Solver.advance(self, from: Stance, distance: F64) -> Stance? {
 
   // Only a short advance gets around a sharp corner, so a long one isn't worth more tries.
   if distance > max_swerve { return none }
+  if @round_corner(from, distance, usual.tolerance) is some(next) { return next }
 
-  // A guess on the wrong side of the corner can lead only to the way back, so both sides are tried.
+  // A looser tolerance is the last resort. A steep beam magnifies the error that it lets in, until
+  // no later advance can make up for it.
+  if distance < resolution { @round_corner(from, distance, precision) } else { none }
+}
+
+// Tries every leader, both ways. A guess on the wrong side of the corner can lead only to the way
+// back, so both sides are tried too.
+fn Solver.round_corner(self, from: Stance, distance: F64, tolerance: F64) -> Stance? {
+  claim if result is some(next) { identical(next.stride, distance) }
+
   for carry in [1.0, -1.0] {
     for direction in [1.0, -1.0] {
       for leader in 0..@tracks.size {
-        attempt = Attempt { leader, direction, carry, tolerance: precision }
+        attempt = Attempt { leader, direction, carry, tolerance }
         if @lead_with(from, attempt, distance) is some(next) { return next }
       }
     }
