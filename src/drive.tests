@@ -346,3 +346,9 @@ test "the solver finds a next pose for a steep beam, up or down any step" {
   run = drive_over(rover, "0,0 250,0 250,{height} 500,{height}", each(2.0, 10.0))
   expect run.ending is not :unsolvable(:dead_end(_))
 }
+
+test "an arm that grazes a ledge just as its wheel lands is stopped there, whatever the step" {
+  low_rider = rovers()[2]
+  run = drive(low_rider, terrain.generate(229, 8000, 300), each(0.5, 2.0, 10.0))
+  expect run.ending is :blocked(:arm_scrape(0, at), _) and at.x.is_near(3350.8, 0.01)
+}
