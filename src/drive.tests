@@ -352,3 +352,32 @@ test "an arm that grazes a ledge just as its wheel lands is stopped there, whate
   run = drive(low_rider, terrain.generate(229, 8000, 300), each(0.5, 2.0, 10.0))
   expect run.ending is :blocked(:arm_scrape(0, at), _) and at.x.is_near(3350.8, 0.01)
 }
+
+// Returns the furthest that a joint tips one way, which is 1 for up or -1 for down. Around the
+// run's own furthest pose, this creeps in advances that are shorter than any that `drive` needs.
+fn peak_bend(run: Run, linkage: Solver, joint: Joint, way: F64) -> F64 {
+  at = run.stances.find_max_by(stance => way * stance.pose.bend(joint)) else panic("it starts")
+  var peak = way * run.stances[at].pose.bend(joint), now = run.stances[max(at - 1, 0)]
+  for _ in 0..400 {
+    now = linkage.advance(now, 0.0005) else break
+    if now.rolled > run.last().rolled { break }
+    peak = max(peak, way * now.pose.bend(joint))
+  }
+
+  peak
+}
+
+test "a joint with 0.001 degrees too little travel stops the rover" (sketch: Sketch, seed: u16) {
+  set_time_limit(120s)
+  (rover, course) = (samples.design_of(sketch), terrain.generate(Int(seed), 1000, 80))
+  (run, linkage) = (drive(rover, course, 10.0), Solver(rover, course))
+  for i, joint in rover.joints {
+    for way in [1.0, -1.0] {
+      travel = peak_bend(run, linkage, joint, way) - 0.001
+      if travel < 0.0 { continue }
+      var stiff = copy rover
+      if way > 0.0 { stiff.joints[i].up = travel } else { stiff.joints[i].down = travel }
+      expect drive(stiff, course, 10.0).ending is :blocked(:joint_limit(_), _)
+    }
+  }
+}
