@@ -1,6 +1,6 @@
 // Drives one rover over the ground, until it's across or something stops it.
 import ./design { Design }
-import ./ground { Ground }
+import ./ground { Ground, touch_tolerance }
 import ./pose { Fault, Pose }
 import ./solver { Solver, Stance, max_overrun, resolution }
 import ./sweep
@@ -8,8 +8,9 @@ import ./sweep
 // How many millimeters the leading wheel advances between poses, at most.
 pub type Step = F64 where 0.1 <= it <= 10.0, "has to be between 0.1 and 10"
 
-// An advance of fewer millimeters than this is taken to be straight. A rover may stay beside a
-// limit for a long way, and at much shorter advances it would crawl, and lose its way in rounding.
+// An advance of fewer millimeters than this is taken to be straight, unless a wheel turns a corner
+// in it. A rover may stay beside a limit for a long way, and at much shorter advances it would
+// crawl, and lose its way in rounding.
 const near_enough = 0.02
 
 // A gain of no more millimeters than this may be only rounding. Between a trench's walls, one wheel
@@ -128,8 +129,9 @@ pub fn drive(rover: Design, course: Ground, step: Step) -> Run {
     // The finish is located as closely as a stop, so that no tilt beyond it counts.
     is_last = passage is :scrapes(_) or is_across(next.pose, course)
     length = here.distance_to(next)
-    if (is_last and not (length < resolution))
-        or (passage is :too_close and not (length < near_enough)) {
+    is_straight = length < near_enough and next.swerve < touch_tolerance
+    is_doubtful = passage is :too_close and not is_straight
+    if (is_last or is_doubtful) and not (length < resolution) {
       advance = halved(advance)
       continue
     }
