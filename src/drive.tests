@@ -381,3 +381,24 @@ test "a joint with 0.001 degrees too little travel stops the rover" (sketch: Ske
     }
   }
 }
+
+test "a retreat just over the allowance stops the rover where it began, whatever the step" {
+  rover = design_file.parse("""
+    design Heron
+      body 100,100 300,100 300,150 100,150
+      wheel rear at 0 radius 60
+      wheel middle at 300 radius 60
+      wheel front at 400 radius 60
+      beam bogie at 225,400 joins rear middle travel 60
+      chassis rocker at 312.5,300 joins bogie front
+    """)[0]
+  run = drive_over(rover, "0,0 500,0 500,100 650,100 650,150 750,150", each(0.5, 2.0, 10.0))
+  expect run.ending is :unsolvable(:retreat(_))
+  expect run.last().pose.axles[2].x.is_near(440.0, 0.01)
+}
+
+test "a retreat that's exactly as long as the allowance doesn't stop the rover" {
+  // The front wheel climbs 40 mm of wall, which is its diameter, while the rear one backs up.
+  run = drive_over(tall_cart(200.0, 20.0), trench(235.0, 140.0, 60.0), each(0.5, 2.0, 10.0))
+  expect run.ending == :finished
+}
