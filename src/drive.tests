@@ -300,8 +300,8 @@ test "rising between a trench's walls gains no ground, whatever the step" {
   expect run.last().pose.axles[1].distance_to(point(320.0, -155.0)) < 0.1
 }
 
-// Returns whether two runs end for the same kind of cause, with every axle within `slack` mm.
-fn end_alike(a: Run, b: Run, slack: F64) -> Bool {
+// Returns whether two runs end for the same kind of cause, with every axle in the same place.
+fn end_alike(a: Run, b: Run) -> Bool {
   is_same_cause = match (a.ending, b.ending) {
     (:finished, :finished) | (:blocked(_, _), :blocked(_, _)) => true
     (:unsolvable(:retreat(_)), :unsolvable(:retreat(_))) => true
@@ -309,7 +309,7 @@ fn end_alike(a: Run, b: Run, slack: F64) -> Bool {
   }
 
   is_same_cause
-    and every i, axle in a.last().pose.axles { axle.distance_to(b.last().pose.axles[i]) < slack }
+    and every i, axle in a.last().pose.axles { axle.distance_to(b.last().pose.axles[i]) < 0.02 }
 }
 
 test "in any trench that's too short for it, the step doesn't decide how a rover ends" {
@@ -318,7 +318,7 @@ test "in any trench that's too short for it, the step doesn't decide how a rover
   width = wheelbase + 2.0 * radius - each(5.0, 10.0, 20.0)
   profile = trench(width, each(100.0, 140.0, 180.0), each(100.0, 140.0))
   rover = tall_cart(wheelbase, radius)
-  expect end_alike(drive_over(rover, profile, 2.0), drive_over(rover, profile, 10.0), 10.0)
+  expect end_alike(drive_over(rover, profile, 2.0), drive_over(rover, profile, 10.0))
 }
 
 // The bogie's wheels are almost one above the other, so its beam is nearly vertical.
@@ -401,4 +401,15 @@ test "a retreat that's exactly as long as the allowance doesn't stop the rover" 
   // The front wheel climbs 40 mm of wall, which is its diameter, while the rear one backs up.
   run = drive_over(tall_cart(200.0, 20.0), trench(235.0, 140.0, 60.0), each(0.5, 2.0, 10.0))
   expect run.ending == :finished
+}
+
+test "on any seeded ground, the step doesn't decide how or where a rover ends" (
+  sketch: Sketch,
+  seed: u16,
+) {
+  set_time_limit(120s)
+  var rover = samples.design_of(Sketch { ..sketch, hull: :high })
+  for edit joint in rover.joints { (joint.down, joint.up) = (180.0, 180.0) }
+  course = terrain.generate(Int(seed), 1500, 250)
+  expect end_alike(drive(rover, course, 2.0), drive(rover, course, 10.0))
 }
