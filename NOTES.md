@@ -8,8 +8,7 @@
   arm can't pass through a rock either, and the cause says which part it was.
 - **When is a pose unsolvable?** A wheel that climbs a wall can drag the others backward, and with
   enough reversing there's nearly always some pose. Here a rover may roll for one wheel's diameter
-  without gaining ground. If it needs more, or no next pose is found, it stops as unsolvable. The
-  rolling is measured at poses, so within about two steps of that allowance, `--step` can decide.
+  without gaining ground. If it needs more, or no next pose is found, it stops as unsolvable.
 - **How do distance and tilt combine in the ranking?** Distance comes first, and tilt breaks ties.
 
 ## Rules that must always hold

@@ -63,7 +63,7 @@ pub fn drive(rover: Design, course: Ground, step: Step) -> Run {
       and identical(way[0], result.last())
       and is_path(way, Solver(rover, course), step)
       and (every stance in way { not (stance.mean_travel() > way[0].mean_travel() + 0.01) })
-      and way[way.size - 1].rolled - way[0].rolled > mean_diameter(rover)
+      and way[way.size - 1].rolled - way[0].rolled > mean_diameter(rover) + 0.01
   }
 
   // No wheel is left short of the finish line by a rover that's said to have finished.
@@ -92,7 +92,9 @@ pub fn drive(rover: Design, course: Ground, step: Step) -> Run {
     if is_across(here.pose, course) { return Run { stances, ending: :finished } }
 
     if has_gained(stances[furthest], here) { furthest = stances.size - 1 }
-    if here.rolled - stances[furthest].rolled > max_shuffle(rover) {
+
+    // The margin keeps rounding from deciding a retreat that's exactly as long as is allowed.
+    if here.rolled - stances[furthest].rolled > max_shuffle(rover) + least_gain {
       way = copy stances[furthest..]
       stances.truncate(furthest + 1)
       return Run { stances, ending: :unsolvable(:retreat(way)) }
@@ -128,10 +130,15 @@ pub fn drive(rover: Design, course: Ground, step: Step) -> Run {
 
     // The finish is located as closely as a stop, so that no tilt beyond it counts.
     is_last = passage is :scrapes(_) or is_across(next.pose, course)
+
+    // So are both ends of a retreat, or the step would decide its length and where the rover stops.
+    is_turning = (here.is_gaining and not next.is_gaining)
+      or (furthest < stances.size - 1 and has_gained(stances[furthest], next))
+
     length = here.distance_to(next)
     is_straight = length < near_enough and next.swerve < touch_tolerance
     is_doubtful = passage is :too_close and not is_straight
-    if (is_last or is_doubtful) and not (length < resolution) {
+    if (is_last or is_turning or is_doubtful) and not (length < resolution) {
       advance = halved(advance)
       continue
     }
@@ -188,6 +195,7 @@ fn max_shuffle(rover: Design) -> F64 {
 
 fn has_gained(best: Stance, now: Stance) -> Bool {
   now.mean_travel() > best.mean_travel() + least_gain
+    or (now.is_gaining and now.mean_travel() > best.mean_travel())
 }
 
 fn halved(advance: F64) -> F64 {

@@ -177,8 +177,8 @@ test "a joint that rests at its limit doesn't shorten the advances" {
   expect run.ending == :finished and run.stances.size < 1100
 }
 
-// Returns whether a search of the grid agrees with how the run ended. Both measure a retreat only
-// at their own poses, so either answer will do within 5 mm of the allowance.
+// Returns whether a search of the grid agrees with how the run ended. It measures a retreat only
+// at the grid's poses, so either answer will do within 5 mm of the allowance.
 fn search_agrees(run: Run, rover: Design, course: Ground, grain: F64) -> Bool {
   diameter = rover.wheels.sum(wheel => 2.0 * wheel.radius) / F64(rover.wheels.size)
   match run.ending {

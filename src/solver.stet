@@ -25,6 +25,9 @@ const max_swerve = 0.05
 // No wheel moves more than this many times as far as the leader.
 pub const max_overrun = 4.0
 
+// Speeds that add up to less than this share of the leader's cancel out, but for rounding.
+const standstill = 1e-6
+
 pub data Stance {
   pose: Pose,
   travels: List<F64>,  // how far each axle is along its track
@@ -32,6 +35,7 @@ pub data Stance {
   rolled: F64,         // how far the average wheel has turned since the start, in either direction
   stride: F64,         // how far the leader moved on its way here
   swerve: F64,         // the furthest that an axle can have left a straight line on its way here
+  is_gaining: Bool,    // whether the average wheel is moving forward at this very pose
 }
 
 pub fn Stance.mean_travel(self) -> F64 { @travels.sum() / F64(@travels.size) }
@@ -52,7 +56,7 @@ pub fn Solver.new(rover: Design, course: Ground) -> Solver {
   Solver {
     rover,
     tracks: rover.wheels.map(wheel => Track(course, wheel.radius)),
-    onward: correction(rover, level, 0)?.determinant_sign else 0.0,
+    onward: tangent(rover, level, 0)?.determinant_sign else 0.0,
   }
 }
 
@@ -69,6 +73,7 @@ pub fn Solver.start(self, line: Point) -> Stance {
     rolled: 0.0,
     stride: 0.0,
     swerve: 0.0,
+    is_gaining: true,
   }
 }
 
@@ -137,16 +142,17 @@ fn Solver.lead_with(self, from: Stance, attempt: Attempt, distance: F64) -> Stan
     // Carrying straight on can't be the way back. It has to be allowed without the determinant,
     // which is zero while two wheels climb two walls side by side.
     if is_solved and iteration == 0 and carry > 0.0 and from.speeds[leader] * direction > 0.0 {
-      return @moved(from, pose, travels, distance)
+      return @moved(from, pose, travels, distance, from.is_gaining)
     }
 
-    solution = try correction(@rover, places, leader)
     if is_solved {
-      if solution.determinant_sign * direction != @onward { return none }
-      return @moved(from, pose, travels, distance)
+      rates = try tangent(@rover, places, leader)
+      if rates.determinant_sign * direction != @onward { return none }
+      return @moved(from, pose, travels, distance, rates.values.sum() * direction > standstill)
     }
 
-    for i, amount in solution.values { travels[i] += amount }
+    correction = try linear.solve(equations(@rover, places, leader))
+    for i, amount in correction.values { travels[i] += amount }
   }
 
   none
@@ -159,7 +165,14 @@ fn reach(distance: F64) -> F64 {
 }
 
 // Returns the new stance, unless a wheel would have to jump or cut a corner to get there.
-fn Solver.moved(self, from: Stance, pose: Pose, travels: [F64], distance: F64) -> Stance? {
+fn Solver.moved(
+  self,
+  from: Stance,
+  pose: Pose,
+  travels: [F64],
+  distance: F64,
+  is_gaining: Bool,
+) -> Stance? {
   moves = List.filled_by(travels.size, i => travels[i] - from.travels[i])
   longest = (try moves.max_by(move => move.abs())).abs()
   if longest > reach(distance) { return none }
@@ -180,6 +193,7 @@ fn Solver.moved(self, from: Stance, pose: Pose, travels: [F64], distance: F64) -
     rolled: from.rolled + moves.sum(move => move.abs()) / F64(moves.size),
     stride: distance,
     swerve,
+    is_gaining,
   }
 }
 
@@ -189,9 +203,20 @@ fn greatest_bulge(length: F64, chord: F64) -> F64 {
   (max(length - chord - 1e-8, 0.0) * (length + chord)).sqrt() / 2.0
 }
 
-// Returns one step of Newton's method: the changes in travel that bring each beam's ends to the
-// right distance apart, while the leader stays where it is.
-fn correction(rover: Design, places: [Place], leader: Int) -> linear.Solution? {
+// Returns how far each wheel moves for each millimeter that the leader does, just at these places.
+fn tangent(rover: Design, places: [Place], leader: Int) -> linear.Solution? {
+  n = places.size
+  var rows = equations(rover, places, leader)
+  for i in 0..n {
+    rows[i][n] = if i == n - 1 { 1.0 } else { 0.0 }
+  }
+
+  linear.solve(rows)
+}
+
+// Returns the equations for one step of Newton's method: the changes in travel that bring each
+// beam's ends to the right distance apart, and last, that the leader stays where it is.
+fn equations(rover: Design, places: [Place], leader: Int) -> List<List<F64>> {
   n = places.size
   frame = Frame(rover, places.map(place => place.axle))
 
@@ -204,9 +229,9 @@ fn correction(rover: Design, places: [Place], leader: Int) -> linear.Solution? {
     }))
   })
 
-  var equations = rover.beams.map(beam => length_equation(rover, beam, frame, motions))
-  equations.push(List.filled_by(n + 1, i => if i == leader { 1.0 } else { 0.0 }))
-  linear.solve(equations)
+  var rows = rover.beams.map(beam => length_equation(rover, beam, frame, motions))
+  rows.push(List.filled_by(n + 1, i => if i == leader { 1.0 } else { 0.0 }))
+  rows
 }
 
 // Returns how each wheel's travel stretches the beam, and then how much it has to stretch.
