@@ -10,6 +10,17 @@
   enough reversing there's nearly always some pose. Here a rover may roll for one wheel's diameter
   without gaining ground. If it needs more, or no next pose is found, it stops as unsolvable.
 - **How do distance and tilt combine in the ranking?** Distance comes first, and tilt breaks ties.
+  It's the front axle's, so of two rovers whose rear wheels stick at one rock, the longer wins.
+- **Does an exact fit pass or jam?** Where two wheels meet walls at exactly the same moment, as in a
+  trench that's exactly as long as the wheelbase and a wheel, there's more than one way on. The rover
+  nearly always passes, but in about 1 such race in 2,000, `--step` decides that it's unsolvable. A
+  rule for the tie would have to treat wheels as a hair smaller than they're drawn.
+- **Should wheels that are almost on one axle be refused?** A beam's ends may be 1 mm apart in x. With
+  wheels of radius 20 to 300 only 1 or 2 mm apart, about 1 race in 1,000 is wrongly called unsolvable,
+  and a rare one takes a minute. Refusing a beam whose wheels overlap would rule most of those out.
+- **What's the clearance of a nose that's flush with the front wheel?** At a wall, it's straight above
+  the wall's face, or touching it. Rounding and `--step` decide whether it's measured to the top or to
+  the foot. The alternative is to measure to the nearest ground in any direction. Places aren't affected.
 
 ## Rules that must always hold
 1. No arm of a beam stretches or shrinks.
@@ -29,8 +40,8 @@
 - A stop or a finish is located to within 0.001 mm of advance. If several causes come at once, the
   belly is named first, then an arm, then a joint.
 - Touching the ground or a wall's face, or resting at a joint's limit, isn't a stop. To allow for
-  rounding, that means within 0.0001 mm or 0.0001 degrees. A body that touches or scrapes has 0 mm
-  of clearance.
+  rounding, that means within 0.0001 mm or 0.0001 degrees. A body that scrapes, or touches the
+  ground below it, has 0 mm of clearance.
 - When looking for a stop between two poses, an advance of under 0.02 mm is taken to be straight, or
   under 0.001 mm if a wheel turns a corner in it.
 - Ground is gained by the average wheel, so none is while one rolls back as fast as another rolls on.
@@ -41,7 +52,9 @@
   the height of a pivot or of the body, a beam's width in x and a ground's length are at least 1 mm.
   A joint's travel is from 0 to 180 degrees each way.
 - Designs need different names, whatever their case, and so do the parts of one design, as spelled.
-- A seed always gives the same ground for the same `--length` and `--rocks`.
+- A seed always gives the same ground for the same `--length` and `--rocks`. From the first
+  boulder or crater that wouldn't fit, the rest is gravel and then smooth, so a course that's short
+  for its `--rocks` may have none.
 - `--out` may not name an input.
 - In the picture, every rover's wheels turn at the same average rate, and the race starts again 4 s
   after the last one stops. A bubble reaches the end of its vial at 25 degrees. A viewer that can't
