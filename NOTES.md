@@ -1,23 +1,10 @@
 # Notes
 
 ## Open questions
-- **Should a rover also stop when it would tip over or lose its grip?** SPEC.md names three causes,
-  and gives no masses or friction. So this is geometry alone: wheels cling to any slope, and a
-  rover that would topple shows only as a large tilt.
-- **Does an arm on a rock count as a scrape?** SPEC.md speaks of the belly. It counts here, since an
-  arm can't pass through a rock either, and the cause says which part it was.
-- **When is a pose unsolvable?** A wheel that climbs a wall can drag the others backward, and with
-  enough reversing there's nearly always some pose. Here a rover may roll for one wheel's diameter
-  without gaining ground. If it needs more, or no next pose is found, it stops as unsolvable.
-- **How do distance and tilt combine in the ranking?** Distance comes first, and tilt breaks ties.
-  It's the front axle's, so of two rovers whose rear wheels stick at one rock, the longer wins.
 - **Does an exact fit pass or jam?** Where two wheels meet walls at exactly the same moment, as in a
   trench that's exactly as long as the wheelbase and a wheel, there's more than one way on. The rover
   nearly always passes, but in about 1 such race in 2,000, `--step` decides that it's unsolvable. A
   rule for the tie would have to treat wheels as a hair smaller than they're drawn.
-- **Should wheels that are almost on one axle be refused?** A beam's ends may be 1 mm apart in x. With
-  wheels of radius 20 to 300 only 1 or 2 mm apart, about 1 race in 1,000 is wrongly called unsolvable,
-  and a rare one takes a minute. Refusing a beam whose wheels overlap would rule most of those out.
 - **What's the clearance of a nose that's flush with the front wheel?** At a wall, it's straight above
   the wall's face, or touching it. Rounding and `--step` decide whether it's measured to the top or to
   the foot. The alternative is to measure to the nearest ground in any direction. Places aren't affected.
@@ -31,8 +18,19 @@
 5. Every design faces exactly the same list of ground points, whatever else is in the race.
 6. A design that got further never ranks below one that didn't, and less tilt breaks a tie.
 7. The picture shows the poses that were solved.
+8. No design with overlapping wheels is ever raced.
 
 ## Other rules
+- It's geometry alone, with no grip and no toppling. A rover that would topple shows only as a large
+  tilt.
+- An arm on a rock is a scrape, and the cause says which part it was.
+- A wheel that climbs a wall can drag the others backward. The average wheel may roll for one average
+  diameter without gaining ground. If it needs more, or no next pose is found, the rover is unsolvable.
+- Distance ranks before tilt. It's the front axle's, so of two rovers whose rear wheels stick at one
+  rock, the longer wins.
+- Two wheels of one design overlap if, as drawn, their axles are closer than the sum of their radii by
+  more than 0.0001 mm, whichever beams they hang from. The file is then refused at the later wheel's
+  line, and the message names first the earliest wheel that it overlaps.
 - Each rover starts level, with its nose 10 mm before the ground's first point. It finishes when its
   last axle passes the last point. Distance is never below 0 or above the course's length.
 - Places go by distance in whole millimeters and tilt in tenths of a degree, as they're shown. Equal
