@@ -11,6 +11,21 @@ pub data Design {
 
 pub data Wheel { name: Text, axle: Point, radius: F64 }
 
+// Wheels that only touch don't overlap. The 1e-9 keeps rounding from refusing a pair that's drawn
+// exactly 0.0001 mm too close.
+pub fn Wheel.overlaps(self, other: Wheel) -> Bool {
+  @radius + other.radius - @axle.distance_to(other.axle) > 0.0001 + 1e-9
+}
+
+pub spec fn are_apart(wheels: [Wheel]) -> Bool {
+  every later in 0..wheels.size {
+    every earlier in 0..later {
+      (a, b) = (wheels[earlier], wheels[later])
+      not (a.radius + b.radius - a.axle.distance_to(b.axle) > 0.0001 + 1e-9)
+    }
+  }
+}
+
 // Two rigid arms, which run from a pivot to the parts that hang from them.
 pub data Beam { name: Text, pivot: Point, ends: [Part; 2] }
 

@@ -1,6 +1,6 @@
 // Reads a file of designs. README.md describes the format.
 import unicode
-import ./design { Beam, Design, Joint, Part, Wheel }
+import ./design { Beam, Design, Joint, Part, Wheel, are_apart }
 import ./geometry { Point, point }
 import ./reading { Line, Mistake, max_coordinate }
 
@@ -8,6 +8,10 @@ import ./reading { Line, Mistake, max_coordinate }
 const min_size = 1.0
 
 pub fn parse(text: Str) -> List<Design> {
+  claim if succeeds {
+    every rover in result { are_apart(rover.wheels) }
+  }
+
   var drafts = List<Draft>()
   for line in reading.lines(text) {
     if line.words[0] == "design" {
@@ -35,6 +39,7 @@ type Draft {
   loose: Map<Text, Loose> = Map(),
   has_chassis: Bool = false,
 }
+  claim are_apart(@design.wheels)
 
 // A part that no beam has joined yet.
 type Loose = wheel(Int) | beam(index: Int, down: F64, up: F64)
@@ -61,8 +66,13 @@ fn Draft.read_wheel(edit self, line: Line) {
 
   @check_new_part(line, name)
   radius = line.read_number(size, min_size, max_coordinate)
+  wheel = Wheel { name, axle: point(line.read_coordinate(x), radius), radius }
+  if @design.wheels.first_where(earlier => earlier.overlaps(wheel)) is some(other) {
+    fail line.mistake("'{other.name}' and '{name}' overlap")
+  }
+
   @loose[name] = :wheel(@design.wheels.size)
-  @design.wheels.push(Wheel { name, axle: point(line.read_coordinate(x), radius), radius })
+  @design.wheels.push(wheel)
 }
 
 fn Draft.read_beam(edit self, line: Line) {

@@ -47,7 +47,7 @@ test "parts that don't make one tree are refused" {
   expect refusal_after("middle front", "front front") == "6: 'front' is already joined to a beam"
   expect refusal_after("middle front", "middle bogie")
     == "6: no wheel or beam called 'bogie' comes before this line"
-  expect refusal_after("wheel rear", "wheel spare at 9 radius 9\nwheel rear")
+  expect refusal_after("wheel rear", "wheel spare at 900 radius 9\nwheel rear")
     == "1: no beam joins 'spare'"
   expect refusal_after("wheel middle", "wheel rear") == "4: there's already a part called 'rear'"
   expect refusal_after("chassis", "#") == "1: this design has no chassis"
@@ -58,9 +58,35 @@ test "parts that don't make one tree are refused" {
 test "sizes that make no rover are refused" {
   expect refusal_after("radius 60", "radius 0") == "3: 0 isn't between 1 and 1000000"
   expect refusal_after("20 35", "-20 35") == "6: -20 isn't between 0 and 180"
-  expect refusal_after("at 300", "at 0")
-    == "6: 'middle' and 'front' have to be at least 1 mm apart in x"
+  expect refusal_after("at 150,130", "at -299.5,130")
+    == "7: 'rear' and 'bogie' have to be at least 1 mm apart in x"
   expect refusal_after("0,200", "0,0") == "2: 0,0 has to be at least 1 mm above the ground"
+}
+
+test "wheels that overlap are refused at the later one's line, whichever beams they hang from" {
+  expect refusal_after("at 300", "at 99") == "5: 'middle' and 'front' overlap"
+  expect refusal_after("at 300", "at -400") == "5: 'rear' and 'front' overlap"
+  expect refusal_after("at 0 radius 50", "at -300 radius 60") == "4: 'rear' and 'middle' overlap"
+}
+
+test "of several wheels that one overlaps, the earliest is named" {
+  expect refusal_after("at 300 radius 50", "at -20 radius 900") == "5: 'rear' and 'front' overlap"
+}
+
+test "wheels may touch, or be too close by up to 0.0001 mm, wherever they're drawn" {
+  // Axles at heights of 90 and 40 are 130 mm apart when they're 120 mm apart in x.
+  (big, small, gap, is_accepted) = each(
+    (50, 50, 100.0, true),
+    (50, 50, 99.9999, true),
+    (50, 50, 99.99989, false),
+    (90, 40, 120.0, true),
+    (90, 40, 119.0, false),
+  )
+  x = each(0.0, 100.0, 777.0, 999_000.0)
+  text = trike
+    .replace("at 0 radius 50", "at {x} radius {big}")
+    .replace("at 300 radius 50", "at {(x + gap).to_fixed(5)} radius {small}")
+  expect refusal(text) == if is_accepted { "accepted" } else { "5: 'middle' and 'front' overlap" }
 }
 
 test "a file needs designs, each with its own name and one body" {

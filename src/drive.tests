@@ -248,7 +248,7 @@ test "a pose that's right in a corner, and facing the way back, isn't a dead end
       wheel first at 0 radius 60
       wheel second at 150 radius 10
       wheel third at 220 radius 60
-      wheel fourth at 330 radius 60
+      wheel fourth at 340 radius 60
       beam inner at 206,370 joins third second travel 0 90
       beam outer at 103,270 joins first inner travel 20 35
       chassis rocker at 284.6,170 joins fourth outer
@@ -258,17 +258,17 @@ test "a pose that's right in a corner, and facing the way back, isn't a dead end
 }
 
 test "short advances beside a joint's limit don't turn the solver's error into a crawl or a stop" {
-  // The front beam is nearly vertical, so it magnifies an error a hundred times.
+  // The front beam is nearly vertical, so it magnifies an error.
   rover = design_file.parse("""
     design Stack
       body 0,1 606,1 0,10
       wheel first at 0 radius 300
       wheel second at 600 radius 100
-      wheel third at 602 radius 100
-      wheel fourth at 604 radius 300
+      wheel third at 912 radius 1
+      wheel fourth at 947 radius 300
       beam rear at 300,1 joins first second travel 0 90
-      beam front at 603,1 joins third fourth travel 180
-      chassis rocker at 451.5,300 joins rear front
+      beam front at 930,1 joins third fourth travel 180
+      chassis rocker at 615,300 joins rear front
     """)[0]
   run = drive_over(
     rover,
@@ -321,27 +321,29 @@ test "in any trench that's too short for it, the step doesn't decide how a rover
   expect end_alike(drive_over(rover, profile, 2.0), drive_over(rover, profile, 10.0))
 }
 
-// The bogie's wheels are almost one above the other, so its beam is nearly vertical.
+// The bogie's small wheel is tucked under its big one, with `gap` to spare in x. With none they
+// touch, and its beam is the steepest that's accepted.
 fn piggyback(big: F64, small: F64, gap: F64) -> Design {
   design_file.parse("""
     design Piggyback
       body -20,600 20,600 0,650
       wheel rear at -600 radius {big}
       wheel middle at 0 radius {big}
-      wheel front at {gap} radius {small}
+      wheel front at {2.0 * (big * small).sqrt() + gap} radius {small}
       beam bogie at 0,100 joins middle front travel 0 90
       chassis rocker at -300,400 joins rear bogie
     """)[0]
 }
 
 test "a joint's limit is named on a steep beam, and isn't taken for a dead end" {
-  run = drive_over(piggyback(300.0, 20.0, 2.0), "0,0 250,0 250,25 500,25", each(0.5, 2.0, 10.0))
+  rover = piggyback(300.0, each(1.0, 20.0), 0.0)
+  run = drive_over(rover, "0,0 250,0 250,25 500,25", each(0.5, 2.0, 10.0))
   expect run.ending is :blocked(:joint_limit(_), _)
 }
 
 test "the solver finds a next pose for a steep beam, up or down any step" {
   set_time_limit(120s)
-  rover = piggyback(each(100.0, 300.0), each(20.0, 50.0), each(1.0, 2.0, 10.0))
+  rover = piggyback(each(100.0, 300.0), each(1.0, 20.0, 50.0), each(0.0, 1.0, 10.0))
   height = each(-50, 25, 100, 200)
   run = drive_over(rover, "0,0 250,0 250,{height} 500,{height}", each(2.0, 10.0))
   expect run.ending is not :unsolvable(:dead_end(_))
@@ -387,7 +389,7 @@ test "a retreat just over the allowance stops the rover where it began, whatever
     design Heron
       body 100,100 300,100 300,150 100,150
       wheel rear at 0 radius 60
-      wheel middle at 300 radius 60
+      wheel middle at 280 radius 60
       wheel front at 400 radius 60
       beam bogie at 225,400 joins rear middle travel 60
       chassis rocker at 312.5,300 joins bogie front

@@ -2,6 +2,7 @@
 import cli
 import io
 import system
+import ./design
 import ./design_file
 import ./drive { Step }
 import ./ground
@@ -66,6 +67,10 @@ fn write_results(result: race.Race, out: Path?) {
 
 fn run(options: Options) {
   claim before race.race(_, _, step) { identical(step, options.step) }
+  claim before race.race(entrants, _, _) {
+    every rover in entrants { design.are_apart(rover.wheels) }
+  }
+
   claim before terrain.generate(seed, length, rocks) {
     options.ground is none
       and seed == (options.seed else 1)

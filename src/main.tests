@@ -63,6 +63,54 @@ test "a mistake in a file is reported with its line" with scenarios {
   })
 }
 
+// Returns the one line that a race of one design prints for it, without the table's padding.
+fn result_of(rover: Str, profile: Str, step: Str) -> Text {
+  write_file("d.rovers", rover)
+  write_file("g.ground", profile)
+  printed = run_command("d.rovers --ground g.ground --step {step} -o race.svg")
+  if printed.exit_code != 0 { return printed.stderr }
+  printed.stdout.lines()[1].words().list().join(" ")
+}
+
+test "nothing is raced or saved if any design's wheels overlap" with scenarios {
+  crowded = """
+    design Crowded
+    body -190,215 190,215 230,315 -230,315
+    wheel first at -390 radius 55
+    wheel second at -50 radius 55
+    wheel third at 50 radius 55
+    wheel fourth at 390 radius 55
+    beam rear at -220,175 joins first second travel 55
+    beam front at 220,175 joins third fourth travel 55
+    chassis rocker at 0,250 joins rear front
+    """
+  (text, line) = each(("{crowded}", 5), ("{buggy}\n{crowded}", 10))
+  with_tool(() => {
+    write_file("d.rovers", text)
+    expect run_command("d.rovers --ground yard -o race.svg")
+      == refused("d.rovers:{line}: 'second' and 'third' overlap")
+    expect read_file("race.svg") is none
+  })
+}
+
+test "unequal wheels that just touch are raced, and aren't if they're 1 mm closer" with scenarios {
+  touching = """
+    design Odd pair
+    body -200,300 200,300 0,380
+    wheel rear at -300 radius 90
+    wheel middle at 100 radius 90
+    wheel front at 220 radius 40
+    beam bogie at 160,220 joins middle front travel 60
+    chassis rocker at -40,300 joins rear bogie
+    """
+  slab = "0,0 300,0 300,30 900,30"
+  with_tool(() => {
+    expect result_of(touching, slab, "2") == "1 Odd pair 900 mm 3.8° 276 mm finished"
+    expect result_of(touching.replace("at 220", "at 219"), slab, "2")
+      == "craters: d.rovers:5: 'middle' and 'front' overlap\n"
+  })
+}
+
 test "a step out of range is refused" with scenarios {
   with_tool(() => {
     for step in ["0", "-1", "10.5", "nan"] {
