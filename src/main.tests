@@ -162,3 +162,20 @@ test "each option reaches the race, and has the default that README.md gives" wi
   // The picture depends on the step, so a wrong one can't pass.
   expect picture.draw(expected) != picture.draw(race.race(design_file.parse(buggy), course, 10.0))
 }
+
+const steps: List<Text> = ["0.5", "0.7", "2", "5", "10"]
+
+test "a rover that backs up by exactly the allowance finishes, whatever the step" with scenarios {
+  tall_cart = """
+    design Tall cart
+    body 90,400 110,400 100,410
+    wheel rear at 0 radius 25
+    wheel front at 205 radius 25
+    chassis frame at 100,400 joins rear front
+    """
+  step = each(steps)
+  with_tool(() => {
+    expect result_of(tall_cart, "0,0 100,0 100,-120 350,-120 350,-20 900,-20", step)
+      == "1 Tall cart 900 mm 35.8° 276 mm finished"
+  })
+}
