@@ -415,3 +415,47 @@ test "on any seeded ground, the step doesn't decide how or where a rover ends" (
   course = terrain.generate(Int(seed), 1500, 250)
   expect end_alike(drive(rover, course, 2.0), drive(rover, course, 10.0))
 }
+
+test "in any trench, a rover may back up by one diameter, and not by 0.05 mm more" {
+  set_time_limit(120s)
+  (radius, wheelbase) = (each(25.0, 40.0, 100.0), each(250.0, 401.0))
+  (shortfall, excess, step) = (each(1.0, 2.0, 5.0), each(0.0, 0.05), each(2.0, 3.0, 5.0, 10.0))
+
+  // The front wheel climbs all of its wall but a radius, while the rear one backs up the other.
+  profile = trench(wheelbase + 2.0 * radius - shortfall, 3.0 * radius + 90.0, 3.0 * radius + excess)
+  ending = drive_over(tall_cart(wheelbase, radius), profile, step).ending
+  expect if excess == 0.0 { ending == :finished } else { ending is :unsolvable(:retreat(_)) }
+}
+
+// Each of these rolls within 0.02 mm of the allowance, and its wheels turn back along the way.
+test "the step doesn't decide a retreat in which wheels turn back" {
+  (text, profile) = each(
+    (
+      """
+        wheel a at 0 radius 62
+        wheel b at 300 radius 62
+        wheel c at 550 radius 62
+        beam bogie at 425,550 joins b c travel 80
+        chassis rocker at 212,650 joins a bogie
+        """,
+      "0,0 100,0 100,-140 774,-140 774,-90 1074,-90",
+    ),
+    (
+      """
+        wheel a at 0 radius 20
+        wheel b at 340 radius 50
+        wheel c at 540 radius 20
+        wheel d at 1040 radius 40
+        beam inner at 440,550 joins b c travel 45
+        beam outer at 220,600 joins a inner travel 80
+        chassis rocker at 630,650 joins outer d
+        """,
+      "0,0 300,0 300,99 400,99 400,0 1200,0",
+    ),
+  )
+  rover = design_file.parse("design Tall\nbody 265,800 285,800 275,810\n{text}")[0]
+  expect end_alike(
+    drive_over(rover, profile),
+    drive_over(rover, profile, each(0.5, 0.7, 5.0, 10.0)),
+  )
+}
