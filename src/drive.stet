@@ -93,8 +93,7 @@ pub fn drive(rover: Design, course: Ground, step: Step) -> Run {
 
     if has_gained(stances[furthest], here) { furthest = stances.size - 1 }
 
-    // The margin keeps rounding from deciding a retreat that's exactly as long as is allowed.
-    if here.rolled - stances[furthest].rolled > max_shuffle(rover) + least_gain {
+    if is_past_allowance(rover, stances[furthest], here) {
       way = copy stances[furthest..]
       stances.truncate(furthest + 1)
       return Run { stances, ending: :unsolvable(:retreat(way)) }
@@ -131,9 +130,12 @@ pub fn drive(rover: Design, course: Ground, step: Step) -> Run {
     // The finish is located as closely as a stop, so that no tilt beyond it counts.
     is_last = passage is :scrapes(_) or is_across(next.pose, course)
 
-    // So are both ends of a retreat, or the step would decide its length and where the rover stops.
-    is_turning = (here.is_gaining and not next.is_gaining)
-      or (furthest < stances.size - 1 and has_gained(stances[furthest], next))
+    // So are the start of a retreat, each wheel's turns within it, and the end of its allowance.
+    // Otherwise the step would decide its length, and where the rover stops.
+    is_retreating = furthest < stances.size - 1
+    is_turning = (here.is_gaining() and not next.is_gaining())
+      or (is_retreating and here.reverses_by(next))
+      or (is_retreating and is_past_allowance(rover, stances[furthest], next))
 
     length = here.distance_to(next)
     is_straight = length < near_enough and next.swerve < touch_tolerance
@@ -193,9 +195,14 @@ fn max_shuffle(rover: Design) -> F64 {
   2.0 * rover.wheels.sum(wheel => wheel.radius) / F64(rover.wheels.size)
 }
 
+// The margin keeps rounding from deciding a retreat that's exactly as long as is allowed.
+fn is_past_allowance(rover: Design, best: Stance, now: Stance) -> Bool {
+  now.rolled - best.rolled > max_shuffle(rover) + least_gain
+}
+
 fn has_gained(best: Stance, now: Stance) -> Bool {
   now.mean_travel() > best.mean_travel() + least_gain
-    or (now.is_gaining and now.mean_travel() > best.mean_travel())
+    or (now.is_gaining() and now.mean_travel() > best.mean_travel())
 }
 
 fn halved(advance: F64) -> F64 {

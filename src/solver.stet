@@ -31,11 +31,18 @@ const standstill = 1e-6
 pub data Stance {
   pose: Pose,
   travels: List<F64>,  // how far each axle is along its track
-  speeds: List<F64>,   // how fast each was just moving along it, as a share of the fastest
+  speeds: List<F64>,   // how fast each is moving along it, as a share of the fastest
   rolled: F64,         // how far the average wheel has turned since the start, in either direction
   stride: F64,         // how far the leader moved on its way here
   swerve: F64,         // the furthest that an axle can have left a straight line on its way here
-  is_gaining: Bool,    // whether the average wheel is moving forward at this very pose
+}
+
+// Returns whether the average wheel is moving forward at this very pose.
+pub fn Stance.is_gaining(self) -> Bool { @speeds.sum() > standstill }
+
+// Returns whether any wheel turns back between two stances.
+pub fn Stance.reverses_by(self, other: Stance) -> Bool {
+  any i, speed in @speeds { speed * other.speeds[i] < -standstill * standstill }
 }
 
 pub fn Stance.mean_travel(self) -> F64 { @travels.sum() / F64(@travels.size) }
@@ -73,7 +80,6 @@ pub fn Solver.start(self, line: Point) -> Stance {
     rolled: 0.0,
     stride: 0.0,
     swerve: 0.0,
-    is_gaining: true,
   }
 }
 
@@ -83,8 +89,7 @@ pub fn Solver.advance(self, from: Stance, distance: F64) -> Stance? {
   require distance > 0.0
   claim if result is some(next) { identical(next.stride, distance) }
 
-  // A short advance is solved more closely. Otherwise its error could be as large as its move, and
-  // the speeds that the next one is guessed from would be noise.
+  // A short advance is solved more closely. Otherwise its error could be as large as its move.
   fastest = try from.speeds.find_max_by(speed => speed.abs())
   usual = Attempt {
     leader: fastest,
@@ -141,14 +146,17 @@ fn Solver.lead_with(self, from: Stance, attempt: Attempt, distance: F64) -> Stan
 
     // Carrying straight on can't be the way back. It has to be allowed without the determinant,
     // which is zero while two wheels climb two walls side by side.
-    if is_solved and iteration == 0 and carry > 0.0 and from.speeds[leader] * direction > 0.0 {
-      return @moved(from, pose, travels, distance, from.is_gaining)
+    is_straight_on = iteration == 0 and carry > 0.0 and from.speeds[leader] * direction > 0.0
+    if is_solved and is_straight_on and from.is_gaining() {
+      return @moved(from, pose, travels, from.speeds, distance)
     }
 
     if is_solved {
       rates = try tangent(@rover, places, leader)
       if rates.determinant_sign * direction != @onward { return none }
-      return @moved(from, pose, travels, distance, rates.values.sum() * direction > standstill)
+      fastest = (try rates.values.max_by(rate => rate.abs())).abs()
+      speeds = rates.values.map(rate => rate * direction / fastest)
+      return @moved(from, pose, travels, speeds, distance)
     }
 
     correction = try linear.solve(equations(@rover, places, leader))
@@ -170,12 +178,11 @@ fn Solver.moved(
   from: Stance,
   pose: Pose,
   travels: [F64],
+  speeds: [F64],
   distance: F64,
-  is_gaining: Bool,
 ) -> Stance? {
   moves = List.filled_by(travels.size, i => travels[i] - from.travels[i])
-  longest = (try moves.max_by(move => move.abs())).abs()
-  if longest > reach(distance) { return none }
+  if moves.any(move => move.abs() > reach(distance)) { return none }
   var swerve = 0.0
   for i, move in moves {
     (before, after) = (@tracks[i].place(from.travels[i]), @tracks[i].place(travels[i]))
@@ -189,11 +196,10 @@ fn Solver.moved(
   Stance {
     pose,
     travels: copy travels,
-    speeds: moves.map(move => move / longest),
+    speeds: copy speeds,
     rolled: from.rolled + moves.sum(move => move.abs()) / F64(moves.size),
     stride: distance,
     swerve,
-    is_gaining,
   }
 }
 
