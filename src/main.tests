@@ -179,3 +179,18 @@ test "a rover that backs up by exactly the allowance finishes, whatever the step
       == "1 Tall cart 900 mm 35.8° 276 mm finished"
   })
 }
+
+test "a flush nose isn't over a step's top, and one that's 1 mm longer is" with scenarios {
+  rover = """
+    design Nose
+    body -100,100 X,100 X,200 -100,200
+    wheel rear at -200 radius 50
+    wheel front at 200 radius 50
+    chassis frame at 0,300 joins rear front
+    """
+  ((nose, clearance), step) = (each(("250", 24), ("251", 1)), each(steps))
+  with_tool(() => {
+    expect result_of(rover.replace("X", nose), "0,0 300,0 300,99 900,99", step)
+      == "1 Nose 900 mm 14.3° {clearance} mm finished"
+  })
+}
