@@ -114,3 +114,28 @@ test "a rover that slips back before it stops scores the furthest that it got" {
   run.stances.push(run.stances[0])
   expect score(run, course).distance == 345
 }
+
+// A body from `tail` to `nose`, on wheels whose rims reach from -250 to 250.
+fn slab_on_wheels(tail: F64, nose: F64, belly: F64) -> Design {
+  body = [point(tail, belly), point(nose, belly), point(nose, 200.0), point(tail, 200.0)]
+  Design { ..samples.stilts(), body }
+}
+
+test "at any wall, a flush nose or tail fares as one that's a hair shorter, whatever the step" {
+  set_time_limit(120s)
+  (tail, nose) = each((-100.0, 250.0), (-250.0, 100.0), (-250.0, 250.0))
+  belly = each(50.0, 100.0)
+  h = belly + each(-10.0, -1.0, 1.0)
+  course = ground.parse(
+    each(
+      "0,0 300,0 300,{h} 600,{h}",
+      "0,0 300,0 300,{-h} 600,{-h}",
+      "0,0 300,0 300,{h} 300,0 600,0",
+      "0,0 100,0 100,{-h} 600,{-h} 600,0 700,0",
+    )
+  )
+  step = each(0.7, 2.0, 10.0)
+  flush = race([slab_on_wheels(tail, nose, belly)], course, step).entries[0]
+  shorter = race([slab_on_wheels(tail + 0.0001, nose - 0.0001, belly)], course, step).entries[0]
+  expect flush.score == shorter.score and flush.clearance.is_near(shorter.clearance, 0.1)
+}
