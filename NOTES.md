@@ -5,9 +5,6 @@
   trench that's exactly as long as the wheelbase and a wheel, there's more than one way on. The rover
   nearly always passes, but in about 1 such race in 2,000, `--step` decides that it's unsolvable. A
   rule for the tie would have to treat wheels as a hair smaller than they're drawn.
-- **What's the clearance of a nose that's flush with the front wheel?** At a wall, it's straight above
-  the wall's face, or touching it. Rounding and `--step` decide whether it's measured to the top or to
-  the foot. The alternative is to measure to the nearest ground in any direction. Places aren't affected.
 
 ## Rules that must always hold
 1. No arm of a beam stretches or shrinks.
@@ -45,6 +42,8 @@
 - Ground is gained by the average wheel, so none is while one rolls back as fast as another rolls on.
 - A rover that would have to back up too far is shown stopped where it had gained the most ground.
 - Clearance is measured straight down. Only the ground can be hit: a rover's own parts pass each other.
+- A nose or a tail that comes only as far as a wall's face isn't over the wall's top, and doesn't
+  scrape, even if the wall has no width. For that, the body is taken to be 0.00005 mm shorter at each end.
 - A wheel bridges a trench that's exactly as wide as it is, and drops into a wider one.
 - Coordinates are within a kilometer of 0, so that rounding stays well under the tolerance. A radius,
   the height of a pivot or of the body, a beam's width in x and a ground's length are at least 1 mm.

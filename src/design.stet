@@ -1,6 +1,8 @@
 // A rover's side view, as it's drawn on level ground: wheels that hang from a tree of beams.
 import ./geometry { Point }
 
+const trim = 0.00005  // mm, which is more than the solver's error in placing a wheel against a wall
+
 pub data Design {
   name: Text,
   body: List<Point>,  // its outline, which is fixed to the chassis
@@ -53,6 +55,14 @@ pub fn Design.name_of(self, part: Part) -> Str {
 
 // Returns the arm from a beam's pivot to one of its ends.
 pub fn Design.arm(self, beam: Beam, end: Part) -> Point { @position(end).minus(beam.pivot) }
+
+// Returns the body as it meets the ground, which is a hair shorter at each end than it's drawn.
+// Otherwise rounding would decide whether a nose that's flush with a wall's face is over its top.
+pub fn Design.outline(self) -> List<Point> {
+  (low, high) = geometry.bounds(@body)
+  middle = (low.x + high.x) / 2.0
+  @body.map(corner => Point { ..corner, x: middle.clamp(corner.x - trim, corner.x + trim) })
+}
 
 // Returns the corners of the smallest upright box that holds the whole rover.
 pub fn Design.bounds(self) -> (Point, Point) {

@@ -59,8 +59,22 @@ pub fn body_corners(rover: Design, now: Pose) -> List<Point> {
   )
 }
 
+// The ground meets a body whose nose and tail are each 0.00005 mm shorter than they're drawn.
+fn a_hair_shorter(rover: Design) -> Design {
+  xs = rover.body.map(p => p.x).sorted_by(x => x)
+  middle = (xs[0] + xs[xs.size - 1]) / 2.0
+  body = rover.body.map(
+    p => point(
+      if p.x > middle { max(p.x - 0.00005, middle) } else { min(p.x + 0.00005, middle) },
+      p.y,
+    )
+  )
+
+  Design { ..rover, body }
+}
+
 pub fn room_under_body(rover: Design, now: Pose, course: Ground) -> F64 {
-  corners = body_corners(rover, now)
+  corners = body_corners(a_hair_shorter(rover), now)
   var least = F64.infinity()
   for i, corner in corners {
     least = min(least, room_under(course, corner, corners[(i + 1) % corners.size]))

@@ -85,7 +85,7 @@ pub fn Pose.is_grounded(self, rover: Design, course: Ground) -> Bool {
 }
 
 pub fn Pose.corners(self, rover: Design) -> List<Point> {
-  rover.body.map(drawn => @on_body(rover, drawn))
+  rover.outline().map(drawn => @on_body(rover, drawn))
 }
 
 // A straight part that can hit the ground: an arm of a beam, or with no beam, a side of the body.
@@ -115,7 +115,8 @@ pub fn Edge.scraped_at(self, at: Point) -> Fault {
 // The side of the body from one corner to the next, or from the last back to the first.
 spec fn side_scrapes(pose: Pose, rover: Design, course: Ground, corner: Int) -> Bool {
   next = if corner == rover.body.size - 1 { 0 } else { corner + 1 }
-  course.scrape(pose.on_body(rover, rover.body[corner]), pose.on_body(rover, rover.body[next]))
+  outline = rover.outline()
+  course.scrape(pose.on_body(rover, outline[corner]), pose.on_body(rover, outline[next]))
     is not none
 }
 
