@@ -350,8 +350,9 @@ test "the solver finds a next pose for a steep beam, up or down any step" {
 }
 
 test "an arm that grazes a ledge just as its wheel lands is stopped there, whatever the step" {
+  set_time_limit(120s)
   low_rider = rovers()[2]
-  run = drive(low_rider, terrain.generate(229, 8000, 300), each(0.5, 2.0, 10.0))
+  run = drive(low_rider, terrain.generate(229, 8000, 300), F64(each(5..=100)) / 10.0)
   expect run.ending is :blocked(:arm_scrape(0, at), _) and at.x.is_near(3350.8, 0.01)
 }
 
