@@ -170,12 +170,11 @@ spec fn is_allowed(pose: Pose, rover: Design, course: Ground) -> Bool {
     and pose.fault(rover, course) is none
 }
 
-// An advance that's too close to call is only made if it's very short and straight, or else as
-// short as a stop is located to.
+// An advance that's too close to call is only made if it's very short and straight.
 spec fn is_swept(from: Stance, to: Stance, rover: Design, course: Ground) -> Bool {
   match sweep.passage(rover, course, from.pose, to.pose, to.swerve) {
     :clear => true
-    :too_close => from.distance_to(to) < if to.swerve < 0.0001 { 0.02 } else { 0.001 }
+    :too_close => from.distance_to(to) < 0.02 and to.swerve < 0.0001
     :scrapes(_) => false
   }
 }
