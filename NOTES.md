@@ -37,8 +37,8 @@
 - Touching the ground or a wall's face, or resting at a joint's limit, isn't a stop. To allow for
   rounding, that means within 0.0001 mm or 0.0001 degrees. A body that scrapes, or touches the
   ground below it, has 0 mm of clearance.
-- When looking for a stop between two poses, an advance of under 0.02 mm is taken to be straight, or
-  under 0.001 mm if a wheel turns a corner in it.
+- When looking for a stop between two poses, an advance of under 0.02 mm is taken to be straight,
+  unless a corner could take a wheel 0.0001 mm out of line.
 - Ground is gained by the average wheel, so none is while one rolls back as fast as another rolls on.
 - A rover that would have to back up too far is shown stopped where it had gained the most ground.
 - Clearance is measured straight down. Only the ground can be hit: a rover's own parts pass each other.

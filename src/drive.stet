@@ -140,7 +140,7 @@ pub fn drive(rover: Design, course: Ground, step: Step) -> Run {
     length = here.distance_to(next)
     is_straight = length < near_enough and next.swerve < touch_tolerance
     is_doubtful = passage is :too_close and not is_straight
-    if (is_last or is_turning or is_doubtful) and not (length < resolution) {
+    if is_doubtful or ((is_last or is_turning) and not (length < resolution)) {
       advance = halved(advance)
       continue
     }
