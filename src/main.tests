@@ -194,3 +194,45 @@ test "a flush nose isn't over a step's top, and one that's 1 mm longer is" with 
       == "1 Nose 900 mm 14.3° {clearance} mm finished"
   })
 }
+
+test "a rover that just fits a trench gets out of it, whatever the step" with scenarios {
+  long_bogie = """
+    design Long bogie
+    body -190,215 190,215 230,255 230,315 -230,315 -230,255
+    wheel rear at -330 radius 62
+    wheel middle at -10 radius 62
+    wheel front at 330 radius 62
+    beam bogie at 160,190 joins middle front travel 45
+    chassis rocker at -20,250 joins rear bogie
+    """
+  stilts = """
+    design Stilts
+    body 0,400 700,400 360,450
+    wheel a at 0 radius 40
+    wheel b at 360 radius 40
+    wheel c at 700 radius 40
+    beam bo at 530,350 joins b c travel 80
+    chassis ch at 265,400 joins a bo
+    """
+  spider = """
+    design Spider
+    body 0,300 790,300 420,350
+    wheel rear at 0 radius 25
+    wheel middle at 420 radius 25
+    wheel front at 790 radius 25
+    beam bogie at 605,250 joins middle front travel 80
+    chassis rocker at 302,300 joins rear bogie
+    """
+  step = each(steps)
+  with_tool(() => {
+    for far in ["963.99", "964", "964.01"] {
+      expect result_of(long_bogie, "0,0 500,0 500,-70 {far},-70 {far},0 2500,0", step)
+        == "1 Long bogie 2500 mm 8.4° 164 mm finished"
+    }
+
+    expect result_of(stilts, "0,0 100,0 100,-90 520,-90 520,0 2000,0", step)
+      == "1 Stilts 2000 mm 10.3° 305 mm finished"
+    expect result_of(spider, "0,0 100,0 100,-50 520,-50 520,20 2000,20", step)
+      == "1 Spider 1240 mm 6.8° 237 mm scrape: arm of rocker at x = 520"
+  })
+}
