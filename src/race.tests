@@ -139,3 +139,69 @@ test "at any wall, a flush nose or tail fares as one that's a hair shorter, what
   shorter = race([slab_on_wheels(tail + 0.0001, nose - 0.0001, belly)], course, step).entries[0]
   expect flush.score == shorter.score and flush.clearance.is_near(shorter.clearance, 0.1)
 }
+
+// Equal wheels, evenly spaced under tall arms. Three have a bogie in front, and four have two.
+fn even_rover(wheels: Int, spacing: F64, radius: F64) -> Design {
+  var text = "design Even\nbody 0,900 10,900 5,910"
+  for i in 0..wheels {
+    text.add("\nwheel w{i} at {F64(i) * spacing} radius {radius}")
+  }
+
+  text.add(match wheels {
+    2 => "\nchassis frame at {0.5 * spacing},450 joins w0 w1"
+    3 => "\nbeam front at {1.5 * spacing},400 joins w1 w2 travel 80"
+      + "\nchassis rocker at {0.75 * spacing},450 joins w0 front"
+    else => "\nbeam rear at {0.5 * spacing},400 joins w0 w1 travel 80"
+      + "\nbeam front at {2.5 * spacing},400 joins w2 w3 travel 80"
+      + "\nchassis rocker at {1.5 * spacing},450 joins rear front"
+  })
+
+  design_file.parse(text)[0]
+}
+
+// The ways for wheels to meet walls at the same moment. A row has one obstacle for each wheel.
+type Fit = trench | long_trench | block | stairs_up | stairs_down | row_of_fences | row_of_ditches
+
+// Returns a ground whose walls are `slack` further apart than an exact fit.
+fn fitted_ground(fit: Fit, rover: Design, h: F64, slack: F64) -> Ground {
+  (n, radius) = (rover.wheels.size, rover.wheels[0].radius)
+  (spacing, length) = (rover.wheels[1].axle.x + slack, rover.wheels[n - 1].axle.x + slack)
+
+  // Each wall is an x, and the height of the ground after it.
+  var walls = List<(F64, F64)>()
+  match fit {
+    :trench => walls = [(0.0, -h), (spacing + 2.0 * radius, 0.0)]
+    :long_trench => walls = [(0.0, -h), (length + 2.0 * radius, 0.0)]
+    :block => walls = [(0.0, h), (spacing - 2.0 * radius, 0.0)]
+    :stairs_up => walls = [(0.0, h), (spacing, 2.0 * h)]
+    :stairs_down => walls = [(0.0, -h), (spacing, -2.0 * h)]
+    :row_of_fences | :row_of_ditches => for i in 0..n {
+      (top, width) = if fit is :row_of_fences { (h, 20.0) } else { (-h, 2.0 * radius + 20.0) }
+      walls.extend([(F64(i) * spacing, top), (F64(i) * spacing + width, 0.0)])
+    }
+  }
+
+  var points = List.filled(1, point(-10.0, 0.0))
+  for (x, y) in walls {
+    points.extend([point(x, points[points.size - 1].y), point(x, y)])
+  }
+
+  Ground(points + [points[points.size - 1].plus(point(100.0, 0.0))])
+}
+
+test "an exact fit ends as it would with its walls a hair further apart, whatever the step" {
+  set_time_limit(120s)
+  (spacing, radius) = each((300.0, 25.0), (370.0, 40.0))
+  rover = even_rover(each(2, 3, 4), spacing, radius)
+  (fit, height) = (each(Fit.all), each(30.0, 70.0))
+  parted = race([rover], fitted_ground(fit, rover, height, 0.001), 5.0).entries[0]
+  for step in [2.0, 10.0] {
+    exact = race([rover], fitted_ground(fit, rover, height, 0.0), step).entries[0]
+    expect exact.run.ending is not :unsolvable(:dead_end(_))
+    expect exact.score.is_finished == parted.score.is_finished
+
+    // The 0.001 mm itself can tip a rounded digit.
+    expect (exact.score.distance - parted.score.distance).abs() <= 1
+    expect (exact.score.tilt - parted.score.tilt).abs() <= 1
+  }
+}
