@@ -1,10 +1,7 @@
 # Notes
 
 ## Open questions
-- **Does an exact fit pass or jam?** Where two wheels meet walls at exactly the same moment, as in a
-  trench that's exactly as long as the wheelbase and a wheel, there's more than one way on. The rover
-  nearly always passes, but in about 1 such race in 2,000, `--step` decides that it's unsolvable. A
-  rule for the tie would have to treat wheels as a hair smaller than they're drawn.
+None.
 
 ## Rules that must always hold
 1. No arm of a beam stretches or shrinks.
@@ -15,7 +12,8 @@
 5. Every design faces exactly the same list of ground points, whatever else is in the race.
 6. A design that got further never ranks below one that didn't, and less tilt breaks a tie.
 7. The picture shows the poses that were solved.
-8. No design with overlapping wheels is ever raced.
+8. An exact fit ends the same way at every `--step`.
+9. No design with overlapping wheels is ever raced.
 
 ## Other rules
 - It's geometry alone, with no grip and no toppling. A rover that would topple shows only as a large
@@ -44,6 +42,9 @@
 - Clearance is measured straight down. Only the ground can be hit: a rover's own parts pass each other.
 - A nose or a tail that comes only as far as a wall's face isn't over the wall's top, and doesn't
   scrape, even if the wall has no width. For that, the body is taken to be 0.00005 mm shorter at each end.
+- Where two wheels meet walls at the same moment, the rover ends as it would if the walls were a hair
+  further apart. That goes for blocks, stairs and fences as well as trenches, so of two wheels that
+  meet rising walls together, the rear one climbs first. The hair is at most about 0.00004 mm.
 - A wheel bridges a trench that's exactly as wide as it is, and drops into a wider one.
 - Coordinates are within a kilometer of 0, so that rounding stays well under the tolerance. A radius,
   the height of a pivot or of the body, a beam's width in x and a ground's length are at least 1 mm.

@@ -1,7 +1,7 @@
 // A rover's side view, as it's drawn on level ground: wheels that hang from a tree of beams.
 import ./geometry { Point }
 
-const trim = 0.00005  // mm, which is more than the solver's error in placing a wheel against a wall
+const trim = 0.00005  // mm, which is more than the solver lets a wheel press into a wall
 
 pub data Design {
   name: Text,

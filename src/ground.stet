@@ -42,6 +42,8 @@ pub fn Ground.start(self) -> Point { @points[0] }
 pub fn Ground.finish(self) -> Point { @points[@points.size - 1] }
 pub fn Ground.length(self) -> F64 { @finish().x - @start().x }
 
+pub fn Ground.shifted(self, offset: Point) -> Ground { Ground(@points.map(p => p.plus(offset))) }
+
 // Returns the position of the first point that isn't to the left of x.
 fn Ground.first_from(self, x: F64) -> Int { @points.partition_point(p => p.x < x) }
 

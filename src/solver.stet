@@ -5,7 +5,11 @@
 // That's one too few, so the solutions form a path, and the solver follows it by moving one wheel,
 // the leader, and solving for the rest. The leader has to change along the way, since any wheel may
 // stand still or slip back while another climbs a wall.
-import ./design { Beam, Design, Part }
+//
+// At an exact fit, where two wheels meet walls at the same moment, the path would fork. So each
+// wheel's track is moved by a hair, which parts the fork into paths that only come close, and the
+// solver takes care not to hop from its own to another.
+import ./design { Beam, Design, Part, Wheel }
 import ./geometry { Point, point }
 import ./ground { Ground }
 import ./linear
@@ -14,9 +18,14 @@ import ./track { Place, Track }
 
 pub const resolution = 0.001  // mm of advance, within which a stop is located
 
-const precision = 1e-5     // mm between an axle and its track
+// The first and last wheels find the walls this many millimeters further apart than they're drawn.
+// It has to be far more than `precision`, and half of it less than a body's `trim`.
+const hair = 4e-5
+
+const precision = 1e-7  // mm between an axle and its track
+const max_creeps = 100  // tries at the parts of one advance, which allows for a few close corners
 const max_iterations = 12  // Newton's method needs two or three, or a few more across a corner.
-const run_up = 10.0        // mm from a rover's nose to the start line
+const run_up = 10.0  // mm from a rover's nose to the start line
 
 // How many millimeters an axle may stray from a straight line in one advance. This makes advances
 // short at corners, where a joint is at its furthest or the belly at its lowest.
@@ -24,6 +33,9 @@ const max_swerve = 0.05
 
 // No wheel moves more than this many times as far as the leader.
 pub const max_overrun = 4.0
+
+// A wheel's speed changes suddenly if it does so by more than this share of the fastest one's.
+const max_jolt = 0.25
 
 // Speeds that add up to less than this share of the leader's cancel out, but for rounding.
 const standstill = 1e-6
@@ -33,7 +45,7 @@ pub data Stance {
   travels: List<F64>,  // how far each axle is along its track
   speeds: List<F64>,   // how fast each is moving along it, as a share of the fastest
   rolled: F64,         // how far the average wheel has turned since the start, in either direction
-  stride: F64,         // how far the leader moved on its way here
+  stride: F64,         // the length of the advance that led here
   swerve: F64,         // the furthest that an axle can have left a straight line on its way here
 }
 
@@ -46,6 +58,10 @@ pub fn Stance.reverses_by(self, other: Stance) -> Bool {
 }
 
 pub fn Stance.mean_travel(self) -> F64 { @travels.sum() / F64(@travels.size) }
+
+// Returns how many millimeters rounding may put an axle off by. It grows with the coordinates, and
+// a long arm levers it.
+fn Stance.rounding(self) -> F64 { 1e-13 * (@pose.origin().length() + @rolled + 1e4) }
 
 // Returns the furthest that any wheel has to move between two stances.
 pub fn Stance.distance_to(self, other: Stance) -> F64 {
@@ -62,9 +78,26 @@ pub fn Solver.new(rover: Design, course: Ground) -> Solver {
   level = rover.wheels.map(wheel => Place { axle: wheel.axle, heading: point(1.0, 0.0) })
   Solver {
     rover,
-    tracks: rover.wheels.map(wheel => Track(course, wheel.radius)),
+    tracks: rover.wheels.map(wheel => parted_track(rover, wheel, course)),
     onward: tangent(rover, level, 0)?.determinant_sign else 0.0,
   }
+}
+
+// Returns a wheel's track over ground that's moved back by a hair for a rear wheel, and forward for
+// a front one. It's moved whole, so that the wheel still bridges the same holes.
+fn parted_track(rover: Design, wheel: Wheel, course: Ground) -> Track {
+  behind = rover.wheels.count(other => other.axle.x < wheel.axle.x)
+  share = F64(behind) / F64(rover.wheels.size - 1)
+
+  // Evenly spaced wheels on a row of obstacles would still fit if those were parted evenly. So the
+  // gaps grow a little toward the front, which lets no two bogies keep step.
+  shift = hair * (share - 0.5 + 0.004 * share * share)
+
+  // And as they swing around their corners, parting shows only in that the middle ones stand a
+  // little further out. That's too little to solve for, so they swell, and the ground sinks to
+  // match.
+  swell = 0.2 * hair * share * (1.0 - share)
+  Track(course.shifted(point(shift, -swell)), wheel.radius + swell)
 }
 
 // Returns the rover as it was drawn, on the level ground just before the start line.
@@ -89,24 +122,67 @@ pub fn Solver.advance(self, from: Stance, distance: F64) -> Stance? {
   require distance > 0.0
   claim if result is some(next) { identical(next.stride, distance) }
 
-  // A short advance is solved more closely. Otherwise its error could be as large as its move.
+  found = @find_next(from, distance)
+  if found is some(next) and @is_same_path(from, next) { return next }
+  if not (distance < resolution) { return none }
+
+  // A looser tolerance is the last resort. A steep beam magnifies the error that it lets in, until
+  // no later advance can make up for it.
+  @creep(from, distance) else found else @round_corner(from, distance, 100.0 * precision)
+}
+
+// Returns a stance about `distance` away that faces onward, on this path or on one close by.
+fn Solver.find_next(self, from: Stance, distance: F64) -> Stance? {
+  claim if result is some(next) { identical(next.stride, distance) }
+
+  // A short advance is solved more closely, or its error could be as large as its move.
   fastest = try from.speeds.find_max_by(speed => speed.abs())
   usual = Attempt {
     leader: fastest,
     direction: from.speeds[fastest].sign(),
     carry: 1.0,
-    tolerance: precision * min(distance, 1.0),
+    tolerance: max(precision * min(10.0 * distance, 1.0), from.rounding()),
   }
 
   if @lead_with(from, usual, distance) is some(next) { return next }
 
   // Only a short advance gets around a sharp corner, so a long one isn't worth more tries.
-  if distance > max_swerve { return none }
-  if @round_corner(from, distance, usual.tolerance) is some(next) { return next }
+  if distance > max_swerve { none } else { @round_corner(from, distance, usual.tolerance) }
+}
 
-  // A looser tolerance is the last resort. A steep beam magnifies the error that it lets in, until
-  // no later advance can make up for it.
-  if distance < resolution { @round_corner(from, distance, precision) } else { none }
+// A sudden change of speeds is only to be believed if one wheel was heading into a corner, and no
+// other was near one. Otherwise the advance may have hopped to a path that passes close by.
+fn Solver.is_same_path(self, from: Stance, next: Stance) -> Bool {
+  if every i, speed in next.speeds { (speed - from.speeds[i]).abs() <= max_jolt } { return true }
+  room = reach(next.stride)
+  var near = 0, ahead = 0
+  for i, travel in from.travels {
+    if @tracks[i].has_corner(travel - room, travel + room) { near += 1 }
+    if @tracks[i].has_corner(travel, travel + room * from.speeds[i]) { ahead += 1 }
+  }
+
+  near == 1 and ahead == 1
+}
+
+// Makes one advance out of parts so short that they take corners a hair apart one at a time.
+fn Solver.creep(self, from: Stance, distance: F64) -> Stance? {
+  claim if result is some(next) { identical(next.stride, distance) }
+
+  var now = from, part = distance / 2.0
+  for _ in 0..max_creeps {
+    if @find_next(now, part) is some(next) and @is_same_path(now, next) {
+      if next.rolled - from.rolled > distance / 4.0 {
+        return @moved(from, next.pose, next.travels, next.speeds, distance)
+      }
+
+      (now, part) = (next, min(part * 2.0, distance / 2.0))
+    } else {
+      part /= 2.0
+      if part < from.rounding() { break }
+    }
+  }
+
+  none
 }
 
 // Tries every leader, both ways. A guess on the wrong side of the corner can lead only to the way
@@ -139,18 +215,10 @@ fn Solver.lead_with(self, from: Stance, attempt: Attempt, distance: F64) -> Stan
   n = @tracks.size
   var travels = List.filled_by(n, i => from.travels[i] + carry * from.speeds[i] * distance)
   travels[leader] = from.travels[leader] + direction * distance
-  for iteration in 0..max_iterations {
+  for _ in 0..max_iterations {
     places = List.filled_by(n, i => @tracks[i].place(travels[i]))
     pose = Frame(@rover, places.map(place => place.axle)).rigid_pose(@rover, from.pose)
     is_solved = every i in 0..n { pose.axles[i].distance_to(places[i].axle) <= tolerance }
-
-    // Carrying straight on can't be the way back. It has to be allowed without the determinant,
-    // which is zero while two wheels climb two walls side by side.
-    is_straight_on = iteration == 0 and carry > 0.0 and from.speeds[leader] * direction > 0.0
-    if is_solved and is_straight_on and from.is_gaining() {
-      return @moved(from, pose, travels, from.speeds, distance)
-    }
-
     if is_solved {
       rates = try tangent(@rover, places, leader)
       if rates.determinant_sign * direction != @onward { return none }

@@ -55,7 +55,7 @@ test "the front wheel slips back while the rear one climbs above it" {
   expect higher.axles[1].x < at_wall.axles[1].x - 2.0
 }
 
-test "two wheels can climb two walls side by side" {
+test "two wheels get up two walls that are a wheelbase apart" {
   pose = first_pose(
     cart(),
     "0,0 0,90 500,90 500,180 900,180 900,270 1300,270 1300,360",

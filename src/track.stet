@@ -30,8 +30,15 @@ pub fn Track.new(ground: Ground, radius: F64) -> Track {
 }
 
 // The first and last pieces are level, and go on forever.
+fn Track.piece_at(self, travel: F64) -> Int {
+  max(@pieces.partition_point(piece => piece.start <= travel) - 1, 0)
+}
+
+// Returns whether one piece gives way to another between two travels, in either order.
+pub fn Track.has_corner(self, from: F64, to: F64) -> Bool { @piece_at(from) != @piece_at(to) }
+
 pub fn Track.place(self, travel: F64) -> Place {
-  piece = @pieces[max(@pieces.partition_point(each_piece => each_piece.start <= travel) - 1, 0)]
+  piece = @pieces[@piece_at(travel)]
   along = travel - piece.start
   match piece.shape {
     :line(from, heading) => Place { axle: from.plus(heading.scaled(along)), heading }
