@@ -1,7 +1,11 @@
 # Notes
 
 ## Open questions
-None.
+- **How is the hair shared where three or more wheels meet walls at once?** The ending can depend on
+  which gap between walls gets more of it. Here they get nearly the same, with a little more toward
+  the front.
+- **Should a beam be refused if its ends are almost one above the other?** They may be 1 mm apart in
+  x, and such designs get the false dead ends that are left. README.md has the figures.
 
 ## Rules that must always hold
 1. No arm of a beam stretches or shrinks.
