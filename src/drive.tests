@@ -460,3 +460,14 @@ test "the step doesn't decide a retreat in which wheels turn back" {
     drive_over(rover, profile, each(0.5, 0.7, 5.0, 10.0)),
   )
 }
+
+test "every wheel bridges a trench that's exactly as wide as it is, and drops into a wider one" {
+  var rover = samples.nested_bogies()
+  for edit joint in rover.joints { (joint.down, joint.up) = (180.0, 180.0) }
+  (width, lowest) = each((100.0, 0.0), (100.001, -10.0))
+  run = drive_over(rover, trench(width, 60.0, 60.0), each(2.0, 10.0))
+  for i in 0..rover.wheels.size {
+    heights = run.stances.map(stance => stance.pose.axles[i].y)
+    expect (heights.min_by(y => y) else panic("it starts")).is_near(lowest, 0.1)
+  }
+}
