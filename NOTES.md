@@ -1,11 +1,10 @@
 # Notes
 
 ## Open questions
-- **How is the hair shared where three or more wheels meet walls at once?** The ending can depend on
-  which gap between walls gets more of it. Here they get nearly the same, with a little more toward
-  the front.
-- **Should a beam be refused if its ends are almost one above the other?** They may be 1 mm apart in
-  x, and such designs get the false dead ends that are left. README.md has the figures.
+- **Is a long name shown whole even without `vary` or `--trials`?** Here it is: no picture cuts a name
+  short. "Every answer stays as it is" is taken to be about the table and the race.
+- **What if a variant gets the name of another design?** Here the file is refused at the later
+  design's line, as it would be if both were drawn by hand.
 
 ## Rules that must always hold
 1. No arm of a beam stretches or shrinks.
@@ -17,7 +16,11 @@
 6. A design that got further never ranks below one that didn't, and less tilt breaks a tie.
 7. The picture shows the poses that were solved.
 8. An exact fit ends the same way at every `--step`.
-9. No design with overlapping wheels is ever raced.
+9. No design or variant with overlapping wheels is ever raced.
+10. Every run that a row counts is the one that the same rover, drawn by hand, has alone on that
+    ground. None is left out or counted twice.
+11. A varied arm has the length in its name, and every other arm keeps its drawn length.
+12. Memory doesn't grow with `--trials`.
 
 ## Other rules
 - It's geometry alone, with no grip and no toppling. A rover that would topple shows only as a large
@@ -49,11 +52,18 @@
 - Where two wheels meet walls at the same moment, the rover ends as it would if the walls were a hair
   further apart. That goes for blocks, stairs and fences as well as trenches, so of two wheels that
   meet rising walls together, the rear one climbs first. The hair is at most about 0.00004 mm.
+  Where three or more meet walls at once, the gaps get nearly equal shares, growing toward the front.
+- A beam is accepted even if its ends are almost one above the other.
 - A wheel bridges a trench that's exactly as wide as it is, and drops into a wider one.
 - Coordinates are within a kilometer of 0, so that rounding stays well under the tolerance. A radius,
   the height of a pivot or of the body, a beam's width in x and a ground's length are at least 1 mm.
   A joint's travel is from 0 to 180 degrees each way.
 - Designs need different names, whatever their case, and so do the parts of one design, as spelled.
+- A `vary` line may be anywhere in its design. Its numbers are written as integers.
+- A design with no `vary` line isn't a variant, and doesn't count toward the 500.
+- An arm that's exactly as long as the height it spans is in reach, and stands upright.
+- `--trials` is refused if its last seed would be above 9223372036854775807.
+- In `stops`, alphabetical order ignores case and accents.
 - A seed always gives the same ground for the same `--length` and `--rocks`. From the first
   boulder or crater that wouldn't fit, the rest is gravel and then smooth, so a course that's short
   for its `--rocks` may have none.
@@ -61,3 +71,5 @@
 - In the picture, every rover's wheels turn at the same average rate, and the race starts again 4 s
   after the last one stops. A bubble reaches the end of its vial at 25 degrees. A viewer that can't
   animate shows where each rover ended.
+- The picture's lanes are ordered and numbered by the one race that it shows, so their places can
+  differ from the table's.
