@@ -53,6 +53,11 @@ pub fn Design.name_of(self, part: Part) -> Str {
   }
 }
 
+// Returns the pivot of the beam that a part hangs from. The chassis hangs from none.
+pub fn Design.pivot_above(self, part: Part) -> Point? {
+  @beams.first_where(beam => beam.ends.has(part))?.pivot
+}
+
 // Returns the arm from a beam's pivot to one of its ends.
 pub fn Design.arm(self, beam: Beam, end: Part) -> Point { @position(end).minus(beam.pivot) }
 
