@@ -53,6 +53,11 @@ pub fn Design.name_of(self, part: Part) -> Str {
   }
 }
 
+pub fn Design.part_called(self, name: Str) -> Part? {
+  if @wheels.find_where(wheel => wheel.name == name) is some(i) { return :wheel(i) }
+  :beam(try @beams.find_where(beam => beam.name == name))
+}
+
 // Returns the pivot of the beam that a part hangs from. The chassis hangs from none.
 pub fn Design.pivot_above(self, part: Part) -> Point? {
   @beams.first_where(beam => beam.ends.has(part))?.pivot

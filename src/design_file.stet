@@ -2,14 +2,19 @@
 import unicode
 import ./design { Beam, Design, Joint, Part, Wheel, are_apart }
 import ./geometry { Point, point }
+import ./lineup { Lineup, Skipped }
 import ./reading { Line, Mistake, max_coordinate }
+import ./variants { Arm, OutOfReach }
+import ./vary_line { Range }
 
 // In millimeters: the least radius, height above the ground, and width of a beam.
 const min_size = 1.0
 
-pub fn parse(text: Str) -> List<Design> {
+const max_variants = 500  // in a file, skipped or not
+
+pub fn parse(text: Str) -> Lineup {
   claim if succeeds {
-    every rover in result { are_apart(rover.wheels) }
+    every rover in result.rovers { are_apart(rover.wheels) }
   }
 
   var drafts = List<Draft>()
@@ -21,8 +26,7 @@ pub fn parse(text: Str) -> List<Design> {
         fail line.mistake("there's already a design called '{name}'")
       }
 
-      blank = Design { name, body: [], wheels: [], beams: [], joints: [] }
-      drafts.push(Draft { heading: line, design: blank })
+      drafts.push(Draft(line, name))
     } else {
       if drafts.is_empty() { fail line.mistake("expected: design NAME") }
       drafts[drafts.size - 1].read(line)
@@ -30,7 +34,28 @@ pub fn parse(text: Str) -> List<Design> {
   }
 
   if drafts.is_empty() { fail Mistake { line: none, message: "there are no designs" } }
-  drafts.map(draft => draft.finish())
+  line_up(drafts)
+}
+
+fn line_up(drafts: [Draft]) -> Lineup {
+  var all = Lineup {}, names = Set<Text>(), room = max_variants
+  for draft in drafts {
+    drawn = draft.finish()
+    own = if draft.ranges.is_empty() { Lineup { rovers: [drawn] } } else { draft.vary(edit room) }
+    for rover in own.rovers {
+      key = unicode.name_key(rover.name)
+      if names.has(key) {
+        fail draft.heading.mistake("there's already a design called '{rover.name}'")
+      }
+
+      names.add(key)
+    }
+
+    all.rovers.extend(own.rovers)
+    all.skipped.extend(own.skipped)
+  }
+
+  all
 }
 
 type Draft {
@@ -38,8 +63,14 @@ type Draft {
   design: Design,
   loose: Map<Text, Loose> = Map(),
   has_chassis: Bool = false,
+  drawing: List<Line> = [],  // the lines that have been read, apart from those that vary an arm
+  ranges: List<Range> = [],
 }
   claim are_apart(@design.wheels)
+
+fn Draft.new(heading: Line, name: Str) -> Draft {
+  Draft { heading, design: Design { name, body: [], wheels: [], beams: [], joints: [] } }
+}
 
 // A part that no beam has joined yet.
 type Loose = wheel(Int) | beam(index: Int, down: F64, up: F64)
@@ -50,8 +81,21 @@ fn Draft.read(edit self, line: Line) {
     "wheel" => @read_wheel(line)
     "beam" => @read_beam(line)
     "chassis" => @read_chassis(line)
-    other => fail line.mistake("expected design, body, wheel, beam or chassis, but found '{other}'")
+    "vary" => return @read_range(line)
+    other =>
+      fail line.mistake("expected design, body, wheel, beam, chassis or vary, but found '{other}'")
   }
+
+  @drawing.push(line)
+}
+
+fn Draft.read_range(edit self, line: Line) {
+  range = vary_line.read(line)
+  if @ranges.any(earlier => earlier.name == range.name) {
+    fail line.mistake("'{range.name}' is already varied")
+  }
+
+  @ranges.push(range)
 }
 
 fn Draft.read_body(edit self, line: Line) {
@@ -124,9 +168,7 @@ fn Draft.hang(edit self, line: Line, name: Str) -> Part {
   }
 }
 
-fn Draft.has_part(self, name: Str) -> Bool {
-  @design.wheels.any(wheel => wheel.name == name) or @design.beams.any(beam => beam.name == name)
-}
+fn Draft.has_part(self, name: Str) -> Bool { @design.part_called(name) is not none }
 
 fn Draft.check_new_part(self, line: Line, name: Str) {
   if @has_chassis {
@@ -141,6 +183,58 @@ fn Draft.finish(self) -> Design {
   if not @has_chassis { fail @heading.mistake("this design has no chassis") }
   if @loose.keys().first() is some(name) { fail @heading.mistake("no beam joins '{name}'") }
   @design
+}
+
+// Returns a finished design's variants. `room` is how many more the file may have.
+fn Draft.vary(self, edit room: Int) -> Lineup {
+  var choices = List<List<Arm>>(), count = 1
+  for range in @ranges {
+    if range.count() > room / count {
+      fail range.line.mistake("this takes the file beyond {max_variants} variants")
+    }
+
+    count *= range.count()
+    choices.push(range.arms(@design))
+  }
+
+  room -= count
+  var found = Lineup {}
+  for arms in variants.combinations(choices) {
+    rover = @variant(arms) catch e {
+      reason = match e {
+        OutOfReach(arm) => "'{@design.name_of(arm.part)}' is out of reach"
+        Mistake(mistake) => mistake.message
+      }
+
+      found.skipped.push(Skipped { name: variants.name(@design, arms), reason })
+      continue
+    }
+
+    found.rovers.push(rover)
+  }
+
+  if found.rovers.is_empty() {
+    first = found.skipped[0]
+    fail @heading.mistake("every variant is skipped, starting with {first.name}: {first.reason}")
+  }
+
+  found
+}
+
+// A variant is read from its own drawing, so that it meets every rule that one drawn by hand would.
+fn Draft.variant(self, arms: [Arm]) -> Design {
+  resized = variants.resized(@design, arms)
+  var draft = Draft(@heading, resized.name)
+  for line in @drawing { draft.read(redrawn(line, resized)) }
+  draft.finish()
+}
+
+// Returns a line of a drawing, with its wheel or pivot where this rover has it.
+fn redrawn(take line: Line, rover: Design) -> Line {
+  if line.words[0] == "body" { return line }
+  at = rover.position(rover.part_called(line.words[1]) else panic("a variant has the same parts"))
+  line.words[3] = if line.words[0] == "wheel" { "{at.x}" } else { "{at.x},{at.y}" }
+  line
 }
 
 fn read_point_in_air(line: Line, word: Str) -> Point {

@@ -18,7 +18,7 @@ fn refusal(text: Str) -> Text {
 fn refusal_after(before: Str, after: Str) -> Text { refusal(trike.replace(before, after)) }
 
 test "a design becomes a tree of beams, with its wheels on level ground" {
-  expect parse(trike) == [
+  expect parse(trike).rovers == [
     Design {
       name: "Big trike",
       body: [point(-100.0, 150.0), point(100.0, 150.0), point(0.0, 200.0)],
@@ -34,11 +34,11 @@ test "a design becomes a tree of beams, with its wheels on level ground" {
       joints: [Joint { beam: 0, parent: 1, down: 20.0, up: 35.0 }],
     },
   ]
-  expect parse(trike)[0].bounds() == (point(-360.0, 0.0), point(350.0, 200.0))
+  expect parse(trike).rovers[0].bounds() == (point(-360.0, 0.0), point(350.0, 200.0))
 }
 
 test "one number is the travel both ways" {
-  expect parse(trike.replace("20 35", "25"))[0].joints
+  expect parse(trike.replace("20 35", "25")).rovers[0].joints
     == [Joint { beam: 0, parent: 1, down: 25.0, up: 25.0 }]
 }
 
@@ -98,11 +98,99 @@ test "a file needs designs, each with its own name and one body" {
   expect refusal_after("20 35", "20 35 50").starts_with("6: expected: beam NAME")
 }
 
-expect parse(trike.replace("Big trike", "Big, red trike # mark 2"))[0].name == "Big, red trike"
+expect parse(trike.replace("Big trike", "Big, red trike # mark 2")).rovers[0].name
+  == "Big, red trike"
 
 test "a beam's joint is with the beam that it hangs from, however deep" {
   expect samples.nested_bogies().joints == [
     Joint { beam: 0, parent: 1, down: 10.0, up: 30.0 },
     Joint { beam: 1, parent: 2, down: 60.0, up: 60.0 },
   ]
+}
+
+fn names(text: Str) -> List<Text> { parse(text).rovers.map(rover => rover.name) }
+
+fn skips(text: Str) -> List<Text> {
+  parse(text).skipped.map(variant => "{variant.name}: {variant.reason}")
+}
+
+test "variants replace their design, and never go beyond the range's end" {
+  range = "vary front from 170 to {each(210, 229)} by 20"
+  varied = each("{trike}\n{range}", trike.replace("body", "{range}\nbody"))
+  expect names("{trike.replace("Big", "First")}\n{varied}\n{trike.replace("Big", "Last")}") == [
+    "First trike",
+    "Big trike (front 170)",
+    "Big trike (front 190)",
+    "Big trike (front 210)",
+    "Last trike",
+  ]
+}
+
+test "a variant is the rover that would be drawn by hand" {
+  by_hand = trike
+    .replace("Big trike", "Big trike (bogie 104, front 100)")
+    .replace("150,130", "96,130")
+    .replace("at 0 radius", "at -54 radius")
+    .replace("at 300", "at 156")
+  expect parse("{trike}\nvary bogie from 104 to 104 by 1\nvary front from 100 to 100 by 7")
+    == parse(by_hand)
+}
+
+test "a variant that can't be drawn is skipped, with the message for its drawing" {
+  expect skips("{trike}\nvary middle from 79 to 479 by 200") == [
+    "Big trike (middle 79): 'middle' is out of reach",
+    "Big trike (middle 479): 'rear' and 'middle' overlap",
+  ]
+
+  // The bogie's pivot is drawn behind the chassis's, and slides back to above the rear wheel.
+  upright = trike.replace("at 0,170", "at 195,170").replace("at 0 radius", "at 600 radius")
+  expect skips("{upright}\nvary bogie from 50 to 497 by 447")
+    == ["Big trike (bogie 497): 'rear' and 'bogie' have to be at least 1 mm apart in x"]
+
+  [far] = skips("{trike}\nvary front from 170 to {Int.max_value()} by {Int.max_value() - 170}")
+    else panic("only the longest should be skipped")
+  expect far.ends_with(" isn't between -1000000 and 1000000")
+}
+
+test "a bad vary line is refused" {
+  (line, message) = each(
+    ("front from 170 to 190", "expected: vary PART from MM to MM by MM"),
+    ("front from 0 to 190 by 5", "expected whole millimeters above 0, but found '0'"),
+    ("front from 170 to 190.5 by 5", "expected whole millimeters above 0, but found '190.5'"),
+    ("front from 170 to 190 by -5", "expected whole millimeters above 0, but found '-5'"),
+    ("front from 171 to 170 by 5", "the range from 171 to 170 runs backward"),
+    ("Front from 170 to 190 by 5", "this design has no wheel or beam called 'Front'"),
+    ("rocker from 170 to 190 by 5", "'rocker' is the chassis, which hangs from no arm"),
+    ("rear from 400 to 400 by 5", "'rear' is already varied"),
+    ("front from 1 to {Int.max_value()} by 1", "this takes the file beyond 500 variants"),
+  )
+  expect refusal("{trike}\nvary rear from 300 to 310 by 10\nvary {line}") == "9: {message}"
+}
+
+test "a part that's drawn straight below its pivot can't be varied" {
+  expect refusal("{trike.replace("150,130", "300,130")}\nvary front from 90 to 99 by 1")
+    == "8: 'front' is drawn at the same x as its arm's pivot, so it could slide either way"
+}
+
+test "a file may have 500 variants, skipped or not, and any number of plain designs" {
+  first = "{trike}\nvary front from 1 to 200 by 10\nvary rear from 301 to 320 by 1"
+  second = "{trike.replace("Big", "Second")}\nvary front from 170 to"
+  full = parse("{first}\n{second} 269 by 1\n{trike.replace("Big", "Plain")}")
+  expect full.rovers.size + full.skipped.size == 501
+  expect refusal("{first}\n{second} 270 by 1") == "17: this takes the file beyond 500 variants"
+  expect names(List.filled_by(501, i => trike.replace("Big", "{i}")).join("\n")).size == 501
+}
+
+test "a varied design has to be valid as drawn, and to have a variant that can be built" {
+  expect refusal("{trike.replace("at 300", "at 99")}\nvary front from 170 to 190 by 5")
+    == "5: 'middle' and 'front' overlap"
+  expect refusal("{trike}\nvary front from 10 to 20 by 5")
+    == "1: every variant is skipped, starting with Big trike (front 10): 'front' is out of reach"
+}
+
+test "a variant can't share its name with another design" {
+  (varied, twin) =
+    ("{trike}\nvary front from 170 to 190 by 20", trike.replace("trike", "Trike (front 190)"))
+  expect refusal("{varied}\n{twin}") == "9: there's already a design called 'Big Trike (front 190)'"
+  expect refusal("{twin}\n{varied}") == "8: there's already a design called 'Big trike (front 190)'"
 }

@@ -53,7 +53,7 @@ test "a rover jams when its rear wheel meets a wall as its front one drops down 
 }
 
 fn rovers() -> List<Design> {
-  design_file.parse(samples.club) + [cart(), rocker_bogie(), stilts()]
+  design_file.parse(samples.club).rovers + [cart(), rocker_bogie(), stilts()]
 }
 
 type Choice = Int where 0 <= it < 7
@@ -128,7 +128,7 @@ test "a rover gets around a corner at which its fastest wheel changes and revers
       wheel front at 23 radius 10
       beam bogie at -8.5,40 joins middle rear travel 180
       chassis rocker at 3.25,25 joins front bogie
-    """)[0]
+    """).rovers[0]
   profile = """
     0,-900000 2.0,-900000 2.00000001,-900006.0
     22.00000001,-900000.0 22.00000001,-900000.0 22.00000001,-899990.0
@@ -236,7 +236,7 @@ test "a rover gets around a corner at which its wheels overrun the leader" {
       beam inner at 135,370 joins first second travel 45
       beam outer at 387,260 joins inner third travel 20 35
       chassis rocker at 448.5,400 joins fourth outer
-    """)[0]
+    """).rovers[0]
   profile = "0,0 10,0 290,20 290,40 330,40 330,50 330,10 330,20 610,30 610,10"
   expect drive_over(rover, profile, each(0.5, 2.0, 10.0)).ending == :finished
 }
@@ -252,7 +252,7 @@ test "a pose that's right in a corner, and facing the way back, isn't a dead end
       beam inner at 206,370 joins third second travel 0 90
       beam outer at 103,270 joins first inner travel 20 35
       chassis rocker at 284.6,170 joins fourth outer
-    """)[0]
+    """).rovers[0]
   run = drive_over(rover, "0,0 10,0 10,10 10,50 150,50 180,50 300,-10 590,-20")
   expect run.ending is :unsolvable(:retreat(_))
 }
@@ -269,7 +269,7 @@ test "short advances beside a joint's limit don't turn the solver's error into a
       beam rear at 300,1 joins first second travel 0 90
       beam front at 930,1 joins third fourth travel 180
       chassis rocker at 615,300 joins rear front
-    """)[0]
+    """).rovers[0]
   run = drive_over(
     rover,
     "900000,-900000 900210,-900000 900510,-899999.99 900510,-900000 900810,-899999.99",
@@ -285,7 +285,7 @@ fn tall_cart(wheelbase: F64, radius: F64) -> Design {
       wheel rear at {-wheelbase / 2.0} radius {radius}
       wheel front at {wheelbase / 2.0} radius {radius}
       chassis frame at 0,400 joins rear front
-    """)[0]
+    """).rovers[0]
 }
 
 fn trench(width: F64, depth: F64, far_wall: F64) -> Text {
@@ -332,7 +332,7 @@ fn piggyback(big: F64, small: F64, gap: F64) -> Design {
       wheel front at {2.0 * (big * small).sqrt() + gap} radius {small}
       beam bogie at 0,100 joins middle front travel 0 90
       chassis rocker at -300,400 joins rear bogie
-    """)[0]
+    """).rovers[0]
 }
 
 test "a joint's limit is named on a steep beam, and isn't taken for a dead end" {
@@ -394,7 +394,7 @@ test "a retreat just over the allowance stops the rover where it began, whatever
       wheel front at 400 radius 60
       beam bogie at 225,400 joins rear middle travel 60
       chassis rocker at 312.5,300 joins bogie front
-    """)[0]
+    """).rovers[0]
   run = drive_over(rover, "0,0 500,0 500,100 650,100 650,150 750,150", each(0.5, 2.0, 10.0))
   expect run.ending is :unsolvable(:retreat(_))
   expect run.last().pose.axles[2].x.is_near(440.0, 0.01)
@@ -454,7 +454,7 @@ test "the step doesn't decide a retreat in which wheels turn back" {
       "0,0 300,0 300,99 400,99 400,0 1200,0",
     ),
   )
-  rover = design_file.parse("design Tall\nbody 265,800 285,800 275,810\n{text}")[0]
+  rover = design_file.parse("design Tall\nbody 265,800 285,800 275,810\n{text}").rovers[0]
   expect end_alike(
     drive_over(rover, profile),
     drive_over(rover, profile, each(0.5, 0.7, 5.0, 10.0)),

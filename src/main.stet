@@ -6,6 +6,7 @@ import ./design
 import ./design_file
 import ./drive { Step }
 import ./ground
+import ./lineup { Skipped }
 import ./picture
 import ./race
 import ./reading { Mistake }
@@ -59,9 +60,9 @@ fn check_output(options: Options) {
 }
 
 // The ranking goes to standard output, unless the picture does.
-fn write_results(result: race.Race, out: Path?) {
+fn write_results(result: race.Race, skipped: [Skipped], out: Path?) {
   io.save_or_print(out, add => add(picture.draw(result)))
-  ranking = report.ranking(result)
+  ranking = report.ranking(result) + report.skips(skipped)
   if out is none { io.print_error(ranking.trim_end()) } else { io.write_stdout(ranking) }
 }
 
@@ -79,15 +80,17 @@ fn run(options: Options) {
   }
 
   check_output(options)
-  rovers = load(options.designs.path(), options.designs.text(), design_file.parse)
+  entered = load(options.designs.path(), options.designs.text(), design_file.parse)
   course = if options.ground is some(file) {
     load(file.path(), file.text(), ground.parse)
   } else {
     terrain.generate(options.seed else 1, options.length else 8000, options.rocks else 180)
   }
 
-  result = race.race(rovers, course, options.step)
-  write_results(result, options.out?.path()) catch e { fail Failure.write_failed(e.unquoted()) }
+  result = race.race(entered.rovers, course, options.step)
+  write_results(result, entered.skipped, options.out?.path()) catch e {
+    fail Failure.write_failed(e.unquoted())
+  }
 }
 
 fn report_error(exit_code: u8, message: Str) -> u8 {

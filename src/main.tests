@@ -1,7 +1,7 @@
 // These tests run the real main on a simulated machine.
 import tasks
 import server/scenarios { CommandResult, read_file, run_command, write_file }
-import ./samples
+import ./samples { long_bogie, stiff_bogie }
 
 const yard: Str = embed "../examples/yard.ground"
 
@@ -126,7 +126,7 @@ test "a damaged design is refused or raced, and never hangs or panics" (
   var input = copy samples.club.bytes
   index = Int(position) % input.size
   if new_byte is some(byte) { input[index] = byte } else { input.truncate(index) }
-  rovers = design_file.parse(input.utf8_lossy()) catch _ { return }
+  rovers = (design_file.parse(input.utf8_lossy()) catch _ { return }).rovers
   course = ground.parse("0,0 0,70 100,70 200,0")
   expect tasks.isolated(
     limits: tasks.Limits { cpu: :total(10s), memory: 1 << 28 },
@@ -151,7 +151,7 @@ test "each option reaches the race, and has the default that README.md gives" wi
     ("--seed 4 --length 900 --rocks 70 --step 7", terrain.generate(4, 900, 70), 7.0),
     ("--ground bump --step 0.5", ground.parse(bump), 0.5),
   )
-  expected = race.race(design_file.parse(buggy), course, step)
+  expected = race.race(design_file.parse(buggy).rovers, course, step)
   with_tool(() => {
     write_file("buggy", buggy)
     write_file("bump", bump)
@@ -160,7 +160,8 @@ test "each option reaches the race, and has the default that README.md gives" wi
   })
 
   // The picture depends on the step, so a wrong one can't pass.
-  expect picture.draw(expected) != picture.draw(race.race(design_file.parse(buggy), course, 10.0))
+  expect picture.draw(expected)
+    != picture.draw(race.race(design_file.parse(buggy).rovers, course, 10.0))
 }
 
 const steps: List<Text> = ["0.5", "0.7", "2", "5", "10"]
@@ -196,15 +197,6 @@ test "a flush nose isn't over a step's top, and one that's 1 mm longer is" with 
 }
 
 test "a rover that just fits a trench gets out of it, whatever the step" with scenarios {
-  long_bogie = """
-    design Long bogie
-    body -190,215 190,215 230,255 230,315 -230,315 -230,255
-    wheel rear at -330 radius 62
-    wheel middle at -10 radius 62
-    wheel front at 330 radius 62
-    beam bogie at 160,190 joins middle front travel 45
-    chassis rocker at -20,250 joins rear bogie
-    """
   stilts = """
     design Stilts
     body 0,400 700,400 360,450
@@ -234,5 +226,66 @@ test "a rover that just fits a trench gets out of it, whatever the step" with sc
       == "1 Stilts 2000 mm 10.3° 305 mm finished"
     expect result_of(spider, "0,0 100,0 100,-50 520,-50 520,20 2000,20", step)
       == "1 Spider 1240 mm 6.8° 237 mm scrape: arm of rocker at x = 520"
+  })
+}
+
+fn run_on(designs: Str, options: Str) -> CommandResult {
+  write_file("d.rovers", designs)
+  run_command("d.rovers {options} -o race.svg")
+}
+
+test "each length of an arm gets a row, or else a line that says why it's skipped" with scenarios {
+  ranking = """
+    place  design                   distance   tilt  clearance  result
+        1  Long bogie (middle 170)   1500 mm  15.3°     122 mm  finished
+        1  Long bogie (middle 220)   1500 mm  15.3°     122 mm  finished
+        1  Long bogie (middle 270)   1500 mm  15.3°     122 mm  finished
+        4  Long bogie (middle 370)    909 mm   9.6°     134 mm  scrape: arm of bogie at x = 500
+        5  Long bogie (middle 320)    869 mm   8.9°     138 mm  scrape: arm of bogie at x = 500
+    Every wheel was within 0.01 mm of the ground in every pose.
+    Skipped Long bogie (middle 120): 'middle' is out of reach
+    Skipped Long bogie (middle 420): 'rear' and 'middle' overlap
+
+    """
+  with_tool(() => {
+    write_file("step", "0,0 500,0 500,125 1500,125")
+    expect run_on("{long_bogie}vary middle from 120 to 450 by 50", "--ground step")
+      == CommandResult { stdout: ranking }
+    expect run_command("d.rovers --ground step").stderr == ranking
+  })
+}
+
+test "two ranges give every combination, which race the other designs" with scenarios {
+  ranking = """
+    place  design                             distance   tilt  clearance  result
+        1  Long bogie (front 160, bogie 260)   2200 mm  11.5°     130 mm  finished
+        1  Long bogie (front 240, bogie 260)   2200 mm  11.5°     130 mm  finished
+        1  Stiff bogie                         2200 mm  11.5°     130 mm  finished
+        4  Long bogie (front 160, bogie 180)   2200 mm  13.7°     134 mm  finished
+        4  Long bogie (front 240, bogie 180)   2200 mm  13.7°     134 mm  finished
+        6  Long bogie (front 160, bogie 100)   2200 mm  17.3°     133 mm  finished
+        6  Long bogie (front 240, bogie 100)   2200 mm  17.3°     140 mm  finished
+    Every wheel was within 0.01 mm of the ground in every pose.
+
+    """
+  ranges = "vary front from 160 to 240 by 80\nvary bogie from 100 to 260 by 80\n"
+  with_tool(() => {
+    write_file("block", "0,0 400,0 400,110 1300,110 1300,0 2200,0")
+    expect run_on("{long_bogie}{ranges}{stiff_bogie}", "--ground block")
+      == CommandResult { stdout: ranking }
+  })
+}
+
+test "nothing is raced if there are too many variants, or none of a design" with scenarios {
+  with_tool(() => {
+    expect run_on(
+      "{long_bogie}vary middle from 200 to 224 by 1\nvary front from 200 to 220 by 1",
+      "--seed 1",
+    ) == refused("d.rovers:9: this takes the file beyond 500 variants")
+    expect run_on("{stiff_bogie}{long_bogie}vary middle from 100 to 120 by 10", "--seed 1")
+      == refused(
+        "d.rovers:8: every variant is skipped, starting with Long bogie (middle 100): 'middle' is out of reach"
+      )
+    expect read_file("race.svg") is none
   })
 }

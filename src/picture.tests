@@ -6,7 +6,7 @@ import ./viewer { find_all }
 
 test "every lane shows the one ground, whose points aren't rounded" {
   course = ground.parse("0,0 200.123456,0 200.123456,110 900,110")
-  svg = draw(race.race(design_file.parse(samples.club), course, 5.0))
+  svg = draw(race.race(design_file.parse(samples.club).rovers, course, 5.0))
   expect svg.count(" 0,0 200.123456,0 200.123456,110 900,110 ") == 1
   expect svg.count("<use href='#ground'/>") == 4 and svg.count("class='bubble'") == 4
 }

@@ -41,7 +41,7 @@ test "a rover that stops scores how far its front axle got past the line" {
 }
 
 test "a design's run doesn't depend on who else is in the race" {
-  rovers = design_file.parse(samples.club)
+  rovers = design_file.parse(samples.club).rovers
   course = ground.parse("0,0 200,0 200,110 500,110 700,-40 1200,0")
   together = race(rovers, course, 5.0).entries
   expect together.size == rovers.size
@@ -156,7 +156,7 @@ fn even_rover(wheels: Int, spacing: F64, radius: F64) -> Design {
       + "\nchassis rocker at {1.5 * spacing},450 joins rear front"
   })
 
-  design_file.parse(text)[0]
+  design_file.parse(text).rovers[0]
 }
 
 // The ways for wheels to meet walls at the same moment. A row has one obstacle for each wheel.

@@ -1,5 +1,6 @@
 // Puts a race's results into words.
 import unicode
+import ./lineup { Skipped }
 import ./pose
 import ./race { Entry, Race }
 
@@ -18,6 +19,13 @@ pub fn ranking(result: Race) -> Text {
 
   unicode.format_table(rows, [:right, :left, :right, :right, :right, :left])
     + "Every wheel was within {pose.wheel_tolerance} mm of the ground in every pose.\n"
+}
+
+// As a table of one column, these show a name's control characters as the ranking does.
+pub fn skips(skipped: [Skipped]) -> Text {
+  unicode.format_table(skipped.map(variant => ["Skipped {variant.name}: {variant.reason}"]), [
+    :left,
+  ])
 }
 
 pub fn distance(entry: Entry) -> Text { "{entry.score.distance} mm" }

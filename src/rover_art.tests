@@ -14,7 +14,7 @@ fn drawing(rover: Design, stances: [Stance]) -> Text {
 }
 
 test "the drawn wheels are where the solver put them, between keyframes too" {
-  rover = design_file.parse(samples.club)[each(0, 3)]
+  rover = design_file.parse(samples.club).rovers[each(0, 3)]
   stances = drive.drive(rover, ground.parse("0,0 0,90 200,90 500,-40 700,0"), 5.0).stances
   svg = drawing(rover, stances)
   for at in 0..stances.size by 7 {

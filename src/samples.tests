@@ -40,6 +40,29 @@ pub fn ground_of(moves: [(Across, Up)]) -> Ground {
 
 pub const club: Str = embed "../examples/club.rovers"
 
+// Each of these has seven lines, and ends with a line feed, so that more can follow.
+pub const long_bogie = """
+  design Long bogie
+  body -190,215 190,215 230,255 230,315 -230,315 -230,255
+  wheel rear at -330 radius 62
+  wheel middle at -10 radius 62
+  wheel front at 330 radius 62
+  beam bogie at 160,190 joins middle front travel 45
+  chassis rocker at -20,250 joins rear bogie
+
+  """
+
+pub const stiff_bogie = """
+  design Stiff bogie
+  body -190,215 190,215 230,255 230,315 -230,315 -230,255
+  wheel rear at -330 radius 62
+  wheel middle at 130 radius 62
+  wheel front at 330 radius 62
+  beam bogie at 230,160 joins middle front travel 30
+  chassis rocker at 20,250 joins rear bogie
+
+  """
+
 // Two wheels on one rigid beam, 400 mm apart, with a belly 100 mm above the ground.
 pub fn cart() -> Design {
   design_file.parse("""
@@ -48,7 +71,7 @@ pub fn cart() -> Design {
       wheel rear at -200 radius 50
       wheel front at 200 radius 50
       chassis frame at 0,140 joins rear front
-    """)[0]
+    """).rovers[0]
 }
 
 // A rocker and a straight bogie, 200 mm long, that can tip 10 degrees down and 30 up.
@@ -61,7 +84,7 @@ pub fn rocker_bogie() -> Design {
       wheel front at 300 radius 50
       beam bogie at 200,50 joins middle front travel 10 30
       chassis rocker at 0,280 joins rear bogie
-    """)[0]
+    """).rovers[0]
 }
 
 // A cart so tall that it seldom scrapes.
@@ -72,7 +95,7 @@ pub fn stilts() -> Design {
       wheel rear at -200 radius 50
       wheel front at 200 radius 50
       chassis frame at 0,900 joins rear front
-    """)[0]
+    """).rovers[0]
 }
 
 // A rover with two to five wheels, whose beams can make any tree.
@@ -134,7 +157,7 @@ pub fn design_of(sketch: Sketch) -> Design {
     loose[at] = ("b{i}", pivot_x)
   }
 
-  design_file.parse(text)[0]
+  design_file.parse(text).rovers[0]
 }
 
 // The front bogie hangs from another bogie, and can tip 10 degrees down and 30 up from it.
@@ -149,7 +172,7 @@ pub fn nested_bogies() -> Design {
       beam inner at 300,150 joins third fourth travel 10 30
       beam outer at 150,250 joins second inner travel 60
       chassis rocker at 0,350 joins first outer
-    """)[0]
+    """).rovers[0]
 }
 
 pub type Moves = List<(Across, Up)> where it.size <= 12
@@ -162,5 +185,5 @@ pub fn keel(half_width: F64) -> Design {
       wheel rear at -200 radius 50
       wheel front at 200 radius 50
       chassis frame at 0,300 joins rear front
-    """)[0]
+    """).rovers[0]
 }
