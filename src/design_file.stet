@@ -65,6 +65,7 @@ type Draft {
   has_chassis: Bool = false,
   drawing: List<Line> = [],  // the lines that have been read, apart from those that vary an arm
   ranges: List<Range> = [],
+  slack: F64 = 0.0,  // how far rounding may have moved the parts, in mm
 }
   claim are_apart(@design.wheels)
 
@@ -145,7 +146,7 @@ fn Draft.read_chassis(edit self, line: Line) {
 fn Draft.add_beam(edit self, line: Line, name: Str, pivot: Str, first: Str, second: Str) {
   @check_new_part(line, name)
   ends = [@hang(line, first), @hang(line, second)]
-  if (@design.position(ends[0]).x - @design.position(ends[1]).x).abs() < min_size {
+  if (@design.position(ends[0]).x - @design.position(ends[1]).x).abs() < min_size - @slack {
     fail line.mistake("'{first}' and '{second}' have to be at least {min_size} mm apart in x")
   }
 
@@ -225,6 +226,7 @@ fn Draft.vary(self, edit room: Int) -> Lineup {
 fn Draft.variant(self, arms: [Arm]) -> Design {
   resized = variants.resized(@design, arms)
   var draft = Draft(@heading, resized.name)
+  draft.slack = variants.slack
   for line in @drawing { draft.read(redrawn(line, resized)) }
   draft.finish()
 }

@@ -194,3 +194,19 @@ test "a variant can't share its name with another design" {
   expect refusal("{varied}\n{twin}") == "9: there's already a design called 'Big Trike (front 190)'"
   expect refusal("{twin}\n{varied}") == "8: there's already a design called 'Big trike (front 190)'"
 }
+
+test "a beam whose ends are exactly 1 mm apart in x can slide anywhere" {
+  steep = """
+    design Steep
+    body -20,900 20,900 0,950
+    wheel rear at -900 radius 50
+    wheel middle at 0 radius 50
+    wheel front at 400 radius 50
+    wheel lone at 201 radius 20
+    beam inner at 200,150 joins middle front travel 45
+    beam outer at 200,250 joins inner lone travel 45
+    chassis rocker at 100,350 joins rear outer
+    vary outer from 400 to 450 by 1
+    """
+  expect skips(steep).is_empty()  // At 423, rounding leaves them a little closer.
+}

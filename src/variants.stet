@@ -1,8 +1,8 @@
 // Gives some of a design's arms other lengths, by sliding what hangs from them along x.
 import ./design { Design, Part }
 
-// In millimeters. It keeps rounding from deciding whether an upright arm is long enough.
-const slack = 1e-9
+// In millimeters. It keeps rounding from deciding whether a variant can be built.
+pub const slack = 1e-9
 
 // A length for the arm that a part hangs from.
 pub data Arm { part: Part, length: Int }
