@@ -5,6 +5,7 @@ const trim = 0.00005  // mm, which is more than the solver lets a wheel press in
 
 pub data Design {
   name: Text,
+  drawn_as: Text,     // the name on its `design` line, which a design's variants share
   body: List<Point>,  // its outline, which is fixed to the chassis
   wheels: List<Wheel>,
   beams: List<Beam>,  // Each comes after the beams that hang from it, so the chassis is last.

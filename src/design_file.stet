@@ -70,7 +70,10 @@ type Draft {
   claim are_apart(@design.wheels)
 
 fn Draft.new(heading: Line, name: Str) -> Draft {
-  Draft { heading, design: Design { name, body: [], wheels: [], beams: [], joints: [] } }
+  Draft {
+    heading,
+    design: Design { name, drawn_as: name, body: [], wheels: [], beams: [], joints: [] },
+  }
 }
 
 // A part that no beam has joined yet.
@@ -225,10 +228,10 @@ fn Draft.vary(self, edit room: Int) -> Lineup {
 // A variant is read from its own drawing, so that it meets every rule that one drawn by hand would.
 fn Draft.variant(self, arms: [Arm]) -> Design {
   resized = variants.resized(@design, arms)
-  var draft = Draft(@heading, resized.name)
+  var draft = Draft(@heading, @design.name)
   draft.slack = variants.slack
   for line in @drawing { draft.read(redrawn(line, resized)) }
-  draft.finish()
+  Design { ..draft.finish(), name: resized.name }
 }
 
 // Returns a line of a drawing, with its wheel or pivot where this rover has it.

@@ -21,6 +21,7 @@ test "a design becomes a tree of beams, with its wheels on level ground" {
   expect parse(trike).rovers == [
     Design {
       name: "Big trike",
+      drawn_as: "Big trike",
       body: [point(-100.0, 150.0), point(100.0, 150.0), point(0.0, 200.0)],
       wheels: [
         Wheel { name: "rear", axle: point(-300.0, 60.0), radius: 60.0 },
@@ -132,8 +133,8 @@ test "a variant is the rover that would be drawn by hand" {
     .replace("150,130", "96,130")
     .replace("at 0 radius", "at -54 radius")
     .replace("at 300", "at 156")
-  expect parse("{trike}\nvary bogie from 104 to 104 by 1\nvary front from 100 to 100 by 7")
-    == parse(by_hand)
+  expect parse("{trike}\nvary bogie from 104 to 104 by 1\nvary front from 100 to 100 by 7").rovers
+    == [Design { ..parse(by_hand).rovers[0], drawn_as: "Big trike" }]
 }
 
 test "a variant that can't be drawn is skipped, with the message for its drawing" {

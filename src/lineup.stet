@@ -5,3 +5,14 @@ import ./design { Design }
 pub data Lineup { rovers: List<Design> = [], skipped: List<Skipped> = [] }
 
 pub data Skipped { name: Text, reason: Text }
+
+pub fn Lineup.design_names(self) -> List<Text> {
+  Set.of(@rovers.map(rover => rover.drawn_as)).keys()
+}
+
+// Returns each design's first rover in a ranking of them all, in the file's order.
+pub fn Lineup.leaders(self, ranking: [Design]) -> List<Design> {
+  @design_names().map(name => {
+    ranking.first_where(rover => rover.drawn_as == name) else panic("every rover is ranked")
+  })
+}

@@ -6,6 +6,7 @@ import ./design
 import ./design_file
 import ./drive { Step }
 import ./ground
+import ./heat
 import ./lineup { Skipped }
 import ./picture
 import ./race
@@ -60,8 +61,8 @@ fn check_output(options: Options) {
 }
 
 // The ranking goes to standard output, unless the picture does.
-fn write_results(result: race.Race, skipped: [Skipped], out: Path?) {
-  io.save_or_print(out, add => add(picture.draw(result)))
+fn write_results(result: heat.Heat, skipped: [Skipped], out: Path?) {
+  io.save_or_print(out, add => add(picture.draw(result.shown)))
   ranking = report.ranking(result) + report.skips(skipped)
   if out is none { io.print_error(ranking.trim_end()) } else { io.write_stdout(ranking) }
 }
@@ -87,7 +88,7 @@ fn run(options: Options) {
     terrain.generate(options.seed else 1, options.length else 8000, options.rocks else 180)
   }
 
-  result = race.race(entered.rovers, course, options.step)
+  result = heat.hold(entered, course, options.step)
   write_results(result, entered.skipped, options.out?.path()) catch e {
     fail Failure.write_failed(e.unquoted())
   }

@@ -151,16 +151,16 @@ test "each option reaches the race, and has the default that README.md gives" wi
     ("--seed 4 --length 900 --rocks 70 --step 7", terrain.generate(4, 900, 70), 7.0),
     ("--ground bump --step 0.5", ground.parse(bump), 0.5),
   )
-  expected = race.race(design_file.parse(buggy).rovers, course, step)
+  expected = heat.hold(design_file.parse(buggy), course, step)
   with_tool(() => {
     write_file("buggy", buggy)
     write_file("bump", bump)
     expect run_command("buggy {options}".trim())
-      == CommandResult { stdout: picture.draw(expected), stderr: report.ranking(expected) }
+      == CommandResult { stdout: picture.draw(expected.shown), stderr: report.ranking(expected) }
   })
 
   // The picture depends on the step, so a wrong one can't pass.
-  expect picture.draw(expected)
+  expect picture.draw(expected.shown)
     != picture.draw(race.race(design_file.parse(buggy).rovers, course, 10.0))
 }
 
@@ -273,6 +273,8 @@ test "two ranges give every combination, which race the other designs" with scen
     write_file("block", "0,0 400,0 400,110 1300,110 1300,0 2200,0")
     expect run_on("{long_bogie}{ranges}{stiff_bogie}", "--ground block")
       == CommandResult { stdout: ranking }
+    svg = read_file("race.svg") else panic("it should be saved")
+    expect svg.count("class='bubble'") == 2 and svg.contains(">Long bogie (front 160, bogie 260)<")
   })
 }
 

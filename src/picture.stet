@@ -140,7 +140,7 @@ fn trouble_spot(entry: Entry, pen: F64) -> Html {
 }
 
 fn banner(entry: Entry) -> Html {
-  words = report.outcome(entry)
+  words = report.outcome(entry.outcome())
   width = 8.0 * F64(words.char_count()) + 28.0
   fill = if entry.score.is_finished { "#1f7a48" } else { "#b3262e" }
   """
@@ -152,9 +152,9 @@ fn banner(entry: Entry) -> Html {
 fn panel(entry: Entry, place: Int) -> Html {
   rover = entry.rover
   facts = [
-    ("Distance", report.distance(entry)),
-    ("Greatest tilt", report.tilt(entry)),
-    ("Least belly clearance", report.clearance(entry)),
+    ("Distance", report.distance(entry.score.distance)),
+    ("Greatest tilt", report.tilt(entry.score.tilt)),
+    ("Least belly clearance", report.clearance(entry.clearance)),
   ]
   var rows = List<Html>()
   for i, (label, value) in facts {

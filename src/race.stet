@@ -1,6 +1,6 @@
 // Drives every design over the same ground, and ranks them.
 import ./design { Design }
-import ./drive { Run, Step }
+import ./drive { Ending, Run, Step }
 import ./ground { Ground }
 
 // Scores are rounded to what's shown, so that no unseen digit decides a place.
@@ -15,6 +15,13 @@ pub data Entry {
   run: Run,
   score: Score,
   clearance: F64,  // the least room that there was under the body, in mm
+}
+
+// All of an entry but its poses, which take too much memory to keep for hundreds of runs.
+pub data Outcome { rover: Design, ending: Ending, score: Score, clearance: F64 }
+
+pub fn Entry.outcome(self) -> Outcome {
+  Outcome { rover: @rover, ending: @run.ending, score: @score, clearance: @clearance }
 }
 
 // The entries go from best to worst. Equal ones are in the order that they were given.
@@ -40,6 +47,10 @@ pub fn race(rovers: [Design], course: Ground, step: Step) -> Race {
   }
 
   Race { course, entries: ranked(rovers.map(rover => enter(rover, course, step))) }
+}
+
+pub fn alone(rover: Design, course: Ground, step: Step) -> Outcome {
+  enter(rover, course, step).outcome()
 }
 
 fn enter(rover: Design, course: Ground, step: Step) -> Entry {
@@ -114,14 +125,14 @@ fn rounded(amount: F64) -> Size {
   amount.round().to_int(0, 1 << 56) else panic("distances and tilts are finite")
 }
 
-spec fn beats(a: Score, b: Score) -> Bool {
+pub spec fn beats(a: Score, b: Score) -> Bool {
   if a.distance != b.distance { return a.distance > b.distance }
   if a.is_finished != b.is_finished { return a.is_finished }
   a.tilt < b.tilt
 }
 
 // A lower key is better.
-fn Score.key(self) -> (Int, Bool, Int) { (-@distance, not @is_finished, @tilt) }
+pub fn Score.key(self) -> (Int, Bool, Int) { (-@distance, not @is_finished, @tilt) }
 
 fn ranked(entries: [Entry]) -> List<Entry> { entries.sorted_by(entry => entry.score.key()) }
 

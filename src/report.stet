@@ -1,19 +1,20 @@
 // Puts a race's results into words.
 import unicode
+import ./heat { Heat }
 import ./lineup { Skipped }
 import ./pose
-import ./race { Entry, Race }
+import ./race { Outcome }
 
-pub fn ranking(result: Race) -> Text {
+pub fn ranking(result: Heat) -> Text {
   var rows: List<List<Text>> = [["place", "design", "distance", "tilt", "clearance", "result"]]
-  for entry in result.entries {
+  for row in result.rows {
     rows.push([
-      "{result.place(entry)}",
-      entry.rover.name,
-      distance(entry),
-      tilt(entry),
-      clearance(entry),
-      outcome(entry),
+      "{result.place(row)}",
+      row.rover.name,
+      distance(row.score.distance),
+      tilt(row.score.tilt),
+      clearance(row.clearance),
+      outcome(row),
     ])
   }
 
@@ -28,13 +29,13 @@ pub fn skips(skipped: [Skipped]) -> Text {
   ])
 }
 
-pub fn distance(entry: Entry) -> Text { "{entry.score.distance} mm" }
-pub fn tilt(entry: Entry) -> Text { "{entry.score.tilt / 10}.{entry.score.tilt % 10}°" }
-pub fn clearance(entry: Entry) -> Text { "{entry.clearance.to_fixed(0)} mm" }
+pub fn distance(mm: Int) -> Text { "{mm} mm" }
+pub fn tilt(tenths: Int) -> Text { "{tenths / 10}.{tenths % 10}°" }
+pub fn clearance(mm: F64) -> Text { "{mm.to_fixed(0)} mm" }
 
-pub fn outcome(entry: Entry) -> Text {
-  beams = entry.rover.beams
-  match entry.run.ending {
+pub fn outcome(run: Outcome) -> Text {
+  beams = run.rover.beams
+  match run.ending {
     :finished => "finished"
     :unsolvable(_) => "unsolvable pose: can't go forward with every wheel down"
     :blocked(:belly_scrape(at), _) => "scrape: belly at x = {at.x.to_fixed(0)}"

@@ -1,10 +1,11 @@
 import ./design { Design }
 import ./geometry { point }
 import ./ground
+import ./race
 import ./samples { cart, rocker_bogie }
 
 fn outcome_of(rover: Design, profile: Str) -> Text {
-  outcome(race.race([rover], ground.parse(profile), 2.0).entries[0])
+  outcome(race.alone(rover, ground.parse(profile), 2.0))
 }
 
 test "each cause is named, with its part" {

@@ -1,0 +1,37 @@
+// Races a whole lineup over one ground, and keeps the poses only of the rovers that are drawn.
+import parallel
+import ./drive { Step }
+import ./ground { Ground }
+import ./lineup { Lineup }
+import ./race { Outcome, Race }
+
+// The rows go from best to worst, with equal ones in the file's order. The race that's shown has
+// each design's highest row.
+pub data Heat { rows: List<Outcome>, shown: Race }
+
+pub fn hold(entered: Lineup, course: Ground, step: Step) -> Heat {
+  // If every rover will be drawn, none has to be driven twice.
+  if entered.design_names().size == entered.rovers.size {
+    shown = race.race(entered.rovers, course, step)
+    return Heat { rows: shown.entries.map(entry => entry.outcome()), shown }
+  }
+
+  rows = parallel
+    .map(entered.rovers, rover => race.alone(rover, course, step))
+    .sorted_by(row => row.score.key())
+  Heat { rows, shown: race.race(entered.leaders(rows.map(row => row.rover)), course, step) }
+}
+
+// Returns 1 for the winner. Equal scores share a place.
+pub fn Heat.place(self, row: Outcome) -> Int {
+  claim result == 1 + @rows.count(other => race.beats(other.score, row.score))
+
+  1 + @rows.count(other => other.score.key() < row.score.key())
+}
+
+// Going further always earns a better place, however much the rover tilted on the way.
+pub proof fn further_is_better(field: Heat, ahead: Int, behind: Outcome) {
+  require 0 <= ahead < field.rows.size
+  require field.rows[ahead].score.distance > behind.score.distance
+  claim field.place(field.rows[ahead]) < field.place(behind)
+}
