@@ -5,14 +5,14 @@ import system
 import ./design
 import ./design_file
 import ./drive { Step }
-import ./ground
+import ./ground { Ground }
 import ./heat
-import ./lineup { Skipped }
 import ./picture
 import ./race
 import ./reading { Mistake }
 import ./report
 import ./terrain
+import ./trials
 
 // Races rover suspensions over rocky ground, and ranks them by distance and tilt.
 data Options {
@@ -21,11 +21,15 @@ data Options {
   seed: Int?,                // make the ground from this number instead (1 by default)
   length: terrain.Length?,   // the length of a seeded ground (8000 by default)
   rocks: terrain.RockSize?,  // the height that its rocks grow to (180 by default)
+  trials: trials.Count?,     // race on this many seeded grounds, from --seed on
   step: Step = 2.0,          // the longest advance between poses
   out: cli.File?,            // save the SVG here instead of printing it
 }
   where ground is none or (seed is none and length is none and rocks is none),
-    "--ground can't be used with --seed, --length or --rocks"
+    "--ground can't be used with --seed, --length or --rocks",
+    ground is none or trials is none, "--ground can't be used with --trials",
+    (seed else 1) <= Int.max_value() - ((trials else 1) - 1),
+    "--seed is too large for that many --trials"
 
 Options is cli.Cli {
   designs as "DESIGNS",
@@ -61,9 +65,8 @@ fn check_output(options: Options) {
 }
 
 // The ranking goes to standard output, unless the picture does.
-fn write_results(result: heat.Heat, skipped: [Skipped], out: Path?) {
-  io.save_or_print(out, add => add(picture.draw(result.shown)))
-  ranking = report.ranking(result) + report.skips(skipped)
+fn write_results(svg: Str, ranking: Str, out: Path?) {
+  io.save_or_print(out, add => add(svg))
   if out is none { io.print_error(ranking.trim_end()) } else { io.write_stdout(ranking) }
 }
 
@@ -82,16 +85,24 @@ fn run(options: Options) {
 
   check_output(options)
   entered = load(options.designs.path(), options.designs.text(), design_file.parse)
-  course = if options.ground is some(file) {
-    load(file.path(), file.text(), ground.parse)
+  (ranking, svg) = if options.trials is some(count) {
+    (length, rocks) = (options.length else 8000, options.rocks else 180)
+    series = trials.Series { first_seed: options.seed else 1, count, length, rocks }
+    result = trials.hold(entered, series, options.step)
+    (report.standings(result), picture.draw(result.shown, worst_seed: result.rows[0].worst_seed))
   } else {
-    terrain.generate(options.seed else 1, options.length else 8000, options.rocks else 180)
+    result = heat.hold(entered, load_course(options), options.step)
+    (report.ranking(result), picture.draw(result.shown))
   }
 
-  result = heat.hold(entered, course, options.step)
-  write_results(result, entered.skipped, options.out?.path()) catch e {
+  write_results(svg, ranking + report.skips(entered.skipped), options.out?.path()) catch e {
     fail Failure.write_failed(e.unquoted())
   }
+}
+
+fn load_course(options: Options) -> Ground {
+  if options.ground is some(file) { return load(file.path(), file.text(), ground.parse) }
+  terrain.generate(options.seed else 1, options.length else 8000, options.rocks else 180)
 }
 
 fn report_error(exit_code: u8, message: Str) -> u8 {

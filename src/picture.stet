@@ -28,7 +28,8 @@ const style: Html = embed "style.html"
 // What all the lanes share. `pen` is how many millimeters a pixel covers.
 type Stage { timeline: Timeline, pen: F64 }
 
-pub fn draw(result: Race) -> Text {
+// `worst_seed` is given if the race is one of many trials.
+pub fn draw(result: Race, worst_seed: Int? = none) -> Text {
   stage = Stage(result.entries)
   map = overview.draw(result, stage.timeline, view_width)
   top = header_height + overview.height(result) + lane_gap
@@ -47,13 +48,18 @@ pub fn draw(result: Race) -> Text {
     <clipPath id='view'><rect width='{view_width}' height='{lane_height}'/></clipPath>
     {scenery.draw(result.course, 2.0 * view_width * stage.pen, stage.pen)}</defs>
     <rect width='100%' height='100%' fill='#14151f'/>
-    <text class='title' x='{edge}' y='42'>Six Wheels Over Craters</text>
+    <text class='title' x='{edge}' y='42'>Six Wheels Over Craters</text>{seed_note(worst_seed)}
     <text class='quiet' x='{edge}' y='63'>One course of {number(result.course.length())} mm, ranked by distance and then by tilt. Wheels are solved to within {pose.wheel_tolerance} mm of the ground.</text>
     {shifted(point(edge + panel_width, header_height), map)}
     {lanes}</svg>
 
     """
   page.xml()
+}
+
+fn seed_note(worst_seed: Int?) -> Html {
+  seed = worst_seed else return ""
+  "<text class='right' x='{page_width - edge}' y='42'>This race is on seed {seed}, the worst seed of the table's top row.</text>"
 }
 
 // Every lane has the same scale, at which each rover stays in view however it tilts.

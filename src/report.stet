@@ -1,9 +1,14 @@
 // Puts a race's results into words.
 import unicode
+import ./design { Design }
 import ./heat { Heat }
 import ./lineup { Skipped }
 import ./pose
 import ./race { Outcome }
+import ./trials { Cause, Trials }
+
+const footer: Text =
+  "Every wheel was within {pose.wheel_tolerance} mm of the ground in every pose.\n"
 
 pub fn ranking(result: Heat) -> Text {
   var rows: List<List<Text>> = [["place", "design", "distance", "tilt", "clearance", "result"]]
@@ -18,8 +23,51 @@ pub fn ranking(result: Heat) -> Text {
     ])
   }
 
-  unicode.format_table(rows, [:right, :left, :right, :right, :right, :left])
-    + "Every wheel was within {pose.wheel_tolerance} mm of the ground in every pose.\n"
+  unicode.format_table(rows, [:right, :left, :right, :right, :right, :left]) + footer
+}
+
+pub fn standings(result: Trials) -> Text {
+  var rows: List<List<Text>> = [
+    ["place", "design", "finished", "distance", "tilt", "clearance", "worst seed", "stops"],
+  ]
+  for row in result.rows {
+    rows.push([
+      "{result.place(row)}",
+      row.rover.name,
+      "{row.finishes}/{result.series.count}",
+      distance(row.distance),
+      tilt(row.tilt),
+      clearance(row.clearance),
+      "{row.worst_seed}",
+      stops(row.rover, row.stops),
+    ])
+  }
+
+  unicode.format_table(rows, [:right, :left, :right, :right, :right, :right, :right, :left])
+    + footer
+}
+
+fn stops(rover: Design, counts: Map<Cause, Int>) -> Text {
+  if counts.is_empty() { return "none" }
+  counts
+    .map((cause, count) => (count, cause_name(rover, cause)))
+    .sorted_by(((count, name)) => (-count, bare_letters(name), name))
+    .map(((count, name)) => "{count} {name}")
+    .join(", ")
+}
+
+fn cause_name(rover: Design, cause: Cause) -> Text {
+  match cause {
+    :belly => "belly"
+    :arm(beam) => "arm of {rover.beams[beam].name}"
+    :limit(beam) => "limit of {rover.beams[beam].name}"
+    :unsolvable => "unsolvable"
+  }
+}
+
+// Drops the case and the accents, which alphabetical order ignores.
+fn bare_letters(name: Str) -> List<Char> {
+  unicode.nfd(unicode.lower(name)).char_list().filter(c => unicode.char_width(c) > 0)
 }
 
 // As a table of one column, these show a name's control characters as the ranking does.

@@ -17,3 +17,19 @@ test "each cause is named, with its part" {
   expect outcome_of(samples.stilts(), "0,0 0,170 295,170 295,-300 900,-300")
     == "unsolvable pose: can't go forward with every wheel down"
 }
+
+test "stops go from the commonest to the rarest, and then by the alphabet" {
+  counts = Map<Cause, Int>.of_pairs([(:unsolvable, 1), (:limit(0), 2), (:belly, 2), (:arm(1), 10)])
+  expect stops(rocker_bogie(), counts)
+    == "10 arm of rocker, 2 belly, 2 limit of bogie, 1 unsolvable"
+  expect stops(rocker_bogie(), Map()) == "none"
+}
+
+test "the alphabet ignores case and accents" {
+  (first, second) = each(("bogie", "Rocker"), ("éa", "eb"), ("Arm", "arm"))
+  var rover = rocker_bogie()
+  rover.beams[0].name = second
+  rover.beams[1].name = first
+  expect stops(rover, Map<Cause, Int>.of_pairs([(:arm(0), 1), (:arm(1), 1)]))
+    == "1 arm of {first}, 1 arm of {second}"
+}
