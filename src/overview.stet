@@ -1,24 +1,30 @@
 // A map of the whole course, with a bar for each design that grows as its rover goes.
 import markup
-import unicode
 import ./geometry { point }
 import ./ground { Ground }
 import ./keyframes
+import ./lettering
 import ./motion { Timeline, number, polyline, shifted }
 import ./race { Entry, Race }
 
 // In pixels.
 const profile_height = 56.0
 const row_height = 15.0
+const label_width = 330.0
 
-pub fn height(result: Race) -> F64 { profile_height + row_height * F64(result.entries.size) + 8.0 }
+pub fn height(result: Race) -> F64 {
+  profile_height + row_height * F64(result.entries.sum(entry => label(entry).size)) + 8.0
+}
+
+fn label(entry: Entry) -> List<Text> { lettering.wrap(entry.rover.name, 12.0, label_width) }
 
 // The map runs from x = 0 to `width`, and the names go to the left of it.
 pub fn draw(result: Race, timeline: Timeline, width: F64) -> Html {
-  var rows = List<Html>()
+  var rows = List<Html>(), above = 0
   for i, entry in result.entries {
     row: Html = "<g class='{color_class(i)}'>{bar(entry, result.course, timeline, width)}</g>"
-    rows.push(shifted(point(0.0, profile_height + row_height * (F64(i) + 0.75)), row))
+    rows.push(shifted(point(0.0, profile_height + row_height * (F64(above) + 0.75)), row))
+    above += label(entry).size
   }
 
   "{profile(result.course, width)}{rows}"
@@ -53,7 +59,7 @@ fn bar(entry: Entry, course: Ground, timeline: Timeline, width: F64) -> Html {
   }
 
   """
-    <text class='label' x='-14' y='4'>{unicode.truncate(entry.rover.name, 44)}</text><path class='rail' d='M0 0H{number(width)}'/>
+    <text class='label' x='-14' y='4'>{lettering.stacked(label(entry), -14.0, row_height)}</text><path class='rail' d='M0 0H{number(width)}'/>
     {cues.stretched(tips.map(tip => tip.x), "<rect y='-1.5' width='1' height='3' fill='currentColor'/>")}
     {cues.moved(tips, "<circle r='5' fill='currentColor'/>")}{sign}
     """

@@ -1,11 +1,11 @@
 // Lays out the race as one animated SVG, with a lane for each design in the order of the ranking.
 import markup
-import unicode
 import ./design { Design }
 import ./geometry { Point, point }
 import ./keyframes
 import ./motion { Timeline, number, shifted }
 import ./overview
+import ./panel { Panel }
 import ./pose { Pose }
 import ./race { Entry, Race }
 import ./report
@@ -16,9 +16,7 @@ import ./scenery
 const page_width = 1200.0
 const edge = 20.0
 const header_height = 72.0
-const panel_width = 330.0
-const view_width = page_width - panel_width - 2.0 * edge
-const lane_height = 230.0
+const view_width = page_width - panel.width - 2.0 * edge
 const lane_gap = 10.0
 
 const pixels_per_second = 130.0
@@ -26,31 +24,31 @@ const pause_seconds = 4.0  // before the race starts again
 const style: Html = embed "style.html"
 
 // What all the lanes share. `pen` is how many millimeters a pixel covers.
-type Stage { timeline: Timeline, pen: F64 }
+type Stage { timeline: Timeline, pen: F64, lane_height: F64 }
 
 // `worst_seed` is given if the race is one of many trials.
 pub fn draw(result: Race, worst_seed: Int? = none) -> Text {
-  stage = Stage(result.entries)
+  stage = Stage(result)
   map = overview.draw(result, stage.timeline, view_width)
   top = header_height + overview.height(result) + lane_gap
   var lanes = List<Html>()
   for i, entry in result.entries {
-    corner = point(edge, top + F64(i) * (lane_height + lane_gap))
+    corner = point(edge, top + F64(i) * (stage.lane_height + lane_gap))
     lanes.push(shifted(corner, lane(entry, result.place(entry), overview.color_class(i), stage)))
   }
 
-  height = number(top + F64(lanes.size) * (lane_height + lane_gap) + edge - lane_gap)
+  height = number(top + F64(lanes.size) * (stage.lane_height + lane_gap) + edge - lane_gap)
   page: Html = """
     <svg xmlns='http://www.w3.org/2000/svg' viewBox='0 0 {page_width} {height}'>
     <title>Six Wheels Over Craters</title>{style}
     <defs>{rover_art.definitions}{scenery.definitions}
-    <clipPath id='panel'><rect width='{panel_width}' height='{lane_height}'/></clipPath>
-    <clipPath id='view'><rect width='{view_width}' height='{lane_height}'/></clipPath>
+    <clipPath id='panel'><rect width='{panel.width}' height='{stage.lane_height}'/></clipPath>
+    <clipPath id='view'><rect width='{view_width}' height='{stage.lane_height}'/></clipPath>
     {scenery.draw(result.course, 2.0 * view_width * stage.pen, stage.pen)}</defs>
     <rect width='100%' height='100%' fill='#14151f'/>
     <text class='title' x='{edge}' y='42'>Six Wheels Over Craters</text>{seed_note(worst_seed)}
     <text class='quiet' x='{edge}' y='63'>One course of {number(result.course.length())} mm, ranked by distance and then by tilt. Wheels are solved to within {pose.wheel_tolerance} mm of the ground.</text>
-    {shifted(point(edge + panel_width, header_height), map)}
+    {shifted(point(edge + panel.width, header_height), map)}
     {lanes}</svg>
 
     """
@@ -63,21 +61,22 @@ fn seed_note(worst_seed: Int?) -> Html {
 }
 
 // Every lane has the same scale, at which each rover stays in view however it tilts.
-fn Stage.new(entries: [Entry]) -> Stage {
-  var pen = 0.0, rolled = 0.0
-  for entry in entries {
+fn Stage.new(result: Race) -> Stage {
+  var pen = 0.0, rolled = 0.0, lane_height = 0.0
+  for entry in result.entries {
     (low, high) = entry.rover.bounds()
     pen = max(pen, (high.x - low.x) / (0.6 * view_width))
     for stance in entry.run.stances {
-      pen = max(pen, vertical_reach(entry.rover, stance.pose) / (lane_height / 2.0 - 24.0))
+      pen = max(pen, vertical_reach(entry.rover, stance.pose) / (panel.least_height / 2.0 - 24.0))
     }
 
     rolled = max(rolled, entry.run.last().rolled)
+    lane_height = max(lane_height, Panel(entry, result.place(entry)).height())
   }
 
   speed = pixels_per_second * pen
   length = rolled + pause_seconds * speed
-  Stage { timeline: Timeline { length, seconds: length / speed }, pen }
+  Stage { timeline: Timeline { length, seconds: length / speed }, pen, lane_height }
 }
 
 // Returns the box around a rover's body, pivots and wheels.
@@ -104,8 +103,8 @@ fn lane(entry: Entry, place: Int, color: Str, stage: Stage) -> Html {
   spot = stage.timeline.shown_from(end, trouble_spot(entry, stage.pen))
   """
     <g class='{color}'>
-    <g clip-path='url(#panel)'>{panel(entry, place)}</g>
-    <g transform='translate({panel_width})' clip-path='url(#view)'>
+    <g clip-path='url(#panel)'>{Panel(entry, place).draw(stage.lane_height)}</g>
+    <g transform='translate({panel.width})' clip-path='url(#view)'>
     {followed(entry, stage, "<use href='#ground'/>{rover}{spot}")}
     {stage.timeline.shown_from(end, banner(entry))}</g></g>
 
@@ -125,11 +124,11 @@ fn followed(entry: Entry, stage: Stage, world: Html) -> Html {
   // The far hills slide by more slowly than the ground does.
   drifts = centers.map(center => point((centers[0].x - center.x) / stage.pen / 5.0, 0.0))
   (least, most) = geometry.bounds(drifts)
-  hills: Html = "<rect x='{number(-most.x)}' width='{number(view_width + most.x - least.x)}' height='{lane_height}' fill='url(#hills)'/>"
+  hills: Html = "<rect x='{number(-most.x)}' width='{number(view_width + most.x - least.x)}' height='{stage.lane_height}' fill='url(#hills)'/>"
   zoom = number(1.0 / stage.pen, 8)
   """
-    <rect width='{view_width}' height='{lane_height}' fill='url(#sky)'/>{cues.moved(drifts, hills)}
-    <g transform='translate({number(0.42 * view_width)},{lane_height / 2.0 - 2.0}) scale({zoom},-{zoom})'>
+    <rect width='{view_width}' height='{stage.lane_height}' fill='url(#sky)'/>{cues.moved(drifts, hills)}
+    <g transform='translate({number(0.42 * view_width)},{stage.lane_height / 2.0 - 2.0}) scale({zoom},-{zoom})'>
     {cues.moved(centers.map(center => center.scaled(-1.0)), world)}</g>
     """
 }
@@ -152,35 +151,5 @@ fn banner(entry: Entry) -> Html {
   """
     <rect x='{view_width - 12.0 - width}' y='12' width='{width}' height='28' rx='14' fill='{fill}'/>
     <text class='middle' x='{view_width - 12.0 - width / 2.0}' y='31'>{words}</text>
-    """
-}
-
-fn panel(entry: Entry, place: Int) -> Html {
-  rover = entry.rover
-  facts = [
-    ("Distance", report.distance(entry.score.distance)),
-    ("Greatest tilt", report.tilt(entry.score.tilt)),
-    ("Least belly clearance", report.clearance(entry.clearance)),
-  ]
-  var rows = List<Html>()
-  for i, (label, value) in facts {
-    y = 70 + 22 * i
-    rows.push(
-      "<text x='16' y='{y}'>{label}</text><text class='right' x='{panel_width - 16.0}' y='{y}'>{value}</text>\n"
-    )
-  }
-
-  for i, beam in rover.beams {
-    y = 160.0 + F64(i) * min(18.0, 66.0 / F64(rover.beams.size))
-    arms =
-      beam.ends.map(end => "{number(rover.arm(beam, end).length(), 0)} to {rover.name_of(end)}")
-    rows.push("<text class='quiet' x='16' y='{number(y)}'>{beam.name}: {arms.join(", ")}</text>\n")
-  }
-
-  """
-    <rect width='{panel_width}' height='{lane_height}' fill='#20222f'/>
-    <rect width='5' height='{lane_height}' fill='currentColor'/>
-    <text class='name' x='16' y='36'>{place}. {unicode.truncate(rover.name, 23)}</text>
-    <text class='quiet' x='16' y='142'>Arm lengths, in mm</text>{rows}
     """
 }

@@ -31,10 +31,34 @@ test "a design's name can't add markup" {
   expect svg.contains("1. &lt;script&gt;&amp;") and not svg.contains("\u{1}")
 }
 
-test "a long name is shortened to fit its panel" {
-  rover = Design { ..cart(), name: "Cart with a much longer name" }
-  expect draw(race.race([rover], ground.parse("0,0 9,0"), 2.0))
-    .contains("1. Cart with a much longe…<")
+test "a long name goes on in more rows, which push down all that's below them" {
+  rover = Design {
+    ..cart(),
+    name: "Cart with a much longer name (front 160, rear 260, bogie 1000)",
+  }
+
+  svg = draw(race.race([rover, cart()], ground.parse("0,0 9,0"), 2.0))
+  expect svg.contains(
+    "y='36'>1. Cart with a much longer <tspan x='16' dy='22'>name (front 160, rear 260, </tspan><tspan x='16' dy='22'>bogie 1000)</tspan></text>"
+  )
+  expect svg.contains("y='114'>Distance<")
+    and svg.contains("<clipPath id='panel'><rect width='330' height='274'/>")
+
+  // On the map, its label takes two rows of 15 pixels, and the lanes begin below the next label.
+  expect svg.contains("(front 160, <tspan x='-14' dy='15'>rear 260, bogie 1000)</tspan>")
+  for corner in ["0,67.25", "0,97.25", "20,191", "20,475"] {
+    expect svg.contains("<g transform='translate({corner})'><g class='color-")
+  }
+}
+
+test "the long name of a part isn't cut off either" {
+  var rover = samples.rocker_bogie()
+  rover.wheels[1].name = "the_wheel_in_the_very_middle"
+  svg = draw(race.race([rover], ground.parse("0,0 9,0"), 2.0))
+  expect svg.contains(
+    "100 to <tspan x='16' dy='18'>the_wheel_in_the_very_middle, 100 to front</tspan>"
+  )
+  expect svg.contains("y='196'>rocker: ") and svg.contains("<rect width='330' height='248'/>")
 }
 
 fn are_near(drawn: [Point], solved: [Point]) -> Bool {
@@ -50,7 +74,7 @@ test "each lane shows its own rover's wheels, arms and body where they were solv
   set_time_limit(120s)
   result =
     race.race([samples.design_of(sketch), samples.nested_bogies()], samples.ground_of(moves), 10.0)
-  length = Stage(result.entries).timeline.length
+  length = Stage(result).timeline.length
 
   // What follows the ground in a lane is in the ground's own coordinates.
   svg = draw(result)
