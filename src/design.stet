@@ -29,6 +29,10 @@ pub spec fn are_apart(wheels: [Wheel]) -> Bool {
   }
 }
 
+pub spec fn all_apart(rovers: [Design]) -> Bool {
+  every rover in rovers { are_apart(rover.wheels) }
+}
+
 // Two rigid arms, which run from a pivot to the parts that hang from them.
 pub data Beam { name: Text, pivot: Point, ends: [Part; 2] }
 

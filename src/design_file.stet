@@ -38,6 +38,8 @@ pub fn parse(text: Str) -> Lineup {
 }
 
 fn line_up(drafts: [Draft]) -> Lineup {
+  claim if succeeds { design.all_apart(result.rovers) }
+
   var all = Lineup {}, names = Set<Text>(), room = max_variants
   for draft in drafts {
     drawn = draft.finish()
@@ -191,6 +193,15 @@ fn Draft.finish(self) -> Design {
 
 // Returns a finished design's variants. `room` is how many more the file may have.
 fn Draft.vary(self, edit room: Int) -> Lineup {
+  claim if succeeds { design.all_apart(result.rovers) }
+  claim if succeeds {
+    every rover in result.rovers {
+      any arms: List<Arm> {
+        rover.name == variants.name(@design, arms) and variants.has_lengths(rover, @design, arms)
+      }
+    }
+  }
+
   var choices = List<List<Arm>>(), count = 1
   for range in @ranges {
     if range.count() > room / count {
@@ -227,11 +238,21 @@ fn Draft.vary(self, edit room: Int) -> Lineup {
 
 // A variant is read from its own drawing, so that it meets every rule that one drawn by hand would.
 fn Draft.variant(self, arms: [Arm]) -> Design {
+  claim if succeeds { are_apart(result.wheels) }
+  claim if succeeds {
+    result.name == variants.name(@design, arms) and variants.has_lengths(result, @design, arms)
+  }
+
   resized = variants.resized(@design, arms)
   var draft = Draft(@heading, @design.name)
   draft.slack = variants.slack
   for line in @drawing { draft.read(redrawn(line, resized)) }
-  Design { ..draft.finish(), name: resized.name }
+  rover = Design { ..draft.finish(), name: variants.name(@design, arms) }
+  if not variants.measures_up(rover, @design, arms) {
+    panic("a variant's arm has the wrong length")
+  }
+
+  rover
 }
 
 // Returns a line of a drawing, with its wheel or pivot where this rover has it.

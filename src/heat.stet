@@ -10,6 +10,24 @@ import ./race { Outcome, Race }
 pub data Heat { rows: List<Outcome>, shown: Race }
 
 pub fn hold(entered: Lineup, course: Ground, step: Step) -> Heat {
+  // Each rover has one row, which is from the run that it would have alone.
+  claim result.rows.size == entered.rovers.size
+  claim every rover in entered.rovers {
+    any row in result.rows { identical(row, race.alone(rover, course, step)) }
+  }
+
+  claim every row in result.rows {
+    any rover in entered.rovers { identical(row, race.alone(rover, course, step)) }
+  }
+
+  claim every i in 0..result.rows.size {
+    every j in i + 1..result.rows.size {
+      not race.beats(result.rows[j].score, result.rows[i].score)
+    }
+  }
+
+  claim identical(result.shown.course, course)
+
   // If every rover will be drawn, none has to be driven twice.
   if entered.design_names().size == entered.rovers.size {
     shown = race.race(entered.rovers, course, step)

@@ -12,6 +12,12 @@ pub fn Lineup.design_names(self) -> List<Text> {
 
 // Returns each design's first rover in a ranking of them all, in the file's order.
 pub fn Lineup.leaders(self, ranking: [Design]) -> List<Design> {
+  claim every leader in result {
+    any i, rover in ranking {
+      identical(leader, rover) and every above in ranking[..i] { above.drawn_as != rover.drawn_as }
+    }
+  }
+
   @design_names().map(name => {
     ranking.first_where(rover => rover.drawn_as == name) else panic("every rover is ranked")
   })

@@ -71,16 +71,22 @@ fn write_results(svg: Str, ranking: Str, out: Path?) {
 }
 
 fn run(options: Options) {
+  // The race for the picture.
   claim before race.race(_, _, step) { identical(step, options.step) }
-  claim before race.race(entrants, _, _) {
-    every rover in entrants { design.are_apart(rover.wheels) }
+  claim before race.race(entrants, _, _) { design.all_apart(entrants) }
+
+  // The runs for the table.
+  claim before heat.hold(lineup, _, step) {
+    design.all_apart(lineup.rovers) and identical(step, options.step) and options.trials is none
   }
 
-  claim before terrain.generate(seed, length, rocks) {
-    options.ground is none
-      and seed == (options.seed else 1)
-      and length == (options.length else 8000)
-      and rocks == (options.rocks else 180)
+  claim before trials.hold(lineup, series, step) {
+    design.all_apart(lineup.rovers)
+      and identical(step, options.step)
+      and series.count == options.trials
+      and series.first_seed == (options.seed else 1)
+      and series.length == (options.length else 8000)
+      and series.rocks == (options.rocks else 180)
   }
 
   check_output(options)
@@ -101,6 +107,13 @@ fn run(options: Options) {
 }
 
 fn load_course(options: Options) -> Ground {
+  claim before terrain.generate(seed, length, rocks) {
+    options.ground is none
+      and seed == (options.seed else 1)
+      and length == (options.length else 8000)
+      and rocks == (options.rocks else 180)
+  }
+
   if options.ground is some(file) { return load(file.path(), file.text(), ground.parse) }
   terrain.generate(options.seed else 1, options.length else 8000, options.rocks else 180)
 }

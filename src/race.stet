@@ -39,6 +39,13 @@ pub fn race(rovers: [Design], course: Ground, step: Step) -> Race {
   }
 
   claim every entry in result.entries { entry.score == score(entry.run, course) }
+  claim every entry in result.entries {
+    identical(entry.outcome(), alone(entry.rover, course, step))
+  }
+
+  claim every entry in result.entries {
+    any rover in rovers { identical(entry.rover, rover) }
+  }
 
   claim every i in 0..result.entries.size {
     every j in i + 1..result.entries.size {
@@ -50,6 +57,10 @@ pub fn race(rovers: [Design], course: Ground, step: Step) -> Race {
 }
 
 pub fn alone(rover: Design, course: Ground, step: Step) -> Outcome {
+  spec run = drive.drive(rover, course, step)
+  claim identical(result.rover, rover) and identical(result.ending, run.ending)
+  claim result.score == score(run, course)
+
   enter(rover, course, step).outcome()
 }
 

@@ -20,9 +20,9 @@ pub type Cause = belly | arm(beam: Int) | limit(beam: Int) | unsolvable
 // One rover's runs, in the units of a run's score.
 pub data Row {
   rover: Design,
-  finishes: Int,
-  distance: Int,   // the mean
-  tilt: Int,       // the greatest
+  finishes: Size,
+  distance: Size,  // the mean
+  tilt: Size,      // the greatest
   clearance: F64,  // the least
   worst_seed: Int,
   stops: Map<Cause, Int>,
@@ -33,17 +33,67 @@ pub data Row {
 pub data Trials { series: Series, rows: List<Row>, shown: Race }
 
 pub fn hold(entered: Lineup, series: Series, step: Step) -> Trials {
+  // Each rover has one row, which sums up its own runs and depends on no other rover.
+  claim result.rows.size == entered.rovers.size and result.series == series
+  claim every rover in entered.rovers {
+    any row in result.rows { identical(row, tally(rover, series, step)) }
+  }
+
+  claim every row in result.rows {
+    any rover in entered.rovers { identical(row, tally(rover, series, step)) }
+  }
+
+  claim every i in 0..result.rows.size {
+    every j in i + 1..result.rows.size { not beats(result.rows[j], result.rows[i]) }
+  }
+
+  claim result.rows.size > 0
+    and identical(result.shown.course, series.ground(result.rows[0].worst_seed))
+
+  claim before race.race(leaders, _, _) {
+    if design.all_apart(entered.rovers) { design.all_apart(leaders) }
+  }
+
   rows =
     parallel.map(entered.rovers, rover => tally(rover, series, step)).sorted_by(row => row.key())
-  leaders = entered.leaders(rows.map(row => row.rover))
+  ranking = rows.map(row => row.rover)
+  prove every rover in ranking {
+    any own in entered.rovers { identical(rover, own) }
+  }
+
+  leaders = entered.leaders(ranking)
+  prove every rover in leaders {
+    any own in entered.rovers { identical(rover, own) }
+  }
+
   Trials { series, rows, shown: race.race(leaders, series.ground(rows[0].worst_seed), step) }
 }
 
 fn tally(rover: Design, series: Series, step: Step) -> Row {
+  // The row counts one run for each seed, and no other.
+  spec runs = range_list(0, series.count).map(i => trial(rover, series, i, step))
+  claim identical(result.rover, rover)
+  claim is_mean(result.distance, runs.sum(run => run.score.distance), series.count)
+  claim result.finishes == runs.count(run => run.score.is_finished)
+  claim counts_stops(result.stops, runs)
+  claim is_greatest_tilt(result.tilt, runs) and is_least_clearance(result.clearance, runs)
+  claim is_first_worst(result.worst_seed - series.first_seed, runs)
+
   var total = 0, finishes = 0, tilt = 0, clearance = F64.infinity(), stops = Map<Cause, Int>()
   var worst: race.Score? = none, worst_seed = series.first_seed
   for i in 0..series.count {
+    invariant total == runs[..i].sum(run => run.score.distance)
+    invariant finishes == runs[..i].count(run => run.score.is_finished)
+    invariant counts_stops(stops, runs[..i])
+    invariant is_greatest_tilt(tilt, runs[..i]) and is_least_clearance(clearance, runs[..i])
+    invariant match worst {
+      none => i == 0
+      some(score) => is_first_worst(worst_seed - series.first_seed, runs[..i])
+        and score == runs[worst_seed - series.first_seed].score
+    }
+
     run = trial(rover, series, i, step)
+    prove identical(run, runs[i])
     total += run.score.distance
     tilt = max(tilt, run.score.tilt)
     if run.clearance < clearance { clearance = run.clearance }
@@ -60,7 +110,38 @@ fn tally(rover: Design, series: Series, step: Step) -> Row {
   Row { rover, finishes, distance: mean(total, series.count), tilt, clearance, worst_seed, stops }
 }
 
+// It's less than a half below the exact mean, or at most a half above it.
+spec fn is_mean(shown: Int, total: Int, count: Int) -> Bool {
+  -count <= 2 * (total - shown * count) < count
+}
+
+spec fn counts_stops(stops: Map<Cause, Int>, runs: [Outcome]) -> Bool {
+  every cause: Cause {
+    (stops.get(cause) else 0) == runs.count(run => cause_of(run.ending) == cause)
+  }
+}
+
+spec fn is_greatest_tilt(tilt: Int, runs: [Outcome]) -> Bool {
+  (every run in runs { run.score.tilt <= tilt })
+    and (tilt == 0 or any run in runs { run.score.tilt == tilt })
+}
+
+spec fn is_least_clearance(clearance: F64, runs: [Outcome]) -> Bool {
+  (every run in runs { not (run.clearance < clearance) })
+    and (clearance == F64.infinity() or any run in runs { run.clearance == clearance })
+}
+
+// No run is worse than this one, and every earlier one is better.
+spec fn is_first_worst(at: Int, runs: [Outcome]) -> Bool {
+  0 <= at < runs.size and every i, run in runs {
+    not race.beats(runs[at].score, run.score) and (i >= at or race.beats(run.score, runs[at].score))
+  }
+}
+
 fn trial(rover: Design, series: Series, index: Int, step: Step) -> Outcome {
+  spec course = terrain.generate(series.first_seed + index, series.length, series.rocks)
+  claim identical(result, race.alone(rover, course, step))
+
   race.alone(rover, series.ground(series.first_seed + index), step)
 }
 
@@ -74,11 +155,31 @@ fn cause_of(ending: Ending) -> Cause? {
   }
 }
 
-// A half is rounded up.
-fn mean(total: Int, count: Count) -> Int { (2 * total + count).floor_div(2 * count) }
+fn mean(total: Int, count: Count) -> Int {
+  claim is_mean(result, total, count)
+
+  (2 * total + count).floor_div(2 * count)
+}
+
+spec fn beats(a: Row, b: Row) -> Bool {
+  if a.distance != b.distance { return a.distance > b.distance }
+  if a.finishes != b.finishes { return a.finishes > b.finishes }
+  a.tilt < b.tilt
+}
 
 // A lower key is better.
 fn Row.key(self) -> (Int, Int, Int) { (-@distance, -@finishes, @tilt) }
 
 // Returns 1 for the winner. Rows that are equal in all that ranks them share a place.
-pub fn Trials.place(self, row: Row) -> Int { 1 + @rows.count(other => other.key() < row.key()) }
+pub fn Trials.place(self, row: Row) -> Int {
+  claim result == 1 + @rows.count(other => beats(other, row))
+
+  1 + @rows.count(other => other.key() < row.key())
+}
+
+// Going further on average always earns a better place, however seldom the rover finished.
+pub proof fn further_is_better(field: Trials, ahead: Int, behind: Row) {
+  require 0 <= ahead < field.rows.size
+  require field.rows[ahead].distance > behind.distance
+  claim field.place(field.rows[ahead]) < field.place(behind)
+}

@@ -4,7 +4,7 @@ import ./samples { Sketch, cart, long_bogie, rocker_bogie, stiff_bogie }
 
 expect [mean(4, 3), mean(5, 3), mean(5, 2), mean(7, 2), mean(0, 1000)] == [1, 2, 3, 4, 0]
 
-fn row_with(name: Str, distance: Int, finishes: Int, tilt: Int) -> Row {
+fn row_with(name: Str, distance: Size, finishes: Size, tilt: Size) -> Row {
   rover = Design { ..cart(), name }
   Row { rover, finishes, distance, tilt, clearance: 0.0, worst_seed: 1, stops: Map() }
 }

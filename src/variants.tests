@@ -72,3 +72,11 @@ test "in any design, the varied arms get their lengths and the others stay as th
     }
   }
 }
+
+test "the check on a variant finds a wrong length, whether or not that arm is varied" {
+  arms = [Arm { part: :wheel(0), length: 150 }]
+  var rover = resized(cart(), arms)
+  expect measures_up(rover, cart(), arms)
+  rover.wheels[each(0, 1)].axle.x += 0.00001
+  expect not measures_up(rover, cart(), arms)
+}
