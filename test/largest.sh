@@ -1,5 +1,6 @@
 #!/bin/sh
-# Races one design over the longest seeded ground, and over a drawn one with 50,000 points.
+# Races one design over the longest seeded ground, and over a drawn one with 50,000 points. Then
+# races the most variants, and the most trials.
 set -eu
 
 sed -n '/^design Long bogie/,/^$/p' "$(dirname "$0")/../examples/club.rovers" > one.rovers
@@ -11,3 +12,11 @@ awk 'BEGIN { for (i = 0; i <= 50000; i++) printf "%d,%d\n", i, 40 * sin(i / 300)
 "$PROGRAM" one.rovers --ground dense -o race.svg > out
 grep -q ' 50000 mm .* finished$' out
 tail -n 1 race.svg | grep -q '</svg>$'
+
+printf 'vary middle from 200 to 224 by 1\nvary front from 200 to 219 by 1\n' | cat one.rovers - > many
+"$PROGRAM" many --length 1000 --rocks 0 -o race.svg > out
+[ "$(grep -c ' 1000 mm .* finished$' out)" = 500 ]
+[ "$(grep -c "class='bubble'" race.svg)" = 1 ]
+
+"$PROGRAM" one.rovers --trials 1000 --length 1000 --rocks 0 -o race.svg > out
+grep -q ' 1000/1000  *1000 mm .* none$' out

@@ -28,3 +28,9 @@ expect_text err 'no such file or folder'
 
 expect_exit 0 "$PROGRAM" --help
 expect_text out usage
+
+# README.md's example of choosing an arm's length.
+expect_exit 0 "$PROGRAM" "$examples/reach.rovers" --trials 20 --rocks 220 -o race.svg
+sed -n 's/^    //; /^place .* worst seed/,/^Skipped/p' "$examples/../README.md" | diff - out
+expect_text race.svg '1. Long bogie (middle 240)'
+expect_text race.svg 'on seed 12,'
