@@ -1,10 +1,11 @@
 # Notes
 
 ## Open questions
-- **Is a long name shown whole even without `vary` or `--trials`?** Here it is: no picture cuts a name
-  short. "Every answer stays as it is" is taken to be about the table and the race.
-- **What if a variant gets the name of another design?** Here the file is refused at the later
-  design's line, as it would be if both were drawn by hand.
+- **What if tires make two wheels overlap?** The ticket puts tires on every design and variant, but
+  rule 9 outranks it. Here such a design refuses the file and such a variant is skipped, as they would
+  if they were redrawn by hand.
+- **Must a design with `vary` have room for the tires as it's drawn?** Here it needn't, since only its
+  variants race, and those with room do. Redrawing the whole file by hand would get it refused.
 
 ## Rules that must always hold
 1. No arm of a beam stretches or shrinks.
@@ -16,11 +17,14 @@
 6. A design that got further never ranks below one that didn't, and less tilt breaks a tie.
 7. The picture shows the poses that were solved.
 8. An exact fit ends the same way at every `--step`.
-9. No design or variant with overlapping wheels is ever raced.
+9. No design or variant with overlapping wheels is ever raced. A tire is part of its wheel.
 10. Every run that a row counts is the one that the same rover, drawn by hand, has alone on that
     ground. None is left out or counted twice.
 11. A varied arm has the length in its name, and every other arm keeps its drawn length.
 12. Memory doesn't grow with `--trials`.
+13. A run with tires is the one that the rover has when it's redrawn by hand, with those larger wheels
+    and that much higher.
+14. Tires change no arm's length.
 
 ## Other rules
 - It's geometry alone, with no grip and no toppling. A rover that would topple shows only as a large
@@ -59,6 +63,9 @@
   the height of a pivot or of the body, a beam's width in x and a ground's length are at least 1 mm.
   A joint's travel is from 0 to 180 degrees each way.
 - Designs need different names, whatever their case, and so do the parts of one design, as spelled.
+- A variant that gets another design's name refuses the file, at the later design's line.
+- A drawing has to be valid without its tires. With them, a rover that's raced has to meet the same
+  rules again, including the kilometer.
 - A `vary` line may be anywhere in its design. Its numbers are written as integers.
 - A design with no `vary` line isn't a variant, and doesn't count toward the 500.
 - An arm that's exactly as long as the height it spans is in reach, and stands upright.
@@ -71,5 +78,6 @@
 - In the picture, every rover's wheels turn at the same average rate, and the race starts again 4 s
   after the last one stops. A bubble reaches the end of its vial at 25 degrees. A viewer that can't
   animate shows where each rover ended.
+- Every picture shows a long name whole.
 - The picture's lanes are ordered and numbered by the one race that it shows, so their places can
   differ from the table's.
