@@ -4,6 +4,7 @@ import ./design { Beam, Design, Joint, Part, Wheel, are_apart }
 import ./geometry { Point, point }
 import ./lineup { Lineup, Skipped }
 import ./reading { Line, Mistake, max_coordinate }
+import ./tires { Thickness }
 import ./variants { Arm, OutOfReach }
 import ./vary_line { Range }
 
@@ -12,7 +13,8 @@ const min_size = 1.0
 
 const max_variants = 500  // in a file, skipped or not
 
-pub fn parse(text: Str) -> Lineup {
+// Every rover gets tires of this thickness.
+pub fn parse(text: Str, thickness: Thickness = 0.0) -> Lineup {
   claim if succeeds {
     every rover in result.rovers { are_apart(rover.wheels) }
   }
@@ -34,16 +36,21 @@ pub fn parse(text: Str) -> Lineup {
   }
 
   if drafts.is_empty() { fail Mistake { line: none, message: "there are no designs" } }
-  line_up(drafts)
+  line_up(drafts, thickness)
 }
 
-fn line_up(drafts: [Draft]) -> Lineup {
+fn line_up(drafts: [Draft], thickness: Thickness) -> Lineup {
   claim if succeeds { design.all_apart(result.rovers) }
 
   var all = Lineup {}, names = Set<Text>(), room = max_variants
   for draft in drafts {
-    drawn = draft.finish()
-    own = if draft.ranges.is_empty() { Lineup { rovers: [drawn] } } else { draft.vary(edit room) }
+    draft.check_finished()
+    own = if draft.ranges.is_empty() {
+      Lineup { rovers: [draft.build_plain(thickness)] }
+    } else {
+      draft.vary(thickness, edit room)
+    }
+
     for rover in own.rovers {
       key = unicode.name_key(rover.name)
       if names.has(key) {
@@ -184,15 +191,27 @@ fn Draft.check_new_part(self, line: Line, name: Str) {
   if @has_part(name) { fail line.mistake("there's already a part called '{name}'") }
 }
 
-fn Draft.finish(self) -> Design {
+fn Draft.check_finished(self) {
   if @design.body.is_empty() { fail @heading.mistake("this design has no body") }
   if not @has_chassis { fail @heading.mistake("this design has no chassis") }
   if @loose.keys().first() is some(name) { fail @heading.mistake("no beam joins '{name}'") }
-  @design
+}
+
+// Returns the rover of a finished design that varies no arm. Only its tires can spoil it.
+fn Draft.build_plain(self, thickness: Thickness) -> Design {
+  @build([], thickness) catch e {
+    match e {
+      OutOfReach(_) => panic("no arm is varied")
+      Mistake(mistake) => fail Mistake {
+        ..mistake,
+        message: "{mistake.message} {tires.caption(thickness)}",
+      }
+    }
+  }
 }
 
 // Returns a finished design's variants. `room` is how many more the file may have.
-fn Draft.vary(self, edit room: Int) -> Lineup {
+fn Draft.vary(self, thickness: Thickness, edit room: Int) -> Lineup {
   claim if succeeds { design.all_apart(result.rovers) }
   claim if succeeds {
     every rover in result.rovers {
@@ -215,7 +234,7 @@ fn Draft.vary(self, edit room: Int) -> Lineup {
   room -= count
   var found = Lineup {}
   for arms in variants.combinations(choices) {
-    rover = @variant(arms) catch e {
+    rover = @build(arms, thickness) catch e {
       reason = match e {
         OutOfReach(arm) => "'{@design.name_of(arm.part)}' is out of reach"
         Mistake(mistake) => mistake.message
@@ -236,32 +255,43 @@ fn Draft.vary(self, edit room: Int) -> Lineup {
   found
 }
 
-// A variant is read from its own drawing, so that it meets every rule that one drawn by hand would.
-fn Draft.variant(self, arms: [Arm]) -> Design {
+// Returns the design with these arms and tires. It's read from its own drawing, so that it meets
+// every rule that one drawn by hand would.
+fn Draft.build(self, arms: [Arm], thickness: Thickness) -> Design {
   claim if succeeds { are_apart(result.wheels) }
   claim if succeeds {
     result.name == variants.name(@design, arms) and variants.has_lengths(result, @design, arms)
   }
 
-  resized = variants.resized(@design, arms)
+  resized = variants.resized(tires.fitted(@design, thickness), arms)
   var draft = Draft(@heading, @design.name)
   draft.slack = variants.slack
   for line in @drawing { draft.read(redrawn(line, resized)) }
-  rover = Design { ..draft.finish(), name: variants.name(@design, arms) }
-  if not variants.measures_up(rover, @design, arms) {
-    panic("a variant's arm has the wrong length")
-  }
+  rover = Design { ..draft.design, name: variants.name(@design, arms) }
+  if not variants.measures_up(rover, @design, arms) { panic("an arm has the wrong length") }
 
   rover
 }
 
-// Returns a line of a drawing, with its wheel or pivot where this rover has it.
+// Returns a line of a drawing, with its body, wheel or pivot as this rover has it.
 fn redrawn(take line: Line, rover: Design) -> Line {
-  if line.words[0] == "body" { return line }
-  at = rover.position(rover.part_called(line.words[1]) else panic("a variant has the same parts"))
-  line.words[3] = if line.words[0] == "wheel" { "{at.x}" } else { "{at.x},{at.y}" }
+  if line.words[0] == "body" {
+    for i, corner in rover.body { line.words[i + 1] = written(corner) }
+    return line
+  }
+
+  match rover.part_called(line.words[1]) else panic("the rover has the same parts") {
+    :wheel(i) => {
+      line.words[3] = "{rover.wheels[i].axle.x}"
+      line.words[5] = "{rover.wheels[i].radius}"
+    }
+    :beam(i) => line.words[3] = written(rover.beams[i].pivot)
+  }
+
   line
 }
+
+fn written(at: Point) -> Text { "{at.x},{at.y}" }
 
 fn read_point_in_air(line: Line, word: Str) -> Point {
   found = line.read_point(word)

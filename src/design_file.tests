@@ -1,4 +1,4 @@
-import ./samples
+import ./samples { Sketch }
 
 const trike = """
   design Big trike
@@ -10,8 +10,8 @@ const trike = """
     chassis rocker at 0,170 joins rear bogie
   """
 
-fn refusal(text: Str) -> Text {
-  _ = parse(text) catch e { return "{e.line else 0}: {e.message}" }
+fn refusal(text: Str, thickness: Thickness = 0.0) -> Text {
+  _ = parse(text, thickness) catch e { return "{e.line else 0}: {e.message}" }
   "accepted"
 }
 
@@ -109,10 +109,12 @@ test "a beam's joint is with the beam that it hangs from, however deep" {
   ]
 }
 
-fn names(text: Str) -> List<Text> { parse(text).rovers.map(rover => rover.name) }
+fn names(text: Str, thickness: Thickness = 0.0) -> List<Text> {
+  parse(text, thickness).rovers.map(rover => rover.name)
+}
 
-fn skips(text: Str) -> List<Text> {
-  parse(text).skipped.map(variant => "{variant.name}: {variant.reason}")
+fn skips(text: Str, thickness: Thickness = 0.0) -> List<Text> {
+  parse(text, thickness).skipped.map(variant => "{variant.name}: {variant.reason}")
 }
 
 test "variants replace their design, and never go beyond the range's end" {
@@ -210,4 +212,87 @@ test "a beam whose ends are exactly 1 mm apart in x can slide anywhere" {
     vary outer from 400 to 450 by 1
     """
   expect skips(steep).is_empty()  // At 423, rounding leaves them a little closer.
+}
+
+test "a design or a variant with tires is the one that would be redrawn by hand" {
+  by_hand = """
+    design Big trike
+      body -100,162.5 100,162.5 0,212.5
+      wheel rear at -300 radius 72.5
+      wheel middle at 0 radius 62.5
+      wheel front at 300 radius 62.5
+      beam bogie at 150,142.5 joins middle front travel 20 35
+      chassis rocker at 0,182.5 joins rear bogie
+    """
+  range = each("", "vary bogie from 30 to 230 by 50\nvary front from 80 to 200 by 40")
+  expect parse("{trike}\n{range}", 12.5) == parse("{by_hand}\n{range}")
+}
+
+type Hundredths = Int where 0 <= it <= 10_000
+
+// Adds to every radius and height in the text itself. They have to be whole, and are given 0.1 mm
+// more, which no F64 holds exactly.
+fn raised_by_hand(text: Str, by: Hundredths) -> Text {
+  var redone = ""
+  for line in reading.lines(text) {
+    for i, word in line.words {
+      redone.add(match word.cut(',') {
+        (x, some(y)) => "{x},{added_by_hand(y, by + 10)} "
+        _ if i > 0 and line.words[i - 1] == "radius" => "{added_by_hand(word, by + 10)} "
+        _ => "{word} "
+      })
+    }
+
+    redone.add("\n")
+  }
+
+  redone
+}
+
+fn added_by_hand(whole: Str, hundredths: Int) -> Text {
+  "{(whole.to_int() else panic("not whole: {whole}")) + hundredths / 100}.{(hundredths % 100).zero_pad(2)}"
+}
+
+test "any design with tires is built or refused exactly as its redrawing is" (
+  sketch: Sketch,
+  by: Hundredths,
+) {
+  (drawing, thickness) = (samples.drawing_of(sketch), F64.from_decimal(by, -2))
+  (bare, by_hand) = (raised_by_hand(drawing, 0), raised_by_hand(drawing, by))
+  if refusal(by_hand) != "accepted" {
+    expect refusal(bare, thickness) == "{refusal(by_hand)} with {thickness} mm tires"
+    return
+  }
+
+  expect parse(bare, thickness) == parse(by_hand)
+
+  range = "vary w from 50 to 650 by 40"
+  expect parse("{bare}{range}", thickness) == parse("{by_hand}{range}")
+}
+
+test "tires may make wheels touch, but a design is refused if they make them overlap" {
+  close = trike.replace("at 300", "at 124.6")
+  expect refusal(close, 12.3) == "accepted"
+  expect refusal(close, 12.301) == "5: 'middle' and 'front' overlap with 12.301 mm tires"
+}
+
+test "a variant with no room for the tires is skipped, and the others are built" {
+  // These arms put the front wheel 60, 150 and 226 mm in front of the pivot.
+  varied = "{trike}\nvary front from 100 to 240 by 70"
+  expect skips(varied).is_empty()
+  expect skips(varied, 60.0) == ["Big trike (front 100): 'middle' and 'front' overlap"]
+  expect names(varied, 60.0) == ["Big trike (front 170)", "Big trike (front 240)"]
+
+  // As it's drawn, this one has no room for them either, but only its variants race.
+  expect names(varied.replace("at 300", "at 210"), 60.0) == names(varied, 60.0)
+
+  expect refusal(varied, 100.0)
+    == "1: every variant is skipped, starting with Big trike (front 100): 'rear' and 'middle' overlap"
+}
+
+test "tires can't mend a drawing, or take it beyond a kilometer" {
+  expect refusal(trike.replace("radius 60", "radius 0"), 10.0) == "3: 0 isn't between 1 and 1000000"
+  expect refusal(trike.replace("0,200", "0,999995"), 5.0) == "accepted"
+  expect refusal(trike.replace("0,200", "0,999995"), 6.0)
+    == "2: 1000001 isn't between -1000000 and 1000000 with 6 mm tires"
 }

@@ -129,7 +129,9 @@ pub table Hull | outline: Str {
   keel         | "-10,160 0,40 10,160"
 }
 
-pub fn design_of(sketch: Sketch) -> Design {
+pub fn design_of(sketch: Sketch) -> Design { design_file.parse(drawing_of(sketch)).rovers[0] }
+
+pub fn drawing_of(sketch: Sketch) -> Text {
   var x = -sketch.links.sum(link => link.tire.gap) / 2
   var text = "design Sketch\nbody {sketch.hull.outline}\nwheel w at {x} radius {sketch.rear.radius}"
   var loose = List<(Text, F64)>()
@@ -157,7 +159,7 @@ pub fn design_of(sketch: Sketch) -> Design {
     loose[at] = ("b{i}", pivot_x)
   }
 
-  design_file.parse(text).rovers[0]
+  text
 }
 
 // The front bogie hangs from another bogie, and can tip 10 degrees down and 30 up from it.

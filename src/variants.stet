@@ -21,6 +21,7 @@ pub fn combinations(choices: [List<Arm>]) -> List<List<Arm>> {
 }
 
 pub fn name(drawn: Design, arms: [Arm]) -> Text {
+  if arms.is_empty() { return drawn.name }
   lengths = arms.map(arm => "{drawn.name_of(arm.part)} {arm.length}")
   "{drawn.name} ({lengths.join(", ")})"
 }
