@@ -12,6 +12,7 @@ import ./race
 import ./reading { Mistake }
 import ./report
 import ./terrain
+import ./tires { Thickness }
 import ./trials
 
 // Races rover suspensions over rocky ground, and ranks them by distance and tilt.
@@ -22,6 +23,7 @@ data Options {
   length: terrain.Length?,   // the length of a seeded ground (8000 by default)
   rocks: terrain.RockSize?,  // the height that its rocks grow to (180 by default)
   trials: trials.Count?,     // race on this many seeded grounds, from --seed on
+  tires: Thickness = 0.0,    // fit tires this thick to every wheel
   step: Step = 2.0,          // the longest advance between poses
   out: cli.File?,            // save the SVG here instead of printing it
 }
@@ -36,6 +38,7 @@ Options is cli.Cli {
   ground as "--ground FILE",
   length as "--length MM",
   rocks as "--rocks MM",
+  tires as "--tires MM",
   step as "--step MM",
   out as "-o --out FILE"
 }
@@ -90,15 +93,19 @@ fn run(options: Options) {
   }
 
   check_output(options)
-  entered = load(options.designs.path(), options.designs.text(), design_file.parse)
+  entered = load(options.designs.path(), options.designs.text(), text => {
+    design_file.parse(text, options.tires)
+  })
+
   (ranking, svg) = if options.trials is some(count) {
     (length, rocks) = (options.length else 8000, options.rocks else 180)
     series = trials.Series { first_seed: options.seed else 1, count, length, rocks }
     result = trials.hold(entered, series, options.step)
-    (report.standings(result), picture.draw(result.shown, worst_seed: result.rows[0].worst_seed))
+    worst_seed = result.rows[0].worst_seed
+    (report.standings(result), picture.draw(result.shown, options.tires, worst_seed))
   } else {
     result = heat.hold(entered, load_course(options), options.step)
-    (report.ranking(result), picture.draw(result.shown))
+    (report.ranking(result), picture.draw(result.shown, options.tires))
   }
 
   write_results(svg, ranking + report.skips(entered.skipped), options.out?.path()) catch e {

@@ -11,6 +11,7 @@ import ./race { Entry, Race }
 import ./report
 import ./rover_art
 import ./scenery
+import ./tires { Thickness }
 
 // In pixels.
 const page_width = 1200.0
@@ -26,8 +27,9 @@ const style: Html = embed "style.html"
 // What all the lanes share. `pen` is how many millimeters a pixel covers.
 type Stage { timeline: Timeline, pen: F64, lane_height: F64 }
 
-// `worst_seed` is given if the race is one of many trials.
-pub fn draw(result: Race, worst_seed: Int? = none) -> Text {
+// `thickness` is that of the tires that the rovers have on. `worst_seed` is given if the race is
+// one of many trials.
+pub fn draw(result: Race, thickness: Thickness = 0.0, worst_seed: Int? = none) -> Text {
   stage = Stage(result)
   map = overview.draw(result, stage.timeline, view_width)
   top = header_height + overview.height(result) + lane_gap
@@ -47,12 +49,16 @@ pub fn draw(result: Race, worst_seed: Int? = none) -> Text {
     {scenery.draw(result.course, 2.0 * view_width * stage.pen, stage.pen)}</defs>
     <rect width='100%' height='100%' fill='#14151f'/>
     <text class='title' x='{edge}' y='42'>Six Wheels Over Craters</text>{seed_note(worst_seed)}
-    <text class='quiet' x='{edge}' y='63'>One course of {number(result.course.length())} mm, ranked by distance and then by tilt. Wheels are solved to within {pose.wheel_tolerance} mm of the ground.</text>
+    <text class='quiet' x='{edge}' y='63'>One course of {number(result.course.length())} mm{tire_note(thickness)}, ranked by distance and then by tilt. Wheels are solved to within {pose.wheel_tolerance} mm of the ground.</text>
     {shifted(point(edge + panel.width, header_height), map)}
     {lanes}</svg>
 
     """
   page.xml()
+}
+
+fn tire_note(thickness: Thickness) -> Text {
+  if thickness == 0.0 { "" } else { ", {tires.caption(thickness)}" }
 }
 
 fn seed_note(worst_seed: Int?) -> Html {

@@ -63,6 +63,17 @@ pub const stiff_bogie = """
 
   """
 
+pub const low_rider = """
+  design Low rider
+  body -190,115 190,115 230,155 230,215 -230,215 -230,155
+  wheel rear at -330 radius 62
+  wheel middle at -10 radius 62
+  wheel front at 330 radius 62
+  beam bogie at 160,130 joins middle front travel 45
+  chassis rocker at -20,160 joins rear bogie
+
+  """
+
 // Two wheels on one rigid beam, 400 mm apart, with a belly 100 mm above the ground.
 pub fn cart() -> Design {
   design_file.parse("""
