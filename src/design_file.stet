@@ -42,6 +42,13 @@ pub fn parse(text: Str, thickness: Thickness = 0.0) -> Lineup {
 fn line_up(drafts: [Draft], thickness: Thickness) -> Lineup {
   claim if succeeds { design.all_apart(result.rovers) }
 
+  // Whatever its tires, each rover has the arms that were drawn, or that its name gives.
+  claim if succeeds {
+    every rover in result.rovers {
+      any draft in drafts { is_built_from(rover, draft.design) }
+    }
+  }
+
   var all = Lineup {}, names = Set<Text>(), room = max_variants
   for draft in drafts {
     draft.check_finished()
@@ -65,6 +72,21 @@ fn line_up(drafts: [Draft], thickness: Thickness) -> Lineup {
   }
 
   all
+}
+
+spec fn is_built_from(rover: Design, drawn: Design) -> Bool {
+  any arms: List<Arm> {
+    (every arm in arms { is_part_of(arm.part, drawn) })
+      and rover.name == variants.name(drawn, arms)
+      and variants.has_lengths(rover, drawn, arms)
+  }
+}
+
+spec fn is_part_of(part: Part, drawn: Design) -> Bool {
+  match part {
+    :wheel(i) => 0 <= i < drawn.wheels.size
+    :beam(i) => 0 <= i < drawn.beams.size
+  }
 }
 
 type Draft {
@@ -199,6 +221,10 @@ fn Draft.check_finished(self) {
 
 // Returns the rover of a finished design that varies no arm. Only its tires can spoil it.
 fn Draft.build_plain(self, thickness: Thickness) -> Design {
+  claim if succeeds {
+    result.name == @design.name and variants.has_lengths(result, @design, [])
+  }
+
   @build([], thickness) catch e {
     match e {
       OutOfReach(_) => panic("no arm is varied")
@@ -214,11 +240,7 @@ fn Draft.build_plain(self, thickness: Thickness) -> Design {
 fn Draft.vary(self, thickness: Thickness, edit room: Int) -> Lineup {
   claim if succeeds { design.all_apart(result.rovers) }
   claim if succeeds {
-    every rover in result.rovers {
-      any arms: List<Arm> {
-        rover.name == variants.name(@design, arms) and variants.has_lengths(rover, @design, arms)
-      }
-    }
+    every rover in result.rovers { is_built_from(rover, @design) }
   }
 
   var choices = List<List<Arm>>(), count = 1

@@ -74,6 +74,10 @@ fn write_results(svg: Str, ranking: Str, out: Path?) {
 }
 
 fn run(options: Options) {
+  // The rovers and the picture's heading get the same tires.
+  claim before design_file.parse(_, thickness) { identical(thickness, options.tires) }
+  claim before picture.draw(_, thickness, _) { identical(thickness, options.tires) }
+
   // The race for the picture.
   claim before race.race(_, _, step) { identical(step, options.step) }
   claim before race.race(entrants, _, _) { design.all_apart(entrants) }
