@@ -20,3 +20,11 @@ printf 'vary middle from 200 to 224 by 1\nvary front from 200 to 219 by 1\n' | c
 
 "$PROGRAM" one.rovers --trials 1000 --length 1000 --rocks 0 -o race.svg > out
 grep -q ' 1000/1000  *1000 mm .* none$' out
+
+# Both again, with tires. The thickest leave room for only some of the variants.
+"$PROGRAM" many --length 1000 --rocks 0 --tires 100 -o race.svg > out
+[ "$(grep -c " 1000 mm .* 315 mm  finished$\|^Skipped .* overlap$" out)" = 500 ]
+grep -q '^Skipped' out
+
+"$PROGRAM" one.rovers --trials 1000 --length 1000 --rocks 0 --tires 97.5 -o race.svg > out
+grep -q ' 1000/1000  *1000 mm .* none$' out
