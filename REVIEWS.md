@@ -103,3 +103,76 @@ These look deliberate, or do little harm, but could mislead.
   listed as "Skipped Long bogie (middle 120)". NOTES.md says that such a file is refused.
 - **The finest step over the longest course would need about 28 GB** for four designs, and nothing warns
   of it. That's scaled up from 1.4 GB for 50 m at `--step 0.1`, and wasn't run.
+
+## 2027-01-09, second review, of ffe0904
+The code is the same as above, so those four bugs are still open. That review mostly compared steps.
+This one looked for answers that are wrong at every step, and found none in the driving.
+
+### What was tried
+- 16,800 races against a separate simulator, which solves for the beams' angles and has no tracks:
+  random designs of two to six wheels, and the club's four on 200 seeds. All but 18 had the same
+  cause, distance, tilt and clearance. In 17 it named another arm at the same stop. In one the retreat
+  was within 0.04 mm of the allowance.
+- 14,000 races redone in a way that should change nothing: parts and ends in reverse order, the ground
+  or the drawing almost a kilometer away, walls leaning by up to 0.001 mm, extra and doubled points,
+  and rovers from a twentieth to ten times the size at the longest step. None changed.
+- 14,000 races at two steps, on noisy scans, pixel stairs, half-pipes, saw teeth and `--rocks` up to
+  10000, and with flush bellies, locked joints and long overhangs. Only one differed, in which of two
+  locked joints it named, as in bug 3 above. None panicked or took over 3 s.
+- 1,700 variants' rows in `--trials`, with and without tires, against each one drawn by hand and run
+  seed by seed. All agreed, and so did the skips.
+- Markup, control characters, Hebrew and emoji in names; line endings and spreadsheet exports; the
+  greatest and least seeds; 3,000 designs; a body of 5,000 corners; the picture at the end of a kilometer.
+
+### Bugs, worst first
+All three are small. `one.rovers` is examples/reach.rovers without its `vary` line.
+
+**1. If lines end in a bare carriage return, a comment silently drops the rest of the ground.**
+Such files are rare, but they're accepted, and are read correctly until they have a comment.
+
+    printf '0,0 1000,0 # flat\r1000,400 2000,400\r' > g.ground
+    tmp/main one.rovers --ground g.ground -o race.svg
+
+- Right: "joint limit: bogie at 45° nose up" at 938 mm, as with `\n`, or else a refusal.
+- Seen: "finished" at 1000 mm and exit code 0, with no warning. The wall isn't in the race. Likewise,
+  examples/yard.ground with such endings and without its first line becomes a course of 750 mm.
+
+**2. One design's trials run on just one core.**
+
+    tmp/main one.rovers --trials 1000 -o race.svg
+
+- Right: about 9 s on four cores, since README.md says "Variants and trials are driven on every core".
+  The same seeds take that long as four commands at once, with `--trials 250` each.
+- Seen: 31 s, for 31 s of processor time. A file of several variants does use all four cores.
+
+**3. With many wheels, the picture prints the arms' lengths on top of each other.**
+
+    awk 'BEGIN { print "design Twelve\nbody 300,900 600,900 450,950"
+      for (i = 0; i < 12; i++) print "wheel w" i " at " 130 * i " radius 50"
+      for (i = 1; i < 12; i++) print (i < 11 ? "beam" : "chassis"), "b" i, "at", 130 * i - 65 "," 100 + 50 * i,
+        "joins", (i == 1 ? "w0" : "b" (i - 1)), "w" i, (i < 11 ? "travel 90" : "") }' > d.rovers
+    tmp/main d.rovers --rocks 0 -o race.svg
+
+- Right: a list that can be read. No limit on wheels is given, and a lane does grow for a long name.
+- Seen: in Chromium, the 11 rows of 12-pixel text are 6 pixels apart, and most can't be read. With
+  eight wheels the rows touch, but can be read.
+
+### For the owner to decide
+README.md or NOTES.md allows each of these, but each could lead the club to the wrong design.
+- **"Can't go forward with every wheel down" is also said of a rover that can.** It may only have used up
+  its allowance for backing up. With examples/club.rovers and `--seed 738`, Twin bogies is unsolvable
+  at 3953 mm. The separate simulator finishes it, by rolling 110.6 mm without gain where 110 are allowed,
+  and so does `--tires 0.5`. Long bogie is stopped like that on `--seed 112 --rocks 220`. Should the
+  table tell this apart from a dead end?
+- **A rover that would fall over can win.** On `0,0 500,0 500,1000 1500,1000`, this cart drives straight
+  up the meter of wall and is first, "finished" with a tilt of 90.0°. Should a tilt like that be a stop?
+
+      design Cart
+        body -100,200 100,200 100,300 -100,300
+        wheel rear at -200 radius 60
+        wheel front at 200 radius 60
+        chassis frame at 0,250 joins rear front
+
+- **On a short course, larger `--rocks` can be easier,** since a rock that doesn't fit is left out with
+  no warning. With `--trials 20 --length 1500`, Stiff bogie finishes 4 times at `--rocks 300` and 14
+  times at `--rocks 3000`, where 15 of the 20 grounds vary by under 120 mm in height.
