@@ -229,6 +229,51 @@ test "a rover that just fits a trench gets out of it, whatever the step" with sc
   })
 }
 
+test "six evenly spaced wheels cross three blocks or gutters, whatever the step" with scenarios {
+  set_time_limit(120s)
+  train = """
+    design Train
+    body 550,200 650,200 600,250
+    wheel a at 0 radius 50
+    wheel b at 200 radius 50
+    wheel c at 400 radius 50
+    wheel d at 600 radius 50
+    wheel e at 800 radius 50
+    wheel f at 1000 radius 50
+    beam ab at 100,100 joins a b travel 90
+    beam cd at 500,100 joins c d travel 90
+    beam ef at 900,100 joins e f travel 90
+    beam back at 300,150 joins ab cd travel 90
+    chassis top at 600,200 joins back ef
+    """
+  short_train = """
+    design Short train
+    wheel w0 at 0 radius 40
+    wheel w1 at 150 radius 40
+    wheel w2 at 300 radius 40
+    wheel w3 at 450 radius 40
+    wheel w4 at 600 radius 40
+    wheel w5 at 750 radius 40
+    beam b1 at 75,80 joins w0 w1 travel 90
+    beam b2 at 375,80 joins w2 w3 travel 90
+    beam b3 at 675,80 joins w4 w5 travel 90
+    beam b4 at 225,120 joins b1 b2 travel 90
+    chassis b5 at 450,160 joins b4 b3
+    body 400,160 500,160 450,210
+    """
+  blocks = """
+    0,0 100,0 100,50 200,50 200,0 500,0 500,50 600,50 600,0 900,0 900,50 1000,50 1000,0 1500,0
+    """
+  gutters = """
+    0,0 100,0 100,-50 200,-50 200,0 400,0 400,-50 500,-50 500,0 700,0 700,-50 800,-50 800,0 1200,0
+    """
+  step = each("0.7", "2", "4", "7", "10")
+  with_tool(() => {
+    expect result_of(train, blocks, step) == "1 Train 1500 mm 2.2° 150 mm finished"
+    expect result_of(short_train, gutters, step) == "1 Short train 1200 mm 3.5° 133 mm finished"
+  })
+}
+
 fn run_on(designs: Str, options: Str) -> CommandResult {
   write_file("d.rovers", designs)
   run_command("d.rovers {options} -o race.svg")
