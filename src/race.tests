@@ -205,3 +205,53 @@ test "an exact fit ends as it would with its walls a hair further apart, whateve
     expect (exact.score.tilt - parted.score.tilt).abs() <= 1
   }
 }
+
+// The beam above three bogies joins either the rear two or the front two.
+fn train(spacing: F64, radius: F64, joins_rear: Bool) -> Design {
+  var text = "design Train\nbody 0,900 10,900 5,910"
+  for i in 0..3 {
+    x = F64(2 * i) * spacing
+    text.add("\nwheel r{i} at {x} radius {radius}\nwheel f{i} at {x + spacing} radius {radius}")
+    text.add("\nbeam b{i} at {x + 0.5 * spacing},{2.0 * radius} joins r{i} f{i} travel 90")
+  }
+
+  (pair, single, pair_x, x) = if joins_rear {
+    ("b0 b1", "b2", 1.5, 3.0)
+  } else {
+    ("b1 b2", "b0", 3.5, 2.0)
+  }
+
+  text.add("\nbeam pair at {pair_x * spacing},{3.0 * radius} joins {pair} travel 90")
+  text.add("\nchassis top at {x * spacing},{4.0 * radius} joins pair {single}")
+  design_file.parse(text).rovers[0]
+}
+
+// Blocks, or ditches if their height is negative, that begin `pitch` apart.
+fn row_of(count: Int, pitch: F64, width: F64, height: F64) -> Ground {
+  var points = List.filled(1, point(0.0, 0.0))
+  for i in 0..count {
+    (near, far) = (100.0 + F64(i) * pitch, 100.0 + F64(i) * pitch + width)
+    points.extend([point(near, 0.0), point(near, height), point(far, height), point(far, 0.0)])
+  }
+
+  Ground(points + [points[points.size - 1].plus(point(300.0, 0.0))])
+}
+
+// Expects the same ending as with the obstacles 0.001 mm further apart, which is no exact fit.
+fn expect_as_if_parted(rover: Design, count: Int, pitch: F64, width: F64, height: F64) {
+  parted = alone(rover, row_of(count, pitch + 0.001, width, height), 5.0).score
+  for step in [2.0, 7.0, 10.0] {
+    exact = alone(rover, row_of(count, pitch, width, height), step)
+    expect exact.ending is not :unsolvable(:dead_end(_))
+    expect exact.score.is_finished == parted.is_finished
+    expect (exact.score.distance - parted.distance).abs() <= 1
+  }
+}
+
+test "three bogies that keep step end as if their obstacles were a hair apart, whatever the step" {
+  set_time_limit(120s)
+  (spacing, radius) = each((150.0, 40.0), (200.0, 50.0), (150.0, 60.0))
+  rover = train(spacing, radius, each(true, false))
+  pitch = spacing * each(1.0, 2.0)
+  expect_as_if_parted(rover, 3, pitch, each(75.0, 110.0), each(30.0, 60.0, -50.0))
+}
