@@ -47,7 +47,13 @@ pub data Stance {
   rolled: F64,         // how far the average wheel has turned since the start, in either direction
   stride: F64,         // the length of the advance that led here
   swerve: F64,         // the furthest that an axle can have left a straight line on its way here
+  pulls: List<Pulls>,  // one for each beam
 }
+
+// Each end of a beam has a path of its own. An end's pull is how fast going on along that path
+// takes it forward along the beam, for each millimeter that its fastest wheel rolls. While one pull
+// is negative, the other end has to back up. Where both are 0, the beam's path forks.
+pub type Pulls = [F64; 2]
 
 // Returns whether the average wheel is moving forward at this very pose.
 pub fn Stance.is_gaining(self) -> Bool { @speeds.sum() > standstill }
@@ -62,6 +68,14 @@ pub fn Stance.mean_travel(self) -> F64 { @travels.sum() / F64(@travels.size) }
 // Returns how many millimeters rounding may put an axle off by. It grows with the coordinates, and
 // a long arm levers it.
 fn Stance.rounding(self) -> F64 { 1e-13 * (@pose.origin().length() + @rolled + 1e4) }
+
+// Returns whether some beam has gone straight across a fork between two stances. On its own path,
+// its pulls change sign one at a time.
+fn Stance.crosses_fork_by(self, other: Stance) -> Bool {
+  any i, pulls in @pulls {
+    every end in 0..2 { (pulls[end] > 0.0) != (other.pulls[i][end] > 0.0) }
+  }
+}
 
 // Returns the furthest that any wheel has to move between two stances.
 pub fn Stance.distance_to(self, other: Stance) -> F64 {
@@ -113,6 +127,7 @@ pub fn Solver.start(self, line: Point) -> Stance {
     rolled: 0.0,
     stride: 0.0,
     swerve: 0.0,
+    pulls: @pulls(travels),
   }
 }
 
@@ -150,9 +165,13 @@ fn Solver.find_next(self, from: Stance, distance: F64) -> Stance? {
   if distance > max_swerve { none } else { @round_corner(from, distance, usual.tolerance) }
 }
 
-// A sudden change of speeds is only to be believed if one wheel was heading into a corner, and no
-// other was near one. Otherwise the advance may have hopped to a path that passes close by.
+// Returns false if the advance may have hopped to a path that passes close by.
 fn Solver.is_same_path(self, from: Stance, next: Stance) -> Bool {
+  // The determinant's sign misses two beams that cross forks together, since each one flips it.
+  if from.crosses_fork_by(next) { return false }
+
+  // A sudden change of speeds is only to be believed if one wheel was heading into a corner, and no
+  // other was near one.
   if every i, speed in next.speeds { (speed - from.speeds[i]).abs() <= max_jolt } { return true }
   room = reach(next.stride)
   var near = 0, ahead = 0
@@ -268,7 +287,30 @@ fn Solver.moved(
     rolled: from.rolled + moves.sum(move => move.abs()) / F64(moves.size),
     stride: distance,
     swerve,
+    pulls: @pulls(travels),
   }
+}
+
+fn Solver.pulls(self, travels: [F64]) -> List<Pulls> {
+  places = List.filled_by(travels.size, i => @tracks[i].place(travels[i]))
+  frame = Frame(@rover, places.map(place => place.axle))
+
+  // This holds each part's velocity as it goes on along its own path.
+  var onward = Frame { axles: places.map(place => place.heading), pivots: [] }
+  var found = List<Pulls>()
+  for beam in @rover.beams {
+    span = frame.span(beam)
+    forward = span.scaled(drawn_span(@rover, beam).x.sign() / span.length())
+    (first, second) = (onward.position(beam.ends[0]), onward.position(beam.ends[1]))
+    pulls = [forward.dot(first), forward.dot(second)]
+    found.push(pulls)
+
+    // The beam keeps its length if each end moves in proportion to the other's pull.
+    pivot = pivot_between(@rover, beam, first.scaled(pulls[1]), second.scaled(pulls[0]))
+    onward.pivots.push(pivot.scaled(1.0 / max(pulls[0].abs(), pulls[1].abs())))
+  }
+
+  found
 }
 
 // Returns how far a path of this length can be from the chord between its ends. That notices a
@@ -325,13 +367,18 @@ type Frame { axles: List<Point>, pivots: List<Point> }
 fn Frame.new(rover: Design, take axles: List<Point>) -> Frame {
   var frame = Frame { axles, pivots: [] }
   for beam in rover.beams {
-    (drawn, span) = (drawn_span(rover, beam), frame.span(beam))
-    arm = rover.arm(beam, beam.ends[0]).scaled(1.0 / drawn.dot(drawn))
-    stretched = span.scaled(drawn.dot(arm)).plus(span.quarter_turned().scaled(drawn.cross(arm)))
-    frame.pivots.push(frame.position(beam.ends[0]).minus(stretched))
+    (first, second) = (frame.position(beam.ends[0]), frame.position(beam.ends[1]))
+    frame.pivots.push(pivot_between(rover, beam, first, second))
   }
 
   frame
+}
+
+// Returns where a beam's pivot is, if it's stretched to put its ends at these places.
+fn pivot_between(rover: Design, beam: Beam, first: Point, second: Point) -> Point {
+  (drawn, span) = (drawn_span(rover, beam), second.minus(first))
+  arm = rover.arm(beam, beam.ends[0]).scaled(1.0 / drawn.dot(drawn))
+  first.minus(span.scaled(drawn.dot(arm)).plus(span.quarter_turned().scaled(drawn.cross(arm))))
 }
 
 fn Frame.position(self, part: Part) -> Point {
