@@ -17,6 +17,8 @@ const near_enough = 0.02
 // rolls back exactly as fast as another rolls on.
 const least_gain = 0.01
 
+const pinpoint = 1e-6  // mm of advance, within which two things that come at once are told apart
+
 // A blocked run keeps the stance that was ruled out, which comes just after its last one.
 pub type Ending = finished | blocked(fault: Fault, ruled_out: Stance) | unsolvable(Impasse)
 
@@ -133,14 +135,19 @@ pub fn drive(rover: Design, course: Ground, step: Step) -> Run {
     // So are the start of a retreat, each wheel's turns within it, and the end of its allowance.
     // Otherwise the step would decide its length, and where the rover stops.
     is_retreating = furthest < stances.size - 1
-    is_turning = (here.is_gaining() and not next.is_gaining())
+    is_peak = here.is_gaining() and not next.is_gaining()
+    is_turning = is_peak
       or (is_retreating and here.reverses_by(next))
       or (is_retreating and is_past_allowance(rover, stances[furthest], next))
+
+    // Bogies that keep step can turn back again just where a retreat began. Whether that won any
+    // ground goes by the solver's hair, so it's located more closely still.
+    closeness = if is_peak and is_back_at(stances[furthest], here) { pinpoint } else { resolution }
 
     length = here.distance_to(next)
     is_straight = length < near_enough and next.swerve < touch_tolerance
     is_doubtful = passage is :too_close and not is_straight
-    if is_doubtful or ((is_last or is_turning) and not (length < resolution)) {
+    if is_doubtful or ((is_last or is_turning) and not (length < closeness)) {
       advance = halved(advance)
       continue
     }
@@ -202,6 +209,10 @@ fn is_past_allowance(rover: Design, best: Stance, now: Stance) -> Bool {
 fn has_gained(best: Stance, now: Stance) -> Bool {
   now.mean_travel() > best.mean_travel() + least_gain
     or (now.is_gaining() and now.mean_travel() > best.mean_travel())
+}
+
+fn is_back_at(best: Stance, now: Stance) -> Bool {
+  now.rolled > best.rolled + least_gain and now.mean_travel() > best.mean_travel() - least_gain
 }
 
 fn halved(advance: F64) -> F64 {
