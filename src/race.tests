@@ -255,3 +255,9 @@ test "three bogies that keep step end as if their obstacles were a hair apart, w
   pitch = spacing * each(1.0, 2.0)
   expect_as_if_parted(rover, 3, pitch, each(75.0, 110.0), each(30.0, 60.0, -50.0))
 }
+
+test "six wheels get past five obstacles that they meet all at once, whatever the step" {
+  (spacing, radius, width, height) =
+    each((150.0, 60.0, 20.0, 60.0), (200.0, 50.0, 20.0, 50.0), (200.0, 50.0, 120.0, -50.0))
+  expect_as_if_parted(train(spacing, radius, true), 5, spacing, width, height)
+}
