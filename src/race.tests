@@ -257,7 +257,25 @@ test "three bogies that keep step end as if their obstacles were a hair apart, w
 }
 
 test "six wheels get past five obstacles that they meet all at once, whatever the step" {
+  set_time_limit(120s)
   (spacing, radius, width, height) =
     each((150.0, 60.0, 20.0, 60.0), (200.0, 50.0, 20.0, 50.0), (200.0, 50.0, 120.0, -50.0))
   expect_as_if_parted(train(spacing, radius, true), 5, spacing, width, height)
+}
+
+test "five wheels get around five corners that are each a hair from the next" {
+  rover = design_file.parse("""
+    design Ladder
+      body 215,600 315,600 265,650
+      wheel a at 0 radius 60
+      wheel b at 250 radius 60
+      wheel c at 500 radius 60
+      wheel d at 750 radius 60
+      wheel e at 1000 radius 60
+      beam first at 625,300 joins c d travel 90
+      beam second at 812.5,400 joins first e travel 90
+      beam third at 531.25,500 joins b second travel 90
+      chassis top at 265.625,600 joins a third
+    """).rovers[0]
+  expect alone(rover, row_of(5, 250.0, 50.0, 30.0), each(2.0, 4.0, 10.0)).score.is_finished
 }

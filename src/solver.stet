@@ -23,7 +23,7 @@ pub const resolution = 0.001  // mm of advance, within which a stop is located
 const hair = 4e-5
 
 const precision = 1e-7  // mm between an axle and its track
-const max_creeps = 100  // tries at the parts of one advance, which allows for a few close corners
+const max_creeps = 100  // tries for each wheel at the parts of one advance, for a few close corners
 const max_iterations = 12  // Newton's method needs two or three, or a few more across a corner.
 const run_up = 10.0  // mm from a rover's nose to the start line
 
@@ -39,6 +39,9 @@ const max_jolt = 0.25
 
 // Speeds that add up to less than this share of the leader's cancel out, but for rounding.
 const standstill = 1e-6
+
+// A beam is near a fork if both of its pulls are less than this.
+const weak_pull = 0.05
 
 pub data Stance {
   pose: Pose,
@@ -68,6 +71,10 @@ pub fn Stance.mean_travel(self) -> F64 { @travels.sum() / F64(@travels.size) }
 // Returns how many millimeters rounding may put an axle off by. It grows with the coordinates, and
 // a long arm levers it.
 fn Stance.rounding(self) -> F64 { 1e-13 * (@pose.origin().length() + @rolled + 1e4) }
+
+fn Stance.is_near_fork(self) -> Bool {
+  @pulls.any(pulls => pulls.all(pull => pull.abs() < weak_pull))
+}
 
 // Returns whether some beam has gone straight across a fork between two stances. On its own path,
 // its pulls change sign one at a time.
@@ -150,13 +157,15 @@ pub fn Solver.advance(self, from: Stance, distance: F64) -> Stance? {
 fn Solver.find_next(self, from: Stance, distance: F64) -> Stance? {
   claim if result is some(next) { identical(next.stride, distance) }
 
-  // A short advance is solved more closely, or its error could be as large as its move.
+  // A short advance is solved more closely, or its error could be as large as its move. So is one
+  // near a fork, which magnifies the error many thousand times.
+  allowed = if from.is_near_fork() { 0.0 } else { precision * min(10.0 * distance, 1.0) }
   fastest = try from.speeds.find_max_by(speed => speed.abs())
   usual = Attempt {
     leader: fastest,
     direction: from.speeds[fastest].sign(),
     carry: 1.0,
-    tolerance: max(precision * min(10.0 * distance, 1.0), from.rounding()),
+    tolerance: max(allowed, from.rounding()),
   }
 
   if @lead_with(from, usual, distance) is some(next) { return next }
@@ -188,7 +197,7 @@ fn Solver.creep(self, from: Stance, distance: F64) -> Stance? {
   claim if result is some(next) { identical(next.stride, distance) }
 
   var now = from, part = distance / 2.0
-  for _ in 0..max_creeps {
+  for _ in 0..max_creeps * @tracks.size {
     if @find_next(now, part) is some(next) and @is_same_path(now, next) {
       if next.rolled - from.rolled > distance / 4.0 {
         return @moved(from, next.pose, next.travels, next.speeds, distance)
