@@ -72,6 +72,19 @@ fn result_of(rover: Str, profile: Str, step: Str) -> Text {
   printed.stdout.lines()[1].words().list().join(" ")
 }
 
+test "a comment ends at a bare carriage return, and so does a numbered line" with scenarios {
+  commented = "# Our first drawing\n{long_bogie}".replace("\n", "\r")
+  with_tool(() => {
+    for rover in [long_bogie, commented] {
+      expect result_of(rover, "0,0 1000,0 # flat\r1000,400 2000,400\r", "2")
+        == "1 Long bogie 938 mm 10.2° 215 mm joint limit: bogie at 45° nose up"
+    }
+
+    expect result_of(commented, "0,0\r\n# a slab\r300,0\n200,40\r", "2")
+      == "craters: g.ground:4: 200,40 is to the left of the point before it\n"
+  })
+}
+
 test "nothing is raced or saved if any design's wheels overlap" with scenarios {
   crowded = """
     design Crowded
