@@ -25,6 +25,7 @@
 13. A run with tires is the one that the rover has when it's redrawn by hand, with those larger wheels
     and that much higher.
 14. Tires change no arm's length.
+15. A file means the same however its lines end, and its messages give the same line numbers.
 
 ## Other rules
 - It's geometry alone, with no grip and no toppling. A rover that would topple shows only as a large

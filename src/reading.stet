@@ -9,11 +9,12 @@ pub data Mistake { line: Int?, message: Text }
 
 pub data Line { number: Int, text: Text, words: List<Text> }
 
-// Returns the lines that say something. A # begins a comment, and a comma may have spaces around
-// it.
+// Returns the lines that say something. Each ends at LF, CR or CR LF. A # begins a comment, and a
+// comma may have spaces around it.
 pub fn lines(text: Str) -> List<Line> {
   var found = List<Line>()
-  for index, whole in text.trim_prefix("\u{feff}").lines() {
+  plain = text.trim_prefix("\u{feff}").replace("\r\n", "\n").replace("\r", "\n")
+  for index, whole in plain.lines() {
     written = whole.cut('#').0.trim()
     content = written.split(',').map(piece => piece.trim()).join(",")
     words = content.words().map(word => "{word}")
