@@ -21,7 +21,7 @@
 10. Every run that a row counts is the one that the same rover, drawn by hand, has alone on that
     ground. None is left out or counted twice.
 11. A varied arm has the length in its name, and every other arm keeps its drawn length.
-12. Memory doesn't grow with `--trials`.
+12. Trials give the same answer on any number of cores, and memory doesn't grow with `--trials`.
 13. A run with tires is the one that the rover has when it's redrawn by hand, with those larger wheels
     and that much higher.
 14. Tires change no arm's length.

@@ -366,6 +366,20 @@ test "trials sum up each design's races" with scenarios {
   })
 }
 
+test "one design's trials are summed up in the order of their seeds" with scenarios {
+  set_time_limit(120s)
+  ranking = """
+    place  design      finished  distance   tilt  clearance  worst seed  stops
+        1  Long bogie      8/13   7690 mm  29.5°      63 mm         106  2 arm of rocker, 2 limit of bogie, 1 unsolvable
+    Every wheel was within 0.01 mm of the ground in every pose.
+
+    """
+  with_tool(() => {
+    expect run_on(long_bogie, "--seed 105 --trials 13 --rocks 220")
+      == CommandResult { stdout: ranking }
+  })
+}
+
 test "trials rank the variants, and the picture says which seed it shows" with scenarios {
   set_time_limit(120s)
   ranking = """
