@@ -134,7 +134,7 @@ pub fn Solver.start(self, line: Point) -> Stance {
     rolled: 0.0,
     stride: 0.0,
     swerve: 0.0,
-    pulls: @pulls(travels),
+    pulls: beam_pulls(@rover, pose, List.filled(travels.size, point(1.0, 0.0))),
   }
 }
 
@@ -279,7 +279,7 @@ fn Solver.moved(
 ) -> Stance? {
   moves = List.filled_by(travels.size, i => travels[i] - from.travels[i])
   if moves.any(move => move.abs() > reach(distance)) { return none }
-  var swerve = 0.0
+  var swerve = 0.0, headings = List<Point>()
   for i, move in moves {
     (before, after) = (@tracks[i].place(from.travels[i]), @tracks[i].place(travels[i]))
     for heading in [before.heading, after.heading] {
@@ -287,6 +287,7 @@ fn Solver.moved(
     }
 
     swerve = max(swerve, greatest_bulge(move.abs(), before.axle.distance_to(after.axle)))
+    headings.push(after.heading)
   }
 
   Stance {
@@ -296,26 +297,23 @@ fn Solver.moved(
     rolled: from.rolled + moves.sum(move => move.abs()) / F64(moves.size),
     stride: distance,
     swerve,
-    pulls: @pulls(travels),
+    pulls: beam_pulls(@rover, pose, headings),
   }
 }
 
-fn Solver.pulls(self, travels: [F64]) -> List<Pulls> {
-  places = List.filled_by(travels.size, i => @tracks[i].place(travels[i]))
-  frame = Frame(@rover, places.map(place => place.axle))
-
+fn beam_pulls(rover: Design, pose: Pose, take headings: List<Point>) -> List<Pulls> {
   // This holds each part's velocity as it goes on along its own path.
-  var onward = Frame { axles: places.map(place => place.heading), pivots: [] }
+  var onward = Frame { axles: headings, pivots: [] }
   var found = List<Pulls>()
-  for beam in @rover.beams {
-    span = frame.span(beam)
-    forward = span.scaled(drawn_span(@rover, beam).x.sign() / span.length())
+  for beam in rover.beams {
+    span = pose.position(beam.ends[1]).minus(pose.position(beam.ends[0]))
+    forward = span.scaled(drawn_span(rover, beam).x.sign() / span.length())
     (first, second) = (onward.position(beam.ends[0]), onward.position(beam.ends[1]))
     pulls = [forward.dot(first), forward.dot(second)]
     found.push(pulls)
 
     // The beam keeps its length if each end moves in proportion to the other's pull.
-    pivot = pivot_between(@rover, beam, first.scaled(pulls[1]), second.scaled(pulls[0]))
+    pivot = pivot_between(rover, beam, first.scaled(pulls[1]), second.scaled(pulls[0]))
     onward.pivots.push(pivot.scaled(1.0 / max(pulls[0].abs(), pulls[1].abs())))
   }
 
