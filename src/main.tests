@@ -287,6 +287,34 @@ test "six evenly spaced wheels cross three blocks or gutters, whatever the step"
   })
 }
 
+test "the belly is named when it reaches a ledge with an arm, whatever the step" with scenarios {
+  flat = """
+    design Flat
+    body 25,50 325,50 325,150 25,150
+    wheel rear at 0 radius 50
+    wheel middle at 100 radius 50
+    wheel front at 350 radius 50
+    beam bogie at 225,50 joins middle front travel 45
+    chassis rocker at 175,50 joins rear bogie
+    """
+  long_flat = """
+    design Long flat
+    body 25,50 425,50 425,150 25,150
+    wheel rear at 0 radius 50
+    wheel middle at 100 radius 50
+    wheel front at 400 radius 50
+    beam bogie at 250,50 joins middle front travel 30
+    chassis rocker at 200,200 joins rear bogie
+    """
+  step = each("0.5", "0.7", "2", "5", "7", "10")
+  with_tool(() => {
+    expect result_of(flat, "0,0 50,0 50,100 1000,100", step)
+      == "1 Flat 165 mm 12.8° 0 mm scrape: belly at x = 50"
+    expect result_of(long_flat, "0,0 150,0 150,100 400,100 400,150 550,150 550,50 1150,50", step)
+      == "1 Long flat 291 mm 11.5° 0 mm scrape: belly at x = 150"
+  })
+}
+
 fn run_on(designs: Str, options: Str) -> CommandResult {
   write_file("d.rovers", designs)
   run_command("d.rovers {options} -o race.svg")
