@@ -43,7 +43,10 @@
 - Places go by distance in whole millimeters and tilt in tenths of a degree, as they're shown. Equal
   scores share a place, and stay in the file's order.
 - A stop or a finish is located to within 0.001 mm of advance. If several causes come at once, the
-  belly is named first, then an arm, then a joint.
+  belly is named first, then an arm, then a joint. Arms go by their beams' order in the file, and
+  joints by the order in which their beams are joined.
+- A cause comes at once with the first if its part is by then touching the ground or at a limit, and
+  would stop the rover within another 0.05 mm of advance.
 - Touching the ground or a wall's face, or resting at a joint's limit, isn't a stop. To allow for
   rounding, that means within 0.0001 mm or 0.0001 degrees. A body that scrapes, or touches the
   ground below it, has 0 mm of clearance.

@@ -19,7 +19,14 @@ const least_gain = 0.01
 
 const pinpoint = 1e-6  // mm of advance, within which two things that come at once are told apart
 
-// A blocked run keeps the stance that was ruled out, which comes just after its last one.
+// Parts that reach the ground or a limit together don't use up their tolerances together. This is
+// how many millimeters of advance the slower one is given to do so.
+const max_lag = 0.05
+
+const short_advance = 0.9 * resolution  // The solver takes one this short around any corner.
+const max_looks = 100                   // enough of those to cover the lag
+
+// A blocked run keeps a stance that its fault ruled out, which comes just after its last one.
 pub type Ending = finished | blocked(fault: Fault, ruled_out: Stance) | unsolvable(Impasse)
 
 // The evidence that there's no way on from a run's last stance: an advance so short that the solver
@@ -44,15 +51,14 @@ pub fn drive(rover: Design, course: Ground, step: Step) -> Run {
 
   // A cause is only named if it's really there, in or on the way to a pose that's sound otherwise.
   claim if result.ending is :blocked(fault, ruled_out) {
-    shows(ruled_out.pose, fault, rover, course)
-      or (is_allowed(ruled_out.pose, rover, course)
-        and sweep.passage(rover, course, result.last().pose, ruled_out.pose, ruled_out.swerve)
-          is :scrapes(found)
-        and identical(found, fault))
+    is_there(fault, ruled_out, result.last(), rover, course)
   }
 
-  // The rover is driven right up to it.
-  claim if result.ending is :blocked(_, ruled_out) { result.last().distance_to(ruled_out) < 0.001 }
+  // The rover is driven right up to it, or up to another that comes at the same moment.
+  claim if result.ending is :blocked(fault, ruled_out) {
+    result.last().distance_to(ruled_out) < 0.001
+      or comes_at_once(fault, ruled_out, result.last(), rover, course)
+  }
 
   // A rover is only called unsolvable if the solver can't move it by even 0.001 mm, or if the way
   // on rolls its wheels more than a diameter and never gains over 0.01 mm.
@@ -105,7 +111,7 @@ pub fn drive(rover: Design, course: Ground, step: Step) -> Run {
     if ahead is some(obstacle) {
       room = here.distance_to(obstacle.stance)
       if room < resolution {
-        return Run { stances, ending: :blocked(obstacle.fault, obstacle.stance) }
+        return Run { stances, ending: stop_at(obstacle, here, solver, rover, course) }
       }
 
       closing = room / (max_overrun + 1.0)
@@ -152,7 +158,11 @@ pub fn drive(rover: Design, course: Ground, step: Step) -> Run {
       continue
     }
 
-    if passage is :scrapes(fault) { return Run { stances, ending: :blocked(fault, next) } }
+    if passage is :scrapes(fault) {
+      obstacle = Obstacle { fault, stance: next }
+      return Run { stances, ending: stop_at(obstacle, here, solver, rover, course) }
+    }
+
     prove follows(here, next, solver, step)
     stances.push(next)
     advance = min(advance * 2.0, step)
@@ -193,6 +203,37 @@ spec fn shows(pose: Pose, fault: Fault, rover: Design, course: Ground) -> Bool {
     and identical(found, fault)
 }
 
+// The fault is in the stance, or on the way to it from the last one.
+spec fn is_there(
+  fault: Fault,
+  stance: Stance,
+  last: Stance,
+  rover: Design,
+  course: Ground,
+) -> Bool {
+  shows(stance.pose, fault, rover, course)
+    or (is_allowed(stance.pose, rover, course)
+      and sweep.passage(rover, course, last.pose, stance.pose, stance.swerve) is :scrapes(found)
+      and identical(found, fault))
+}
+
+// Its part had already reached the ground or a limit when a fault that's named after it came.
+spec fn comes_at_once(
+  fault: Fault,
+  stance: Stance,
+  last: Stance,
+  rover: Design,
+  course: Ground,
+) -> Bool {
+  any first: Obstacle {
+    is_there(first.fault, first.stance, last, rover, course)
+      and last.distance_to(first.stance) < 0.001
+      and first.stance.pose.has_reached(fault, rover, course)
+      and first.stance.distance_to(stance) < 0.05
+      and fault.rank(rover) < first.fault.rank(rover)
+  }
+}
+
 // A wheel that climbs a wall can drag the others backward. This is how far they may roll without
 // gaining any ground, before that counts as retreating and not as a way on.
 fn max_shuffle(rover: Design) -> F64 {
@@ -223,6 +264,55 @@ fn halved(advance: F64) -> F64 {
 }
 
 type Obstacle { fault: Fault, stance: Stance }
+
+// Returns the ending of a run that got right up to an obstacle. Others may come at the same moment,
+// and which of them was seen depends on the step. So this finds the very first, and then looks on
+// for any that came with it and outranks it.
+fn stop_at(seen: Obstacle, last: Stance, solver: Solver, rover: Design, course: Ground) -> Ending {
+  first = earliest(seen, last, solver, rover, course)
+  var named = first, now = first.stance
+  for _ in 0..max_looks {
+    next = solver.advance(now, short_advance) else break
+    if not (first.stance.distance_to(next) < max_lag) { break }
+    now = next
+    fault = inspect(now.pose, rover, course) else continue
+    outranks = fault.rank(rover) < named.fault.rank(rover)
+    if outranks and first.stance.pose.has_reached(fault, rover, course) {
+      named = Obstacle { fault, stance: now }
+    }
+  }
+
+  :blocked(named.fault, named.stance)
+}
+
+// Pinpoints the first obstacle after the last stance, which may come before the one that was seen.
+fn earliest(
+  seen: Obstacle,
+  last: Stance,
+  solver: Solver,
+  rover: Design,
+  course: Ground,
+) -> Obstacle {
+  var found = seen, clear = last, advance = 2.0 * short_advance
+  while advance > pinpoint {
+    advance /= 2.0
+    next = solver.advance(clear, advance) else break
+    if not (last.distance_to(next) < resolution) { continue }
+    if fault_on_way(last, next, rover, course) is some(fault) {
+      found = Obstacle { fault, stance: next }
+    } else {
+      clear = next
+    }
+  }
+
+  found
+}
+
+fn fault_on_way(from: Stance, to: Stance, rover: Design, course: Ground) -> Fault? {
+  if inspect(to.pose, rover, course) is some(fault) { return fault }
+  :scrapes(fault) = sweep.passage(rover, course, from.pose, to.pose, to.swerve) else return none
+  fault
+}
 
 // Checks the solver's work, and returns what rules the pose out, if anything does.
 fn inspect(pose: Pose, rover: Design, course: Ground) -> Fault? {

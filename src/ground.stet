@@ -99,6 +99,11 @@ pub fn Ground.is_within(self, reach: F64, a: Point, b: Point) -> Bool {
   false
 }
 
+// Returns whether a straight edge touches the ground, or cuts into it.
+pub fn Ground.meets(self, a: Point, b: Point) -> Bool {
+  @clearance(a, b).height <= 0.0 or @is_within(touch_tolerance, a, b)
+}
+
 // A point on the rover, and its height above the ground straight below it.
 pub data Clearance { at: Point, height: F64 }
 
@@ -149,6 +154,7 @@ spec fn is_freed_by(nudge: Point, course: Ground, one_end: Point, other_end: Poi
   course.clearance(one_end.plus(nudge), other_end.plus(nudge)).height >= 0.0
 }
 
+// The margin keeps rounding from choosing between two rocks that an edge meets at once.
 pub fn Clearance.or_lower(self, other: Clearance) -> Clearance {
-  if other.height < @height { other } else { self }
+  if other.height < @height - 1e-8 { other } else { self }
 }
