@@ -209,6 +209,23 @@ test "a flush nose isn't over a step's top, and one that's 1 mm longer is" with 
   })
 }
 
+test "a flush nose isn't over a wall's top while a rear wheel climbs another" with scenarios {
+  flush = """
+    design Flush
+    body 50,350 350,350 350,450 50,450
+    wheel rear at 0 radius 50
+    wheel middle at 200 radius 50
+    wheel front at 300 radius 50
+    beam bogie at 100,150 joins rear middle travel 90
+    chassis rocker at 200,300 joins bogie front
+    """
+  step = each(steps)
+  with_tool(() => {
+    expect result_of(flush, "0,0 350,0 350,100 400,100 400,50 650,50 650,150 1250,150", step)
+      == "1 Flush 1250 mm 26.6° 271 mm finished"
+  })
+}
+
 test "a rover that just fits a trench gets out of it, whatever the step" with scenarios {
   stilts = """
     design Stilts
