@@ -279,3 +279,45 @@ test "five wheels get around five corners that are each a hair from the next" {
     """).rovers[0]
   expect alone(rover, row_of(5, 250.0, 50.0, 30.0), each(2.0, 4.0, 10.0)).score.is_finished
 }
+
+// Each rover is level, with its rear wheel against one wall, just as its front one meets another.
+test "however high a flush nose is, it's neither over a wall's top nor in its face" {
+  set_time_limit(120s)
+  (parts, front, approach, wall_x) = each(
+    (
+      """
+        wheel middle at 200 radius 50
+        beam bogie at 100,150 joins rear middle travel 90
+        chassis rocker at 200,300 joins bogie front
+        """,
+      300.0,
+      "0,0 350,0 350,100 400,100 400,50 650,50",
+      650,
+    ),
+    (
+      """
+        wheel middle at 250 radius 50
+        beam bogie at 25,200 joins rear middle travel 90
+        chassis rocker at 175,250 joins bogie front
+        """,
+      350.0,
+      "0,0 50,0 50,150 100,150 100,100 400,100",
+      400,
+    ),
+  )
+  wheels = "wheel rear at 0 radius 50\nwheel front at {front} radius 50"
+  rover = design_file.parse("design Flush\nbody 0,1 1,1 1,2\n{wheels}\n{parts}").rovers[0]
+  belly = each(200.0, 350.0, 600.0, 1000.0, 2000.0)
+  top = each(250.0, belly + 160.0)
+  course = ground.parse("{approach} {wall_x},{top} {wall_x + 100},{top}")
+  shorter = alone(with_nose(rover, front + 49.99, belly), course, 5.0)
+  for step in [0.7, 2.0, 5.0, 10.0] {
+    flush = alone(with_nose(rover, front + 50.0, belly), course, step)
+    expect flush.score.is_finished == shorter.score.is_finished
+    expect flush.clearance.is_near(shorter.clearance, 1.0)
+  }
+}
+
+fn with_nose(rover: Design, nose: F64, belly: F64) -> Design {
+  Design { ..rover, body: [point(50.0, belly), point(nose, belly), point(nose, belly + 100.0)] }
+}
