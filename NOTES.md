@@ -56,7 +56,8 @@
 - A rover that would have to back up too far is shown stopped where it had gained the most ground.
 - Clearance is measured straight down. Only the ground can be hit: a rover's own parts pass each other.
 - A nose or a tail that comes only as far as a wall's face isn't over the wall's top, and doesn't
-  scrape, even if the wall has no width. For that, the body is taken to be 0.00005 mm shorter at each end.
+  scrape, even if the wall has no width. For that, the body is taken to be shorter at each end, by
+  0.0005 mm for each wheelbase that a corner is above the lowest axle, but from 0.00005 to 0.01 mm.
 - Where two wheels meet walls at the same moment, the rover ends as it would if the walls were a hair
   further apart. That goes for blocks, stairs and fences as well as trenches, so of two wheels that
   meet rising walls together, the rear one climbs first. The hair is at most about 0.00004 mm.

@@ -1,7 +1,11 @@
 // A rover's side view, as it's drawn on level ground: wheels that hang from a tree of beams.
 import ./geometry { Point }
 
-const trim = 0.00005  // mm, which is more than the solver lets a wheel press into a wall
+// The millimeters by which a body's ends are trimmed. The least is more than the solver lets a
+// wheel press into a wall. But that also tips the body, which moves a high corner further.
+const least_trim = 0.00005
+const most_trim = 0.01
+const trim_per_wheelbase = 0.0005  // for each wheelbase that a corner is above the lowest axle
 
 pub data Design {
   name: Text,
@@ -76,7 +80,12 @@ pub fn Design.arm(self, beam: Beam, end: Part) -> Point { @position(end).minus(b
 pub fn Design.outline(self) -> List<Point> {
   (low, high) = geometry.bounds(@body)
   middle = (low.x + high.x) / 2.0
-  @body.map(corner => Point { ..corner, x: middle.clamp(corner.x - trim, corner.x + trim) })
+  (first, last) = geometry.bounds(@wheels.map(wheel => wheel.axle))
+  @body.map(corner => {
+    trim =
+      (trim_per_wheelbase * (corner.y - first.y) / (last.x - first.x)).clamp(least_trim, most_trim)
+    Point { ..corner, x: middle.clamp(corner.x - trim, corner.x + trim) }
+  })
 }
 
 // Returns the corners of the smallest upright box that holds the whole rover.

@@ -59,16 +59,17 @@ pub fn body_corners(rover: Design, now: Pose) -> List<Point> {
   )
 }
 
-// The ground meets a body whose nose and tail are each 0.00005 mm shorter than they're drawn.
+// The ground meets a body whose nose and tail are each shorter than they're drawn: by 0.0005 mm for
+// each wheelbase above the lowest axle, but at least 0.00005 mm and at most 0.01.
 fn a_hair_shorter(rover: Design) -> Design {
   xs = rover.body.map(p => p.x).sorted_by(x => x)
   middle = (xs[0] + xs[xs.size - 1]) / 2.0
-  body = rover.body.map(
-    p => point(
-      if p.x > middle { max(p.x - 0.00005, middle) } else { min(p.x + 0.00005, middle) },
-      p.y,
-    )
-  )
+  axles = rover.wheels.map(wheel => wheel.axle.x).sorted_by(x => x)
+  lowest = rover.wheels.map(wheel => wheel.radius).sorted_by(radius => radius)[0]
+  body = rover.body.map(p => {
+    cut = min(max(0.0005 * (p.y - lowest) / (axles[axles.size - 1] - axles[0]), 0.00005), 0.01)
+    point(if p.x > middle { max(p.x - cut, middle) } else { min(p.x + cut, middle) }, p.y)
+  })
 
   Design { ..rover, body }
 }

@@ -19,7 +19,7 @@ import ./track { Place, Track }
 pub const resolution = 0.001  // mm of advance, within which a stop is located
 
 // The first and last wheels find the walls this many millimeters further apart than they're drawn.
-// It has to be far more than `precision`, and half of it less than a body's `trim`.
+// It has to be far more than `precision`, and half of it less than a body's `least_trim`.
 const hair = 4e-5
 
 const precision = 1e-7  // mm between an axle and its track
