@@ -270,7 +270,7 @@ type Obstacle { fault: Fault, stance: Stance }
 // for any that came with it and outranks it.
 fn stop_at(seen: Obstacle, last: Stance, solver: Solver, rover: Design, course: Ground) -> Ending {
   first = earliest(seen, last, solver, rover, course)
-  var named = first, now = first.stance
+  var named = if first.fault.is_like(seen.fault) { seen } else { first }, now = first.stance
   for _ in 0..max_looks {
     next = solver.advance(now, short_advance) else break
     if not (first.stance.distance_to(next) < max_lag) { break }

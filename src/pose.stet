@@ -121,6 +121,15 @@ pub fn Fault.rank(self, rover: Design) -> (Int, Int) {
   }
 }
 
+// Returns whether two faults are one and the same, seen a moment apart.
+pub fn Fault.is_like(self, other: Fault) -> Bool {
+  match (self, other) {
+    (:belly_scrape(a), :belly_scrape(b)) => a.distance_to(b) < 0.01
+    (:arm_scrape(i, a), :arm_scrape(j, b)) => i == j and a.distance_to(b) < 0.01
+    else => self == other
+  }
+}
+
 // Returns whether the part that a fault names has reached the ground or a limit in this pose.
 pub fn Pose.has_reached(self, fault: Fault, rover: Design, course: Ground) -> Bool {
   match fault {
