@@ -217,7 +217,12 @@ spec fn is_there(
       and identical(found, fault))
 }
 
-// Its part had already reached the ground or a limit when a fault that's named after it came.
+spec fn is_just_ahead(obstacle: Obstacle, last: Stance, rover: Design, course: Ground) -> Bool {
+  is_there(obstacle.fault, obstacle.stance, last, rover, course)
+    and last.distance_to(obstacle.stance) < 0.001
+}
+
+// Its part had already reached the ground or a limit when the first fault came.
 spec fn comes_at_once(
   fault: Fault,
   stance: Stance,
@@ -226,11 +231,9 @@ spec fn comes_at_once(
   course: Ground,
 ) -> Bool {
   any first: Obstacle {
-    is_there(first.fault, first.stance, last, rover, course)
-      and last.distance_to(first.stance) < 0.001
+    is_just_ahead(first, last, rover, course)
       and first.stance.pose.has_reached(fault, rover, course)
       and first.stance.distance_to(stance) < 0.05
-      and fault.rank(rover) < first.fault.rank(rover)
   }
 }
 
@@ -269,9 +272,18 @@ type Obstacle { fault: Fault, stance: Stance }
 // and which of them was seen depends on the step. So this finds the very first, and then looks on
 // for any that came with it and outranks it.
 fn stop_at(seen: Obstacle, last: Stance, solver: Solver, rover: Design, course: Ground) -> Ending {
+  proved require is_just_ahead(seen, last, rover, course)
+  claim result is :blocked(fault, stance)
+    and is_there(fault, stance, last, rover, course)
+    and (last.distance_to(stance) < 0.001 or comes_at_once(fault, stance, last, rover, course))
+
   first = earliest(seen, last, solver, rover, course)
   var named = if first.fault.is_like(seen.fault) { seen } else { first }, now = first.stance
   for _ in 0..max_looks {
+    invariant is_there(named.fault, named.stance, last, rover, course)
+    invariant last.distance_to(named.stance) < 0.001
+      or comes_at_once(named.fault, named.stance, last, rover, course)
+
     next = solver.advance(now, short_advance) else break
     if not (first.stance.distance_to(next) < max_lag) { break }
     now = next
@@ -293,8 +305,13 @@ fn earliest(
   rover: Design,
   course: Ground,
 ) -> Obstacle {
+  proved require is_just_ahead(seen, last, rover, course)
+  claim is_just_ahead(result, last, rover, course)
+
   var found = seen, clear = last, advance = 2.0 * short_advance
   while advance > pinpoint {
+    invariant is_just_ahead(found, last, rover, course)
+
     advance /= 2.0
     next = solver.advance(clear, advance) else break
     if not (last.distance_to(next) < resolution) { continue }

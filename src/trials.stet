@@ -91,6 +91,7 @@ fn tally(rover: Design, series: Series, step: Step) -> Row {
   for i in 0..series.count {
     invariant 0 <= first <= i <= first + batch.size <= series.count
     invariant every k in 0..batch.size { identical(batch[k], runs[first + k]) }
+    invariant every run in batch { run.score.is_finished == (run.stop is none) }
     invariant total == runs[..i].sum(run => run.score.distance)
     invariant finishes == runs[..i].count(run => run.score.is_finished)
     invariant counts_stops(stops, runs[..i])
