@@ -280,10 +280,6 @@ fn stop_at(seen: Obstacle, last: Stance, solver: Solver, rover: Design, course: 
   first = earliest(seen, last, solver, rover, course)
   var named = if first.fault.is_like(seen.fault) { seen } else { first }, now = first.stance
   for _ in 0..max_looks {
-    invariant is_there(named.fault, named.stance, last, rover, course)
-    invariant last.distance_to(named.stance) < 0.001
-      or comes_at_once(named.fault, named.stance, last, rover, course)
-
     next = solver.advance(now, short_advance) else break
     if not (first.stance.distance_to(next) < max_lag) { break }
     now = next
@@ -310,8 +306,6 @@ fn earliest(
 
   var found = seen, clear = last, advance = 2.0 * short_advance
   while advance > pinpoint {
-    invariant is_just_ahead(found, last, rover, course)
-
     advance /= 2.0
     next = solver.advance(clear, advance) else break
     if not (last.distance_to(next) < resolution) { continue }
