@@ -48,8 +48,10 @@ pub fn Ground.shifted(self, offset: Point) -> Ground { Ground(@points.map(p => p
 fn Ground.first_from(self, x: F64) -> Int { @points.partition_point(p => p.x < x) }
 
 // Returns the height at x. At a vertical step, that's its top.
-pub fn Ground.height_at(self, x: F64) -> F64 {
-  next = @first_from(x)
+pub fn Ground.height_at(self, x: F64) -> F64 { @height_before(@first_from(x), x) }
+
+// The same, given the position of the first point that isn't to the left of x.
+fn Ground.height_before(self, next: Int, x: F64) -> F64 {
   if next == @points.size { return @finish().y }
   if @points[next].x == x {
     var top = @points[next].y
@@ -110,11 +112,12 @@ pub data Clearance { at: Point, height: F64 }
 // Returns the point of a straight edge that has the least room under it.
 pub fn Ground.clearance(self, one_end: Point, other_end: Point) -> Clearance {
   (left, right) = if one_end.x <= other_end.x { (one_end, other_end) } else { (other_end, one_end) }
-  var least = Clearance { at: left, height: left.y - @height_at(left.x) }
+  first = @first_from(left.x)
+  var least = Clearance { at: left, height: left.y - @height_before(first, left.x) }
   least = least.or_lower(Clearance { at: right, height: right.y - @height_at(right.x) })
 
   // Both are straight between their corners, so the least room is at a corner of one of them.
-  for corner in @points[@first_from(left.x)..] {
+  for corner in @points[first..] {
     if corner.x >= right.x { break }
     if corner.x > left.x {
       above = point(corner.x, left.toward(right, (corner.x - left.x) / (right.x - left.x)).y)

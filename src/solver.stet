@@ -279,7 +279,7 @@ fn Solver.moved(
 ) -> Stance? {
   moves = List.filled_by(travels.size, i => travels[i] - from.travels[i])
   if moves.any(move => move.abs() > reach(distance)) { return none }
-  var swerve = 0.0, headings = List<Point>()
+  var swerve = 0.0, headings = List.filled(moves.size, point(0.0, 0.0))
   for i, move in moves {
     (before, after) = (@tracks[i].place(from.travels[i]), @tracks[i].place(travels[i]))
     for heading in [before.heading, after.heading] {
@@ -287,7 +287,7 @@ fn Solver.moved(
     }
 
     swerve = max(swerve, greatest_bulge(move.abs(), before.axle.distance_to(after.axle)))
-    headings.push(after.heading)
+    headings[i] = after.heading
   }
 
   Stance {
@@ -304,13 +304,13 @@ fn Solver.moved(
 fn beam_pulls(rover: Design, pose: Pose, take headings: List<Point>) -> List<Pulls> {
   // This holds each part's velocity as it goes on along its own path.
   var onward = Frame { axles: headings, pivots: [] }
-  var found = List<Pulls>()
-  for beam in rover.beams {
+  var found = List.filled(rover.beams.size, [0.0, 0.0])
+  for i, beam in rover.beams {
     span = pose.position(beam.ends[1]).minus(pose.position(beam.ends[0]))
     forward = span.scaled(drawn_span(rover, beam).x.sign() / span.length())
     (first, second) = (onward.position(beam.ends[0]), onward.position(beam.ends[1]))
     pulls = [forward.dot(first), forward.dot(second)]
-    found.push(pulls)
+    found[i] = pulls
 
     // The beam keeps its length if each end moves in proportion to the other's pull.
     pivot = pivot_between(rover, beam, first.scaled(pulls[1]), second.scaled(pulls[0]))
@@ -373,6 +373,7 @@ type Frame { axles: List<Point>, pivots: List<Point> }
 
 fn Frame.new(rover: Design, take axles: List<Point>) -> Frame {
   var frame = Frame { axles, pivots: [] }
+  frame.pivots.reserve(rover.beams.size)
   for beam in rover.beams {
     (first, second) = (frame.position(beam.ends[0]), frame.position(beam.ends[1]))
     frame.pivots.push(pivot_between(rover, beam, first, second))
