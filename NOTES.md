@@ -1,22 +1,21 @@
 # Notes
 
 ## Open questions
-- **What if tires make two wheels overlap?** The ticket puts tires on every design and variant, but
-  rule 9 outranks it. Here such a design refuses the file and such a variant is skipped, as they would
-  if they were redrawn by hand.
-- **Must a design with `vary` have room for the tires as it's drawn?** Here it needn't, since only its
-  variants race, and those with room do. Redrawing the whole file by hand would get it refused.
+- **Which way on counts at an exact fit?** The rover ends as it would with the walls a hair further
+  apart. With six wheels in step, about 1 race in 250 is unsolvable that way, by backing up too far,
+  and yet finishes with its blocks 0.01 mm further apart or closer. Should it be given the finish?
 
 ## Rules that must always hold
 1. No arm of a beam stretches or shrinks.
 2. Every wheel touches the ground, within 0.01 mm, on steps too. None floats and none sinks.
 3. A rover stops at its first scrape, joint limit or unsolvable pose, and the true cause is named.
    That holds between poses too, whatever the step.
-4. A rover isn't stopped while it has a way on, and isn't called finished until it's across.
+4. But for README.md's limits, a rover isn't stopped while it has a way on. It isn't called finished
+   until it's across.
 5. Every design faces exactly the same list of ground points, whatever else is in the race.
 6. A design that got further never ranks below one that didn't, and less tilt breaks a tie.
 7. The picture shows the poses that were solved.
-8. An exact fit ends the same way at every `--step`.
+8. But for README.md's limits, an exact fit gets the same ending, cause and clearance at every `--step`.
 9. No design or variant with overlapping wheels is ever raced. A tire is part of its wheel.
 10. Every run that a row counts is the one that the same rover, drawn by hand, has alone on that
     ground. None is left out or counted twice.
@@ -44,7 +43,8 @@
   scores share a place, and stay in the file's order.
 - A stop or a finish is located to within 0.001 mm of advance. If several causes come at once, the
   belly is named first, then an arm, then a joint. Arms go by their beams' order in the file, and
-  joints by the order in which their beams are joined.
+  joints by the order in which their beams are joined. If one part scrapes in two places at once, the
+  place that's named is the first to be pressed in by 0.0001 mm, or else the rear one.
 - A cause comes at once with the first if its part is by then touching the ground or at a limit, and
   would stop the rover within another 0.05 mm of advance.
 - Touching the ground or a wall's face, or resting at a joint's limit, isn't a stop. To allow for
@@ -68,7 +68,10 @@
   the height of a pivot or of the body, a beam's width in x and a ground's length are at least 1 mm.
   A joint's travel is from 0 to 180 degrees each way.
 - Designs need different names, whatever their case, and so do the parts of one design, as spelled.
-- A variant that gets another design's name refuses the file, at the later design's line.
+- A variant's name can only clash with that of another rover that's raced. That refuses the file, at
+  the later design's line.
+- Tires that make wheels overlap refuse a plain design's file, and skip a variant.
+- A design with `vary` needn't have room for the tires as it's drawn.
 - A drawing has to be valid without its tires. With them, a rover that's raced has to meet the same
   rules again, including the kilometer.
 - A `vary` line may be anywhere in its design. Its numbers are written as integers.

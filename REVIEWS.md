@@ -1,4 +1,6 @@
 # Reviews
+These are as they were written. Since then, the first review's bugs 1 to 3 and the second's 1 and 2
+have been fixed. What's left of them all is in README.md and NOTES.md, as limits and rules.
 
 ## 2027-01-09, of facc74a
 

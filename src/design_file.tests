@@ -198,6 +198,14 @@ test "a variant can't share its name with another design" {
   expect refusal("{twin}\n{varied}") == "8: there's already a design called 'Big trike (front 190)'"
 }
 
+test "a variant's name doesn't clash unless both rovers are raced" {
+  varied = "{trike}\nvary front from 70 to 170 by 100"
+  expect skips(varied) == ["Big trike (front 70): 'front' is out of reach"]
+  twin_of_skipped = trike.replace("trike", "trike (front 70)")
+  varied_twin = trike.replace("trike", "trike (front 170)") + "\nvary rear from 330 to 330 by 1"
+  expect refusal("{varied}\n{each(twin_of_skipped, varied_twin)}") == "accepted"
+}
+
 test "a beam whose ends are exactly 1 mm apart in x can slide anywhere" {
   steep = """
     design Steep
