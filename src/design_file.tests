@@ -1,4 +1,4 @@
-import ./samples { Sketch }
+import ./samples { Sketch, rover_of }
 
 const trike = """
   design Big trike
@@ -35,11 +35,11 @@ test "a design becomes a tree of beams, with its wheels on level ground" {
       joints: [Joint { beam: 0, parent: 1, down: 20.0, up: 35.0 }],
     },
   ]
-  expect parse(trike).rovers[0].bounds() == (point(-360.0, 0.0), point(350.0, 200.0))
+  expect rover_of(trike).bounds() == (point(-360.0, 0.0), point(350.0, 200.0))
 }
 
 test "one number is the travel both ways" {
-  expect parse(trike.replace("20 35", "25")).rovers[0].joints
+  expect rover_of(trike.replace("20 35", "25")).joints
     == [Joint { beam: 0, parent: 1, down: 25.0, up: 25.0 }]
 }
 
@@ -99,8 +99,7 @@ test "a file needs designs, each with its own name and one body" {
   expect refusal_after("20 35", "20 35 50").starts_with("6: expected: beam NAME")
 }
 
-expect parse(trike.replace("Big trike", "Big, red trike # mark 2")).rovers[0].name
-  == "Big, red trike"
+expect rover_of(trike.replace("Big trike", "Big, red trike # mark 2")).name == "Big, red trike"
 
 test "a beam's joint is with the beam that it hangs from, however deep" {
   expect samples.nested_bogies().joints == [
@@ -136,7 +135,7 @@ test "a variant is the rover that would be drawn by hand" {
     .replace("at 0 radius", "at -54 radius")
     .replace("at 300", "at 156")
   expect parse("{trike}\nvary bogie from 104 to 104 by 1\nvary front from 100 to 100 by 7").rovers
-    == [Design { ..parse(by_hand).rovers[0], drawn_as: "Big trike" }]
+    == [Design { ..rover_of(by_hand), drawn_as: "Big trike" }]
 }
 
 test "a variant that can't be drawn is skipped, with the message for its drawing" {

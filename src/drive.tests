@@ -1,9 +1,10 @@
 import ./design { Joint }
-import ./design_file
 import ./geometry { point }
 import ./ground
 import ./model
-import ./samples { Across, Moves, Sketch, Up, cart, rocker_bogie, stilts }
+import ./samples {
+  Across, Moves, Sketch, Up, cart, club_rover, club_rovers, rocker_bogie, rover_of, stilts,
+}
 import ./terrain
 import ./way_on
 
@@ -36,9 +37,7 @@ test "a crest catches a cart's arm before it reaches the belly" {
 test "a low belly stops where it meets a spike, whatever the step" {
   // The belly is 40 mm up, and begins 60 mm behind the front axle, which has just cleared the
   // spike.
-  var low = cart()
-  low.body = [point(-140.0, 40.0), point(140.0, 40.0), point(0.0, 160.0)]
-  run = drive_over(low, "0,0 0,41 0,0 900,0", each(0.5, 2.0, 10.0))
+  run = drive_over(samples.low_cart(), "0,0 0,41 0,0 900,0", each(0.5, 2.0, 10.0))
   :blocked(:belly_scrape(at), _) = run.ending else panic("it should scrape")
   expect at.distance_to(point(0.0, 40.0)) < 0.01
   expect run.last().pose.axles[1].x.is_near(60.0, 0.01)
@@ -47,23 +46,23 @@ test "a low belly stops where it meets a spike, whatever the step" {
 test "a rover jams when its rear wheel meets a wall as its front one drops down another" {
   // The rear axle is held at x = -50 and the front at x = 345, so they can only rise or fall
   // together.
-  run = drive_over(stilts(), "0,0 0,170 295,170 295,-300 900,-300")
+  run = drive_over(stilts(), samples.jam)
   expect run.ending is :unsolvable(:retreat(_))
   expect run.last().pose.axles[0].x.is_near(-50.0, 0.01)
 }
 
-fn rovers() -> List<Design> {
-  design_file.parse(samples.club).rovers + [cart(), rocker_bogie(), stilts()]
-}
-
 type Choice = Int where 0 <= it < 7
+
+fn any_rover(choice: Choice) -> Design {
+  (club_rovers() + [cart(), rocker_bogie(), stilts()])[choice]
+}
 
 test "on any ground, wheels touch it, beams stay rigid and nothing jumps" (
   choice: Choice,
   moves: Moves,
 ) {
   set_time_limit(120s)
-  (rover, course) = (rovers()[choice], samples.ground_of(moves))
+  (rover, course) = (any_rover(choice), samples.ground_of(moves))
   stances = drive(rover, course, 5.0).stances
   for at, stance in stances {
     for i, axle in stance.pose.axles {
@@ -81,8 +80,7 @@ test "on any ground, wheels touch it, beams stay rigid and nothing jumps" (
 }
 
 test "a rover isn't stopped just because a climbing wheel drags the others back for a moment" {
-  twin = rovers()[3]
-  run = drive(twin, terrain.generate(2, 8000, 180), 2.0)
+  run = drive(club_rover("Twin bogies"), terrain.generate(2, 8000, 180), 2.0)
   expect run.ending == :finished
   expect any i in 1..run.stances.size {
     run.stances[i].mean_travel() < run.stances[i - 1].mean_travel()
@@ -91,8 +89,15 @@ test "a rover isn't stopped just because a climbing wheel drags the others back 
 
 test "a coarse step stops where a fine one does, for the same cause" {
   // Each of these once skipped a grazing scrape, a joint's limit or a jam.
-  (seed, choice) = each((9, 2), (10, 2), (11, 2), (4, 1), (9, 3), (14, 0))
-  (rover, course) = (rovers()[choice], terrain.generate(seed, 8000, 180))
+  (seed, name) = each(
+    (9, "Low rider"),
+    (10, "Low rider"),
+    (11, "Low rider"),
+    (4, "Stiff bogie"),
+    (9, "Twin bogies"),
+    (14, "Long bogie"),
+  )
+  (rover, course) = (club_rover(name), terrain.generate(seed, 8000, 180))
   (fine, coarse) = (drive(rover, course, 0.5), drive(rover, course, 10.0))
   match (fine.ending, coarse.ending) {
     (:finished, :finished) => {}
@@ -116,11 +121,11 @@ test "no rover of the club's is stopped by steps of 20 mm" (choice: Choice, step
     moves.push((across, if goes_up { :bump } else { :dip }))
   }
 
-  expect drive(rovers()[choice % 4], samples.ground_of(moves), 10.0).ending == :finished
+  expect drive(club_rovers()[choice % 4], samples.ground_of(moves), 10.0).ending == :finished
 }
 
 test "a rover gets around a corner at which its fastest wheel changes and reverses" {
-  rover = design_file.parse("""
+  rover = rover_of("""
     design Toy
       body -5,40 5,40 0,45
       wheel rear at -12 radius 6
@@ -128,7 +133,7 @@ test "a rover gets around a corner at which its fastest wheel changes and revers
       wheel front at 23 radius 10
       beam bogie at -8.5,40 joins middle rear travel 180
       chassis rocker at 3.25,25 joins front bogie
-    """).rovers[0]
+    """)
   profile = """
     0,-900000 2.0,-900000 2.00000001,-900006.0
     22.00000001,-900000.0 22.00000001,-900000.0 22.00000001,-899990.0
@@ -200,7 +205,7 @@ test "a rover is unsolvable just when another search finds no way on" (sketch: S
 }
 
 test "the other search finds a jam too" {
-  course = ground.parse("0,0 0,170 295,170 295,-300 900,-300")
+  course = ground.parse(samples.jam)
   expect way_on.longest_retreat(stilts(), course, 1.0) > 100.0
   expect way_on.longest_retreat(stilts(), ground.parse("0,0 900,100"), 1.0) < 1e-9
 }
@@ -226,7 +231,7 @@ test "the solver finds a next pose on any ground, and a named cause is really th
 }
 
 test "a rover gets around a corner at which its wheels overrun the leader" {
-  rover = design_file.parse("""
+  rover = rover_of("""
     design Crane
       body 298.5,240 448.5,180 598.5,180
       wheel first at 0 radius 20
@@ -236,13 +241,13 @@ test "a rover gets around a corner at which its wheels overrun the leader" {
       beam inner at 135,370 joins first second travel 45
       beam outer at 387,260 joins inner third travel 20 35
       chassis rocker at 448.5,400 joins fourth outer
-    """).rovers[0]
+    """)
   profile = "0,0 10,0 290,20 290,40 330,40 330,50 330,10 330,20 610,30 610,10"
   expect drive_over(rover, profile, each(0.5, 2.0, 10.0)).ending == :finished
 }
 
 test "a pose that's right in a corner, and facing the way back, isn't a dead end" {
-  rover = design_file.parse("""
+  rover = rover_of("""
     design Stork
       body 134.6,290 284.6,230 434.6,230
       wheel first at 0 radius 60
@@ -252,14 +257,14 @@ test "a pose that's right in a corner, and facing the way back, isn't a dead end
       beam inner at 206,370 joins third second travel 0 90
       beam outer at 103,270 joins first inner travel 20 35
       chassis rocker at 284.6,170 joins fourth outer
-    """).rovers[0]
+    """)
   run = drive_over(rover, "0,0 10,0 10,10 10,50 150,50 180,50 300,-10 590,-20")
   expect run.ending is :unsolvable(:retreat(_))
 }
 
 test "short advances beside a joint's limit don't turn the solver's error into a crawl or a stop" {
   // The front beam is nearly vertical, so it magnifies an error.
-  rover = design_file.parse("""
+  rover = rover_of("""
     design Stack
       body 0,1 606,1 0,10
       wheel first at 0 radius 300
@@ -269,7 +274,7 @@ test "short advances beside a joint's limit don't turn the solver's error into a
       beam rear at 300,1 joins first second travel 0 90
       beam front at 930,1 joins third fourth travel 180
       chassis rocker at 615,300 joins rear front
-    """).rovers[0]
+    """)
   run = drive_over(
     rover,
     "900000,-900000 900210,-900000 900510,-899999.99 900510,-900000 900810,-899999.99",
@@ -279,13 +284,13 @@ test "short advances beside a joint's limit don't turn the solver's error into a
 
 // Two wheels under a tall frame, whose arms are steep enough to clear most edges.
 fn tall_cart(wheelbase: F64, radius: F64) -> Design {
-  design_file.parse("""
+  rover_of("""
     design Tall cart
       body -10,400 10,400 0,410
       wheel rear at {-wheelbase / 2.0} radius {radius}
       wheel front at {wheelbase / 2.0} radius {radius}
       chassis frame at 0,400 joins rear front
-    """).rovers[0]
+    """)
 }
 
 fn trench(width: F64, depth: F64, far_wall: F64) -> Text {
@@ -324,7 +329,7 @@ test "in any trench that's too short for it, the step doesn't decide how a rover
 // The bogie's small wheel is tucked under its big one, with `gap` to spare in x. With none they
 // touch, and its beam is the steepest that's accepted.
 fn piggyback(big: F64, small: F64, gap: F64) -> Design {
-  design_file.parse("""
+  rover_of("""
     design Piggyback
       body -20,600 20,600 0,650
       wheel rear at -600 radius {big}
@@ -332,7 +337,7 @@ fn piggyback(big: F64, small: F64, gap: F64) -> Design {
       wheel front at {2.0 * (big * small).sqrt() + gap} radius {small}
       beam bogie at 0,100 joins middle front travel 0 90
       chassis rocker at -300,400 joins rear bogie
-    """).rovers[0]
+    """)
 }
 
 test "a joint's limit is named on a steep beam, and isn't taken for a dead end" {
@@ -351,7 +356,7 @@ test "the solver finds a next pose for a steep beam, up or down any step" {
 
 test "an arm that grazes a ledge just as its wheel lands is stopped there, whatever the step" {
   set_time_limit(120s)
-  low_rider = rovers()[2]
+  low_rider = club_rover("Low rider")
   run = drive(low_rider, terrain.generate(229, 8000, 300), F64(each(5..=100)) / 10.0)
   expect run.ending is :blocked(:arm_scrape(0, at), _) and at.x.is_near(3350.8, 0.01)
 }
@@ -386,7 +391,7 @@ test "a joint with 0.001 degrees too little travel stops the rover" (sketch: Ske
 }
 
 test "a retreat just over the allowance stops the rover where it began, whatever the step" {
-  rover = design_file.parse("""
+  rover = rover_of("""
     design Heron
       body 100,100 300,100 300,150 100,150
       wheel rear at 0 radius 60
@@ -394,7 +399,7 @@ test "a retreat just over the allowance stops the rover where it began, whatever
       wheel front at 400 radius 60
       beam bogie at 225,400 joins rear middle travel 60
       chassis rocker at 312.5,300 joins bogie front
-    """).rovers[0]
+    """)
   run = drive_over(rover, "0,0 500,0 500,100 650,100 650,150 750,150", each(0.5, 2.0, 10.0))
   expect run.ending is :unsolvable(:retreat(_))
   expect run.last().pose.axles[2].x.is_near(440.0, 0.01)
@@ -454,7 +459,7 @@ test "the step doesn't decide a retreat in which wheels turn back" {
       "0,0 300,0 300,99 400,99 400,0 1200,0",
     ),
   )
-  rover = design_file.parse("design Tall\nbody 265,800 285,800 275,810\n{text}").rovers[0]
+  rover = rover_of("design Tall\nbody 265,800 285,800 275,810\n{text}")
   expect end_alike(
     drive_over(rover, profile),
     drive_over(rover, profile, each(0.5, 0.7, 5.0, 10.0)),
@@ -489,7 +494,7 @@ test "of parts that reach a ledge at once, the belly is named, then the first be
   // The belly runs through that pivot, or is a little higher. So does the arm from the rocker.
   (rear, front) = (each(-100.0, -400.0, -1200.0), each(250.0, 300.0, 400.0))
   (belly, expected) = each((50.0, "belly"), (50.01, "arm of 0"))
-  rover = design_file.parse("""
+  rover = rover_of("""
     design Flat
       body 25,{belly} {front - 25.0},{belly} 100,150
       wheel rear at {rear} radius 50
@@ -497,7 +502,7 @@ test "of parts that reach a ledge at once, the belly is named, then the first be
       wheel front at {front} radius 50
       beam bogie at {front / 2.0},50 joins middle front travel 45
       chassis rocker at 0,50 joins rear bogie
-    """).rovers[0]
+    """)
   run = drive_over(rover, "0,0 50,0 50,100 1000,100", each(0.7, 2.0, 5.0, 7.0))
   expect culprit(run) == expected
 }
@@ -555,7 +560,7 @@ test "of two places where one part scrapes at once, the step doesn't decide whic
       "0,0 50,0 50,100 150,100 150,200 200,200 200,300 450,300",
     ),
   )
-  rover = design_file.parse("design Twice\n{text}").rovers[0]
+  rover = rover_of("design Twice\n{text}")
   places = [0.7, 2.0, 5.0, 7.0, 10.0].map(step => match drive_over(rover, profile, step).ending {
     :blocked(:belly_scrape(at), _) | :blocked(:arm_scrape(_, at), _) => at.x
     else => panic("it should scrape")

@@ -1,4 +1,3 @@
-import ./design_file
 import ./ground
 import ./model
 import ./samples { Moves, Sketch, cart }
@@ -6,18 +5,13 @@ import ./viewer { find_all }
 
 test "every lane shows the one ground, whose points aren't rounded" {
   course = ground.parse("0,0 200.123456,0 200.123456,110 900,110")
-  svg = draw(race.race(design_file.parse(samples.club).rovers, course, 5.0))
+  svg = draw(race.race(samples.club_rovers(), course, 5.0))
   expect svg.count(" 0,0 200.123456,0 200.123456,110 900,110 ") == 1
   expect svg.count("<use href='#ground'/>") == 4 and svg.count("class='bubble'") == 4
 }
 
 test "lanes are in the order of the ranking, and a stop is named and ringed" {
-  low = Design {
-    ..cart(),
-    name: "Low",
-    body: [point(-140.0, 40.0), point(140.0, 40.0), point(0.0, 160.0)],
-  }
-
+  low = Design { ..samples.low_cart(), name: "Low" }
   svg = draw(race.race([low, cart()], ground.parse("70,0 70,41 70,0 900,0"), 2.0))
   (first, some(second)) = svg.cut_text(">2. Low<") else panic("Low should be second")
   expect first.contains(">1. Cart<")

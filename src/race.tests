@@ -1,8 +1,7 @@
-import ./design_file
 import ./geometry { point }
 import ./ground
 import ./model
-import ./samples { Moves, Sketch, cart, rocker_bogie }
+import ./samples { Moves, Sketch, cart, low_cart, rocker_bogie, rover_of }
 
 fn entry_with(name: Str, distance: Size, is_finished: Bool, tilt: Size) -> Entry {
   Entry {
@@ -41,7 +40,7 @@ test "a rover that stops scores how far its front axle got past the line" {
 }
 
 test "a design's run doesn't depend on who else is in the race" {
-  rovers = design_file.parse(samples.club).rovers
+  rovers = samples.club_rovers()
   course = ground.parse("0,0 200,0 200,110 500,110 700,-40 1200,0")
   together = race(rovers, course, 5.0).entries
   expect together.size == rovers.size
@@ -49,8 +48,8 @@ test "a design's run doesn't depend on who else is in the race" {
 }
 
 test "a belly that slides over a rock exactly as tall as its clearance isn't stopped" {
-  low = Design { ..cart(), body: [point(-140.0, 40.0), point(140.0, 40.0), point(0.0, 160.0)] }
-  entry = race([low], ground.parse("0,0 70,0 70,40 70,0 900,0"), each(0.7, 2.0, 10.0)).entries[0]
+  course = ground.parse("0,0 70,0 70,40 70,0 900,0")
+  entry = race([low_cart()], course, each(0.7, 2.0, 10.0)).entries[0]
   expect entry.score.is_finished and entry.clearance.is_near(0.0, 1e-4) and entry.clearance >= 0.0
 }
 
@@ -102,14 +101,14 @@ test "tilt beyond the finish doesn't count, whatever the step" {
 }
 
 test "a belly that runs into a wall has no clearance, whatever the step" {
-  low = Design { ..cart(), body: [point(-140.0, 40.0), point(260.0, 40.0), point(0.0, 160.0)] }
-  entry = race([low], ground.parse("0,0 70,0 70,90 900,90"), each(0.7, 2.0, 10.0)).entries[0]
+  course = ground.parse("0,0 70,0 70,90 900,90")
+  entry = race([low_cart(nose: 260.0)], course, each(0.7, 2.0, 10.0)).entries[0]
   expect entry.run.ending is :blocked(:belly_scrape(_), _) and entry.clearance == 0.0
 }
 
 test "a rover that slips back before it stops scores the furthest that it got" {
   // It jams with its front axle at x = 345, and this puts it back at the start after that.
-  course = ground.parse("0,0 0,170 295,170 295,-300 900,-300")
+  course = ground.parse(samples.jam)
   var run = drive.drive(samples.stilts(), course, 2.0)
   run.stances.push(run.stances[0])
   expect score(run, course).distance == 345
@@ -156,7 +155,7 @@ fn even_rover(wheels: Int, spacing: F64, radius: F64) -> Design {
       + "\nchassis rocker at {1.5 * spacing},450 joins rear front"
   })
 
-  design_file.parse(text).rovers[0]
+  rover_of(text)
 }
 
 // The ways for wheels to meet walls at the same moment. A row has one obstacle for each wheel.
@@ -223,7 +222,7 @@ fn train(spacing: F64, radius: F64, joins_rear: Bool) -> Design {
 
   text.add("\nbeam pair at {pair_x * spacing},{3.0 * radius} joins {pair} travel 90")
   text.add("\nchassis top at {x * spacing},{4.0 * radius} joins pair {single}")
-  design_file.parse(text).rovers[0]
+  rover_of(text)
 }
 
 // Blocks, or ditches if their height is negative, that begin `pitch` apart.
@@ -264,7 +263,7 @@ test "six wheels get past five obstacles that they meet all at once, whatever th
 }
 
 test "five wheels get around five corners that are each a hair from the next" {
-  rover = design_file.parse("""
+  rover = rover_of("""
     design Ladder
       body 215,600 315,600 265,650
       wheel a at 0 radius 60
@@ -276,7 +275,7 @@ test "five wheels get around five corners that are each a hair from the next" {
       beam second at 812.5,400 joins first e travel 90
       beam third at 531.25,500 joins b second travel 90
       chassis top at 265.625,600 joins a third
-    """).rovers[0]
+    """)
   expect alone(rover, row_of(5, 250.0, 50.0, 30.0), each(2.0, 4.0, 10.0)).score.is_finished
 }
 
@@ -306,7 +305,7 @@ test "however high a flush nose is, it's neither over a wall's top nor in its fa
     ),
   )
   wheels = "wheel rear at 0 radius 50\nwheel front at {front} radius 50"
-  rover = design_file.parse("design Flush\nbody 0,1 1,1 1,2\n{wheels}\n{parts}").rovers[0]
+  rover = rover_of("design Flush\nbody 0,1 1,1 1,2\n{wheels}\n{parts}")
   belly = each(200.0, 350.0, 600.0, 1000.0, 2000.0)
   top = each(250.0, belly + 160.0)
   course = ground.parse("{approach} {wall_x},{top} {wall_x + 100},{top}")

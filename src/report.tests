@@ -1,5 +1,4 @@
 import ./design { Design }
-import ./geometry { point }
 import ./ground
 import ./race
 import ./samples { cart, rocker_bogie }
@@ -9,12 +8,11 @@ fn outcome_of(rover: Design, profile: Str) -> Text {
 }
 
 test "each cause is named, with its part" {
-  low = Design { ..cart(), body: [point(-140.0, 40.0), point(140.0, 40.0), point(0.0, 160.0)] }
-  expect outcome_of(low, "70,0 70,41 70,0 900,0") == "scrape: belly at x = 70"
+  expect outcome_of(samples.low_cart(), "70,0 70,41 70,0 900,0") == "scrape: belly at x = 70"
   expect outcome_of(cart(), "0,0 700,490 1400,0") == "scrape: arm of frame at x = 700"
   expect outcome_of(rocker_bogie(), "0,0 0,150 900,150") == "joint limit: bogie at 30° nose up"
   expect outcome_of(rocker_bogie(), "0,0 0,-150 900,-150") == "joint limit: bogie at 10° nose down"
-  expect outcome_of(samples.stilts(), "0,0 0,170 295,170 295,-300 900,-300")
+  expect outcome_of(samples.stilts(), samples.jam)
     == "unsolvable pose: can't go forward with every wheel down"
 }
 

@@ -1,5 +1,4 @@
 // These read the SVG back as a viewer would, and check where it puts things.
-import ./design_file
 import ./drive
 import ./ground
 import ./keyframes
@@ -14,7 +13,7 @@ fn drawing(rover: Design, stances: [Stance]) -> Text {
 }
 
 test "the drawn wheels are where the solver put them, between keyframes too" {
-  rover = design_file.parse(samples.club).rovers[each(0, 3)]
+  rover = samples.club_rover(each("Long bogie", "Twin bogies"))
   stances = drive.drive(rover, ground.parse("0,0 0,90 200,90 500,-40 700,0"), 5.0).stances
   svg = drawing(rover, stances)
   for at in 0..stances.size by 7 {

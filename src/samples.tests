@@ -38,7 +38,19 @@ pub fn ground_of(moves: [(Across, Up)]) -> Ground {
   Ground(points)
 }
 
+// Returns the rover of a file that has just one.
+pub fn rover_of(drawing: Str) -> Design {
+  [rover] = design_file.parse(drawing).rovers else panic("there should be one rover")
+  rover
+}
+
 pub const club: Str = embed "../examples/club.rovers"
+
+pub fn club_rovers() -> List<Design> { design_file.parse(club).rovers }
+
+pub fn club_rover(name: Str) -> Design {
+  club_rovers().first_where(rover => rover.name == name) else panic("the club has no {name}")
+}
 
 // Each of these has seven lines, and ends with a line feed, so that more can follow.
 pub const long_bogie = """
@@ -76,18 +88,23 @@ pub const low_rider = """
 
 // Two wheels on one rigid beam, 400 mm apart, with a belly 100 mm above the ground.
 pub fn cart() -> Design {
-  design_file.parse("""
+  rover_of("""
     design Cart
       body -120,100 120,100 120,160 -120,160
       wheel rear at -200 radius 50
       wheel front at 200 radius 50
       chassis frame at 0,140 joins rear front
-    """).rovers[0]
+    """)
+}
+
+// The cart with a belly 40 mm above the ground, which reaches from x = -140 to `nose`.
+pub fn low_cart(nose: F64 = 140.0) -> Design {
+  Design { ..cart(), body: [point(-140.0, 40.0), point(nose, 40.0), point(0.0, 160.0)] }
 }
 
 // A rocker and a straight bogie, 200 mm long, that can tip 10 degrees down and 30 up.
 pub fn rocker_bogie() -> Design {
-  design_file.parse("""
+  rover_of("""
     design Rocker-bogie
       body -120,250 120,250 120,320 -120,320
       wheel rear at -300 radius 50
@@ -95,19 +112,22 @@ pub fn rocker_bogie() -> Design {
       wheel front at 300 radius 50
       beam bogie at 200,50 joins middle front travel 10 30
       chassis rocker at 0,280 joins rear bogie
-    """).rovers[0]
+    """)
 }
 
 // A cart so tall that it seldom scrapes.
 pub fn stilts() -> Design {
-  design_file.parse("""
+  rover_of("""
     design Stilts
       body -20,900 20,900 0,950
       wheel rear at -200 radius 50
       wheel front at 200 radius 50
       chassis frame at 0,900 joins rear front
-    """).rovers[0]
+    """)
 }
+
+// Stilts jams here. Its rear wheel meets the first wall as its front one drops down the second.
+pub const jam = "0,0 0,170 295,170 295,-300 900,-300"
 
 // A rover with two to five wheels, whose beams can make any tree.
 pub data Sketch { hull: Hull, rear: Tire, links: List<Link> } where 1 <= links.size <= 4
@@ -140,7 +160,7 @@ pub table Hull | outline: Str {
   keel         | "-10,160 0,40 10,160"
 }
 
-pub fn design_of(sketch: Sketch) -> Design { design_file.parse(drawing_of(sketch)).rovers[0] }
+pub fn design_of(sketch: Sketch) -> Design { rover_of(drawing_of(sketch)) }
 
 pub fn drawing_of(sketch: Sketch) -> Text {
   var x = -sketch.links.sum(link => link.tire.gap) / 2
@@ -175,7 +195,7 @@ pub fn drawing_of(sketch: Sketch) -> Text {
 
 // The front bogie hangs from another bogie, and can tip 10 degrees down and 30 up from it.
 pub fn nested_bogies() -> Design {
-  design_file.parse("""
+  rover_of("""
     design Nested bogies
       body -120,330 120,330 120,400 -120,400
       wheel first at -450 radius 50
@@ -185,18 +205,18 @@ pub fn nested_bogies() -> Design {
       beam inner at 300,150 joins third fourth travel 10 30
       beam outer at 150,250 joins second inner travel 60
       chassis rocker at 0,350 joins first outer
-    """).rovers[0]
+    """)
 }
 
 pub type Moves = List<(Across, Up)> where it.size <= 12
 
 // A cart whose body is only a keel, with its tip 100 mm above the ground.
 pub fn keel(half_width: F64) -> Design {
-  design_file.parse("""
+  rover_of("""
     design Keel
       body {-half_width},160 0,100 {half_width},160
       wheel rear at -200 radius 50
       wheel front at 200 radius 50
       chassis frame at 0,300 joins rear front
-    """).rovers[0]
+    """)
 }
