@@ -33,10 +33,30 @@ fn refused(message: Str) -> CommandResult {
   CommandResult { exit_code: 2, stderr: "craters: {message}\n" }
 }
 
+// Races the designs, over a drawn ground if a profile is given, and saves the picture as race.svg.
+fn run_on(designs: Str, options: Str = "", profile: Str? = none) -> CommandResult {
+  write_file("d.rovers", designs)
+  var command = "d.rovers -o race.svg {options}"
+  if profile is some(points) {
+    write_file("g.ground", points)
+    command = "--ground g.ground {command}"
+  }
+
+  run_command(command.trim())
+}
+
+// Returns the table's first row without its padding, or else the message for what went wrong.
+fn top_row(printed: CommandResult) -> Text {
+  if printed.exit_code != 0 { return printed.stderr }
+  printed.stdout.lines()[1].words().list().join(" ")
+}
+
+fn saved_picture() -> Text { read_file("race.svg") else panic("it should be saved") }
+
 test "the race is saved and the ranking printed, or else the race is printed" with scenarios {
   with_tool(() => {
     expect run_command("club --ground yard -o race.svg") == CommandResult { stdout: yard_ranking }
-    saved = read_file("race.svg") else panic("it should be saved")
+    saved = saved_picture()
     expect saved.starts_with("<svg ") and saved.ends_with("</svg>\n")
     expect run_command("club --ground yard")
       == CommandResult { stdout: saved, stderr: yard_ranking }
@@ -63,25 +83,16 @@ test "a mistake in a file is reported with its line" with scenarios {
   })
 }
 
-// Returns the one line that a race of one design prints for it, without the table's padding.
-fn result_of(rover: Str, profile: Str, step: Str) -> Text {
-  write_file("d.rovers", rover)
-  write_file("g.ground", profile)
-  printed = run_command("d.rovers --ground g.ground --step {step} -o race.svg")
-  if printed.exit_code != 0 { return printed.stderr }
-  printed.stdout.lines()[1].words().list().join(" ")
-}
-
 test "a comment ends at a bare carriage return, and so does a numbered line" with scenarios {
   commented = "# Our first drawing\n{long_bogie}".replace("\n", "\r")
   with_tool(() => {
     for rover in [long_bogie, commented] {
-      expect result_of(rover, "0,0 1000,0 # flat\r1000,400 2000,400\r", "2")
+      expect top_row(run_on(rover, profile: "0,0 1000,0 # flat\r1000,400 2000,400\r"))
         == "1 Long bogie 938 mm 10.2° 215 mm joint limit: bogie at 45° nose up"
     }
 
-    expect result_of(commented, "0,0\r\n# a slab\r300,0\n200,40\r", "2")
-      == "craters: g.ground:4: 200,40 is to the left of the point before it\n"
+    expect run_on(commented, profile: "0,0\r\n# a slab\r300,0\n200,40\r")
+      == refused("g.ground:4: 200,40 is to the left of the point before it")
   })
 }
 
@@ -99,9 +110,7 @@ test "nothing is raced or saved if any design's wheels overlap" with scenarios {
     """
   (text, line) = each(("{crowded}", 5), ("{buggy}\n{crowded}", 10))
   with_tool(() => {
-    write_file("d.rovers", text)
-    expect run_command("d.rovers --ground yard -o race.svg")
-      == refused("d.rovers:{line}: 'second' and 'third' overlap")
+    expect run_on(text, profile: yard) == refused("d.rovers:{line}: 'second' and 'third' overlap")
     expect read_file("race.svg") is none
   })
 }
@@ -118,9 +127,9 @@ test "unequal wheels that just touch are raced, and aren't if they're 1 mm close
     """
   slab = "0,0 300,0 300,30 900,30"
   with_tool(() => {
-    expect result_of(touching, slab, "2") == "1 Odd pair 900 mm 3.8° 276 mm finished"
-    expect result_of(touching.replace("at 220", "at 219"), slab, "2")
-      == "craters: d.rovers:5: 'middle' and 'front' overlap\n"
+    expect top_row(run_on(touching, profile: slab)) == "1 Odd pair 900 mm 3.8° 276 mm finished"
+    expect run_on(touching.replace("at 220", "at 219"), profile: slab)
+      == refused("d.rovers:5: 'middle' and 'front' overlap")
   })
 }
 
@@ -189,7 +198,8 @@ test "a rover that backs up by exactly the allowance finishes, whatever the step
     """
   step = each(steps)
   with_tool(() => {
-    expect result_of(tall_cart, "0,0 100,0 100,-120 350,-120 350,-20 900,-20", step)
+    profile = "0,0 100,0 100,-120 350,-120 350,-20 900,-20"
+    expect top_row(run_on(tall_cart, "--step {step}", profile))
       == "1 Tall cart 900 mm 35.8° 276 mm finished"
   })
 }
@@ -204,7 +214,7 @@ test "a flush nose isn't over a step's top, and one that's 1 mm longer is" with 
     """
   ((nose, clearance), step) = (each(("250", 24), ("251", 1)), each(steps))
   with_tool(() => {
-    expect result_of(rover.replace("X", nose), "0,0 300,0 300,99 900,99", step)
+    expect top_row(run_on(rover.replace("X", nose), "--step {step}", "0,0 300,0 300,99 900,99"))
       == "1 Nose 900 mm 14.3° {clearance} mm finished"
   })
 }
@@ -221,14 +231,15 @@ test "a flush nose isn't over a wall's top while a rear wheel climbs another" wi
     """
   step = each(steps)
   with_tool(() => {
-    expect result_of(flush, "0,0 350,0 350,100 400,100 400,50 650,50 650,150 1250,150", step)
+    profile = "0,0 350,0 350,100 400,100 400,50 650,50 650,150 1250,150"
+    expect top_row(run_on(flush, "--step {step}", profile))
       == "1 Flush 1250 mm 26.6° 271 mm finished"
   })
 }
 
 test "a rover that just fits a trench gets out of it, whatever the step" with scenarios {
-  stilts = """
-    design Stilts
+  wader = """
+    design Wader
     body 0,400 700,400 360,450
     wheel a at 0 radius 40
     wheel b at 360 radius 40
@@ -248,13 +259,14 @@ test "a rover that just fits a trench gets out of it, whatever the step" with sc
   step = each(steps)
   with_tool(() => {
     for far in ["963.99", "964", "964.01"] {
-      expect result_of(long_bogie, "0,0 500,0 500,-70 {far},-70 {far},0 2500,0", step)
+      profile = "0,0 500,0 500,-70 {far},-70 {far},0 2500,0"
+      expect top_row(run_on(long_bogie, "--step {step}", profile))
         == "1 Long bogie 2500 mm 8.4° 164 mm finished"
     }
 
-    expect result_of(stilts, "0,0 100,0 100,-90 520,-90 520,0 2000,0", step)
-      == "1 Stilts 2000 mm 10.3° 305 mm finished"
-    expect result_of(spider, "0,0 100,0 100,-50 520,-50 520,20 2000,20", step)
+    expect top_row(run_on(wader, "--step {step}", "0,0 100,0 100,-90 520,-90 520,0 2000,0"))
+      == "1 Wader 2000 mm 10.3° 305 mm finished"
+    expect top_row(run_on(spider, "--step {step}", "0,0 100,0 100,-50 520,-50 520,20 2000,20"))
       == "1 Spider 1240 mm 6.8° 237 mm scrape: arm of rocker at x = 520"
   })
 }
@@ -299,8 +311,9 @@ test "six evenly spaced wheels cross three blocks or gutters, whatever the step"
     """
   step = each("0.7", "2", "4", "7", "10")
   with_tool(() => {
-    expect result_of(train, blocks, step) == "1 Train 1500 mm 2.2° 150 mm finished"
-    expect result_of(short_train, gutters, step) == "1 Short train 1200 mm 3.5° 133 mm finished"
+    expect top_row(run_on(train, "--step {step}", blocks)) == "1 Train 1500 mm 2.2° 150 mm finished"
+    expect top_row(run_on(short_train, "--step {step}", gutters))
+      == "1 Short train 1200 mm 3.5° 133 mm finished"
   })
 }
 
@@ -325,16 +338,12 @@ test "the belly is named when it reaches a ledge with an arm, whatever the step"
     """
   step = each("0.5", "0.7", "2", "5", "7", "10")
   with_tool(() => {
-    expect result_of(flat, "0,0 50,0 50,100 1000,100", step)
+    expect top_row(run_on(flat, "--step {step}", "0,0 50,0 50,100 1000,100"))
       == "1 Flat 165 mm 12.8° 0 mm scrape: belly at x = 50"
-    expect result_of(long_flat, "0,0 150,0 150,100 400,100 400,150 550,150 550,50 1150,50", step)
+    profile = "0,0 150,0 150,100 400,100 400,150 550,150 550,50 1150,50"
+    expect top_row(run_on(long_flat, "--step {step}", profile))
       == "1 Long flat 291 mm 11.5° 0 mm scrape: belly at x = 150"
   })
-}
-
-fn run_on(designs: Str, options: Str) -> CommandResult {
-  write_file("d.rovers", designs)
-  run_command("d.rovers {options} -o race.svg")
 }
 
 test "each length of an arm gets a row, or else a line that says why it's skipped" with scenarios {
@@ -351,10 +360,11 @@ test "each length of an arm gets a row, or else a line that says why it's skippe
 
     """
   with_tool(() => {
-    write_file("step", "0,0 500,0 500,125 1500,125")
-    expect run_on("{long_bogie}vary middle from 120 to 450 by 50", "--ground step")
-      == CommandResult { stdout: ranking }
-    expect run_command("d.rovers --ground step").stderr == ranking
+    expect run_on(
+      "{long_bogie}vary middle from 120 to 450 by 50",
+      profile: "0,0 500,0 500,125 1500,125",
+    ) == CommandResult { stdout: ranking }
+    expect run_command("d.rovers --ground g.ground").stderr == ranking
   })
 }
 
@@ -373,10 +383,11 @@ test "two ranges give every combination, which race the other designs" with scen
     """
   ranges = "vary front from 160 to 240 by 80\nvary bogie from 100 to 260 by 80\n"
   with_tool(() => {
-    write_file("block", "0,0 400,0 400,110 1300,110 1300,0 2200,0")
-    expect run_on("{long_bogie}{ranges}{stiff_bogie}", "--ground block")
-      == CommandResult { stdout: ranking }
-    svg = read_file("race.svg") else panic("it should be saved")
+    expect run_on(
+      "{long_bogie}{ranges}{stiff_bogie}",
+      profile: "0,0 400,0 400,110 1300,110 1300,0 2200,0",
+    ) == CommandResult { stdout: ranking }
+    svg = saved_picture()
     expect svg.count("class='bubble'") == 2 and svg.contains(">Long bogie (front 160, bogie 260)<")
   })
 }
@@ -441,7 +452,7 @@ test "trials rank the variants, and the picture says which seed it shows" with s
   with_tool(() => {
     expect run_on("{long_bogie}vary middle from 100 to 300 by 50", options)
       == CommandResult { stdout: ranking }
-    svg = read_file("race.svg") else panic("it should be saved")
+    svg = saved_picture()
     expect svg.count("class='bubble'") == 1 and svg.contains(">Long bogie (middle 200)<")
     expect svg.contains("This race is on seed 3, the worst seed")
   })
@@ -469,9 +480,8 @@ test "on level ground every row ties, and its worst seed is the first" with scen
 
 test "one trial still gets the table of trials, even on the last seed" with scenarios {
   with_tool(() => {
-    printed = run_on(buggy, "--trials 1 --seed {Int.max_value()} --length 500 --rocks 0").stdout
-    expect printed.lines()[1].words().list().join(" ")
-      == "1 Buggy 1/1 500 mm 0.0° 400 mm {Int.max_value()} none"
+    printed = run_on(buggy, "--trials 1 --seed {Int.max_value()} --length 500 --rocks 0")
+    expect top_row(printed) == "1 Buggy 1/1 500 mm 0.0° 400 mm {Int.max_value()} none"
   })
 }
 
@@ -500,9 +510,9 @@ test "every design gets the tires, and the picture shows them and says how thick
 
     """
   with_tool(() => {
-    expect run_on("{long_bogie}{stiff_bogie}{low_rider}", "--ground yard --tires 14")
+    expect run_on("{long_bogie}{stiff_bogie}{low_rider}", "--tires 14", yard)
       == CommandResult { stdout: ranking }
-    svg = read_file("race.svg") else panic("it should be saved")
+    svg = saved_picture()
     expect svg.contains(">One course of 5800 mm, with 14 mm tires, ranked by ")
     expect svg.count("<use href='#wheel' transform='scale(76)'/>") == 9
   })
@@ -525,7 +535,7 @@ test "tires of 0 mm change neither the table nor the picture" with scenarios {
 }
 
 const odd_cart = """
-  design Cart
+  design Odd cart
   body -120,130 120,130 120,200 -120,200
   wheel rear at -200 radius 80
   wheel front at 200 radius 45
@@ -538,10 +548,9 @@ test "unequal wheels take tires with decimals, and the thickest" with scenarios 
     ("0,0 1000,0", "100", "1000 mm  0.0°     230 mm"),
   )
   with_tool(() => {
-    write_file("g.ground", profile)
-    printed = run_on(odd_cart, "--ground g.ground --tires {thickness}")
-    expect printed.stdout.lines()[1] == "    1  Cart     {row}  finished"
-    expect (read_file("race.svg") else "").contains("with {thickness} mm tires")
+    printed = run_on(odd_cart, "--tires {thickness}", profile)
+    expect printed.stdout.lines()[1] == "    1  Odd cart   {row}  finished"
+    expect saved_picture().contains("with {thickness} mm tires")
   })
 }
 
@@ -555,7 +564,7 @@ test "every variant gets the tires, and keeps its name" with scenarios {
 
     """
   with_tool(() => {
-    expect run_on("{low_rider}vary middle from 60 to 240 by 90", "--ground yard --tires 10")
+    expect run_on("{low_rider}vary middle from 60 to 240 by 90", "--tires 10", yard)
       == CommandResult { stdout: ranking }
   })
 }
@@ -572,14 +581,14 @@ test "trials are run on tires too" with scenarios {
   options = "--seed 4 --trials 3 --length 5000 --rocks 230 --tires 15"
   with_tool(() => {
     expect run_on("{long_bogie}{low_rider}", options) == CommandResult { stdout: ranking }
-    svg = read_file("race.svg") else panic("it should be saved")
+    svg = saved_picture()
     expect svg.contains("with 15 mm tires") and svg.contains("This race is on seed 5,")
   })
 }
 
 test "but for its heading, a race on tires is that of the rover redrawn by hand" with scenarios {
   by_hand = """
-    design Cart
+    design Odd cart
     body -120,142.3 120,142.3 120,212.3 -120,212.3
     wheel rear at -200 radius 92.3
     wheel front at 200 radius 57.3
