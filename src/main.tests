@@ -1,9 +1,8 @@
-// These tests run the real main on a simulated machine.
+// These tests run the real main on a simulated machine, for its options, files and exit codes.
+// Other modules' tests use the same helpers to try their own rules through the command.
 import tasks
 import server/scenarios { CommandResult, read_file, run_command, write_file }
-import ./samples { long_bogie, low_rider, stiff_bogie }
-
-const yard: Str = embed "../examples/yard.ground"
+import ./samples { buggy, long_bogie, yard }
 
 const yard_ranking = """
   place  design       distance   tilt  clearance  result
@@ -17,24 +16,17 @@ const yard_ranking = """
 
 const bump = "0,0 100,0 150,40 200,0 300,0"
 
-const buggy = """
-  design Buggy
-    body -20,400 20,400 0,450
-    wheel rear at -200 radius 80
-    wheel front at 200 radius 80
-    chassis frame at 0,400 joins rear front
-  """
-
-fn with_tool(scene: fn()) {
+// The machine has the example files, as club and yard.
+pub fn with_tool(scene: fn()) {
   scenarios.run(main, autostart: false, files: [("club", samples.club), ("yard", yard)], scene)
 }
 
-fn refused(message: Str) -> CommandResult {
+pub fn refused(message: Str) -> CommandResult {
   CommandResult { exit_code: 2, stderr: "craters: {message}\n" }
 }
 
 // Races the designs, over a drawn ground if a profile is given, and saves the picture as race.svg.
-fn run_on(designs: Str, options: Str = "", profile: Str? = none) -> CommandResult {
+pub fn run_on(designs: Str, options: Str = "", profile: Str? = none) -> CommandResult {
   write_file("d.rovers", designs)
   var command = "d.rovers -o race.svg {options}"
   if profile is some(points) {
@@ -46,12 +38,12 @@ fn run_on(designs: Str, options: Str = "", profile: Str? = none) -> CommandResul
 }
 
 // Returns the table's first row without its padding, or else the message for what went wrong.
-fn top_row(printed: CommandResult) -> Text {
+pub fn top_row(printed: CommandResult) -> Text {
   if printed.exit_code != 0 { return printed.stderr }
   printed.stdout.lines()[1].words().list().join(" ")
 }
 
-fn saved_picture() -> Text { read_file("race.svg") else panic("it should be saved") }
+pub fn saved_picture() -> Text { read_file("race.svg") else panic("it should be saved") }
 
 test "the race is saved and the ranking printed, or else the race is printed" with scenarios {
   with_tool(() => {
@@ -343,284 +335,5 @@ test "the belly is named when it reaches a ledge with an arm, whatever the step"
     profile = "0,0 150,0 150,100 400,100 400,150 550,150 550,50 1150,50"
     expect top_row(run_on(long_flat, "--step {step}", profile))
       == "1 Long flat 291 mm 11.5° 0 mm scrape: belly at x = 150"
-  })
-}
-
-test "each length of an arm gets a row, or else a line that says why it's skipped" with scenarios {
-  ranking = """
-    place  design                   distance   tilt  clearance  result
-        1  Long bogie (middle 170)   1500 mm  15.3°     122 mm  finished
-        1  Long bogie (middle 220)   1500 mm  15.3°     122 mm  finished
-        1  Long bogie (middle 270)   1500 mm  15.3°     122 mm  finished
-        4  Long bogie (middle 370)    909 mm   9.6°     134 mm  scrape: arm of bogie at x = 500
-        5  Long bogie (middle 320)    869 mm   8.9°     138 mm  scrape: arm of bogie at x = 500
-    Every wheel was within 0.01 mm of the ground in every pose.
-    Skipped Long bogie (middle 120): 'middle' is out of reach
-    Skipped Long bogie (middle 420): 'rear' and 'middle' overlap
-
-    """
-  with_tool(() => {
-    expect run_on(
-      "{long_bogie}vary middle from 120 to 450 by 50",
-      profile: "0,0 500,0 500,125 1500,125",
-    ) == CommandResult { stdout: ranking }
-    expect run_command("d.rovers --ground g.ground").stderr == ranking
-  })
-}
-
-test "two ranges give every combination, which race the other designs" with scenarios {
-  ranking = """
-    place  design                             distance   tilt  clearance  result
-        1  Long bogie (front 160, bogie 260)   2200 mm  11.5°     130 mm  finished
-        1  Long bogie (front 240, bogie 260)   2200 mm  11.5°     130 mm  finished
-        1  Stiff bogie                         2200 mm  11.5°     130 mm  finished
-        4  Long bogie (front 160, bogie 180)   2200 mm  13.7°     134 mm  finished
-        4  Long bogie (front 240, bogie 180)   2200 mm  13.7°     134 mm  finished
-        6  Long bogie (front 160, bogie 100)   2200 mm  17.3°     133 mm  finished
-        6  Long bogie (front 240, bogie 100)   2200 mm  17.3°     140 mm  finished
-    Every wheel was within 0.01 mm of the ground in every pose.
-
-    """
-  ranges = "vary front from 160 to 240 by 80\nvary bogie from 100 to 260 by 80\n"
-  with_tool(() => {
-    expect run_on(
-      "{long_bogie}{ranges}{stiff_bogie}",
-      profile: "0,0 400,0 400,110 1300,110 1300,0 2200,0",
-    ) == CommandResult { stdout: ranking }
-    svg = saved_picture()
-    expect svg.count("class='bubble'") == 2 and svg.contains(">Long bogie (front 160, bogie 260)<")
-  })
-}
-
-test "nothing is raced if there are too many variants, or none of a design" with scenarios {
-  with_tool(() => {
-    expect run_on(
-      "{long_bogie}vary middle from 200 to 224 by 1\nvary front from 200 to 220 by 1",
-      "--seed 1",
-    ) == refused("d.rovers:9: this takes the file beyond 500 variants")
-    expect run_on("{stiff_bogie}{long_bogie}vary middle from 100 to 120 by 10", "--seed 1")
-      == refused(
-        "d.rovers:8: every variant is skipped, starting with Long bogie (middle 100): 'middle' is out of reach"
-      )
-    expect read_file("race.svg") is none
-  })
-}
-
-test "trials sum up each design's races" with scenarios {
-  set_time_limit(120s)
-  ranking = """
-    place  design       finished  distance   tilt  clearance  worst seed  stops
-        1  Twin bogies       8/8   8000 mm  31.6°      72 mm           5  none
-        2  Long bogie        3/8   6913 mm  36.3°      40 mm           3  3 arm of rocker, 2 limit of bogie
-        3  Low rider         0/8   3313 mm  18.8°       0 mm           4  4 arm of rocker, 3 belly, 1 arm of bogie
-        4  Stiff bogie       0/8   1537 mm  14.7°     129 mm           3  8 limit of bogie
-    Every wheel was within 0.01 mm of the ground in every pose.
-
-    """
-  with_tool(() => {
-    expect run_on(samples.club, "--trials 8 --rocks 260") == CommandResult { stdout: ranking }
-  })
-}
-
-test "one design's trials are summed up in the order of their seeds" with scenarios {
-  set_time_limit(120s)
-  ranking = """
-    place  design      finished  distance   tilt  clearance  worst seed  stops
-        1  Long bogie      8/13   7690 mm  29.5°      63 mm         106  2 arm of rocker, 2 limit of bogie, 1 unsolvable
-    Every wheel was within 0.01 mm of the ground in every pose.
-
-    """
-  with_tool(() => {
-    expect run_on(long_bogie, "--seed 105 --trials 13 --rocks 220")
-      == CommandResult { stdout: ranking }
-  })
-}
-
-test "trials rank the variants, and the picture says which seed it shows" with scenarios {
-  set_time_limit(120s)
-  ranking = """
-    place  design                   finished  distance   tilt  clearance  worst seed  stops
-        1  Long bogie (middle 200)       3/4   4675 mm  19.0°      79 mm           3  1 arm of rocker
-        2  Long bogie (middle 250)       2/4   4455 mm  21.4°      68 mm           3  1 arm of bogie, 1 arm of rocker
-        3  Long bogie (middle 300)       2/4   4419 mm  22.3°      69 mm           3  2 arm of bogie
-        4  Long bogie (middle 150)       0/4   3953 mm  22.2°      76 mm           3  3 limit of bogie, 1 arm of rocker
-    Every wheel was within 0.01 mm of the ground in every pose.
-    Skipped Long bogie (middle 100): 'middle' is out of reach
-
-    """
-  options = "--seed 3 --trials 4 --length 5000 --rocks 220"
-  with_tool(() => {
-    expect run_on("{long_bogie}vary middle from 100 to 300 by 50", options)
-      == CommandResult { stdout: ranking }
-    svg = saved_picture()
-    expect svg.count("class='bubble'") == 1 and svg.contains(">Long bogie (middle 200)<")
-    expect svg.contains("This race is on seed 3, the worst seed")
-  })
-}
-
-test "on level ground every row ties, and its worst seed is the first" with scenarios {
-  ranking = """
-    place  design                              finished  distance  tilt  clearance  worst seed  stops
-        1  Long bogie (front 178, middle 160)       3/3   1000 mm  0.0°     215 mm           9  none
-        1  Long bogie (front 228, middle 128)       3/3   1000 mm  0.0°     215 mm           9  none
-        1  Long bogie (front 228, middle 160)       3/3   1000 mm  0.0°     215 mm           9  none
-        1  Low rider                                3/3   1000 mm  0.0°     115 mm           9  none
-    Every wheel was within 0.01 mm of the ground in every pose.
-    Skipped Long bogie (front 128, middle 128): 'middle' and 'front' overlap
-    Skipped Long bogie (front 128, middle 160): 'middle' and 'front' overlap
-    Skipped Long bogie (front 178, middle 128): 'middle' and 'front' overlap
-
-    """
-  ranges = "vary front from 128 to 230 by 50\nvary middle from 128 to 160 by 32\n"
-  with_tool(() => {
-    expect run_on("{long_bogie}{ranges}{low_rider}", "--seed 9 --trials 3 --length 1000 --rocks 0")
-      == CommandResult { stdout: ranking }
-  })
-}
-
-test "one trial still gets the table of trials, even on the last seed" with scenarios {
-  with_tool(() => {
-    printed = run_on(buggy, "--trials 1 --seed {Int.max_value()} --length 500 --rocks 0")
-    expect top_row(printed) == "1 Buggy 1/1 500 mm 0.0° 400 mm {Int.max_value()} none"
-  })
-}
-
-test "trials are refused with a drawn ground, out of range, or beyond the last seed"
-    with scenarios {
-  (options, message) = each(
-    ("--ground yard --trials 3", "--ground can't be used with --trials"),
-    ("--trials 0", "has to be between 1 and 1000"),
-    ("--trials 1001", "has to be between 1 and 1000"),
-    ("--trials 2 --seed {Int.max_value()}", "--seed is too large for that many --trials"),
-  )
-  with_tool(() => {
-    printed = run_on(long_bogie, options)
-    expect printed.exit_code == 2 and printed.stdout == "" and printed.stderr.contains(message)
-    expect printed.stderr.contains("--trials") and read_file("race.svg") is none
-  })
-}
-
-test "every design gets the tires, and the picture shows them and says how thick" with scenarios {
-  ranking = """
-    place  design       distance   tilt  clearance  result
-        1  Long bogie    5800 mm  15.5°     136 mm  finished
-        2  Low rider     2549 mm  15.1°      39 mm  scrape: arm of rocker at x = 2000
-        3  Stiff bogie   1957 mm   5.1°     193 mm  joint limit: bogie at 30° nose up
-    Every wheel was within 0.01 mm of the ground in every pose.
-
-    """
-  with_tool(() => {
-    expect run_on("{long_bogie}{stiff_bogie}{low_rider}", "--tires 14", yard)
-      == CommandResult { stdout: ranking }
-    svg = saved_picture()
-    expect svg.contains(">One course of 5800 mm, with 14 mm tires, ranked by ")
-    expect svg.count("<use href='#wheel' transform='scale(76)'/>") == 9
-  })
-}
-
-test "tires of 0 mm change neither the table nor the picture" with scenarios {
-  ranking = """
-    place  design      distance   tilt  clearance  result
-        1  Long bogie   5800 mm  15.5°     122 mm  finished
-        2  Low rider    2250 mm   9.9°      40 mm  scrape: arm of bogie at x = 2000
-    Every wheel was within 0.01 mm of the ground in every pose.
-
-    """
-  with_tool(() => {
-    write_file("pair", "{long_bogie}{low_rider}")
-    bare = run_command("pair --ground yard")
-    expect bare.stderr == ranking and not bare.stdout.contains("tires")
-    expect run_command("pair --ground yard --tires 0") == bare
-  })
-}
-
-const odd_cart = """
-  design Odd cart
-  body -120,130 120,130 120,200 -120,200
-  wheel rear at -200 radius 80
-  wheel front at 200 radius 45
-  chassis frame at 0,160 joins rear front
-  """
-
-test "unequal wheels take tires with decimals, and the thickest" with scenarios {
-  (profile, thickness, row) = each(
-    ("0,0 500,0 500,-150 600,-150 600,0 1200,0", "12.5", "1200 mm  4.2°     119 mm"),
-    ("0,0 1000,0", "100", "1000 mm  0.0°     230 mm"),
-  )
-  with_tool(() => {
-    printed = run_on(odd_cart, "--tires {thickness}", profile)
-    expect printed.stdout.lines()[1] == "    1  Odd cart   {row}  finished"
-    expect saved_picture().contains("with {thickness} mm tires")
-  })
-}
-
-test "every variant gets the tires, and keeps its name" with scenarios {
-  ranking = """
-    place  design                  distance   tilt  clearance  result
-        1  Low rider (middle 150)   2543 mm  15.1°      35 mm  scrape: arm of rocker at x = 2000
-        2  Low rider (middle 240)   2303 mm  10.6°      51 mm  scrape: arm of bogie at x = 2000
-    Every wheel was within 0.01 mm of the ground in every pose.
-    Skipped Low rider (middle 60): 'middle' is out of reach
-
-    """
-  with_tool(() => {
-    expect run_on("{low_rider}vary middle from 60 to 240 by 90", "--tires 10", yard)
-      == CommandResult { stdout: ranking }
-  })
-}
-
-test "trials are run on tires too" with scenarios {
-  set_time_limit(120s)
-  ranking = """
-    place  design      finished  distance   tilt  clearance  worst seed  stops
-        1  Long bogie       2/3   4809 mm  20.8°      99 mm           5  1 limit of bogie
-        2  Low rider        1/3   4593 mm  20.9°       0 mm           4  1 arm of rocker, 1 limit of bogie
-    Every wheel was within 0.01 mm of the ground in every pose.
-
-    """
-  options = "--seed 4 --trials 3 --length 5000 --rocks 230 --tires 15"
-  with_tool(() => {
-    expect run_on("{long_bogie}{low_rider}", options) == CommandResult { stdout: ranking }
-    svg = saved_picture()
-    expect svg.contains("with 15 mm tires") and svg.contains("This race is on seed 5,")
-  })
-}
-
-test "but for its heading, a race on tires is that of the rover redrawn by hand" with scenarios {
-  by_hand = """
-    design Odd cart
-    body -120,142.3 120,142.3 120,212.3 -120,212.3
-    wheel rear at -200 radius 92.3
-    wheel front at 200 radius 57.3
-    chassis frame at 0,172.3 joins rear front
-    """
-  options = each("--ground yard", "--seed 4 --length 2000", "--trials 2 --length 2000")
-  with_tool(() => {
-    write_file("bare", odd_cart)
-    write_file("by_hand", by_hand)
-    fitted = run_command("bare {options} --step 10 --tires 12.3")
-    expect fitted.exit_code == 0 and fitted.stdout.count("with 12.3 mm tires") == 1
-    expect CommandResult { ..fitted, stdout: fitted.stdout.replace(", with 12.3 mm tires", "") }
-      == run_command("by_hand {options} --step 10")
-  })
-}
-
-test "nothing is raced or saved if tires make a design's wheels overlap" with scenarios {
-  options = each("--ground yard", "--seed 1", "--trials 2")
-  with_tool(() => {
-    expect run_on("{long_bogie}{stiff_bogie}", "{options} --tires 38.5")
-      == refused("d.rovers:12: 'middle' and 'front' overlap with 38.5 mm tires")
-    expect read_file("race.svg") is none
-  })
-}
-
-test "tires are refused unless they're from 0 to 100 mm thick" with scenarios {
-  with_tool(() => {
-    for thickness in ["-1", "-0.001", "100.5", "nan", "inf", "thick", "12mm", "12,5"] {
-      printed = run_on(odd_cart, "--tires {thickness}")
-      expect printed.exit_code == 2 and printed.stdout == "" and printed.stderr.contains("--tires")
-    }
-
-    expect read_file("race.svg") is none
   })
 }

@@ -45,6 +45,7 @@ pub fn rover_of(drawing: Str) -> Design {
 }
 
 pub const club: Str = embed "../examples/club.rovers"
+pub const yard: Str = embed "../examples/yard.ground"
 
 pub fn club_rovers() -> List<Design> { design_file.parse(club).rovers }
 
@@ -84,6 +85,14 @@ pub const low_rider = """
   beam bogie at 160,130 joins middle front travel 45
   chassis rocker at -20,160 joins rear bogie
 
+  """
+
+pub const buggy = """
+  design Buggy
+    body -20,400 20,400 0,450
+    wheel rear at -200 radius 80
+    wheel front at 200 radius 80
+    chassis frame at 0,400 joins rear front
   """
 
 // Two wheels on one rigid beam, 400 mm apart, with a belly 100 mm above the ground.
