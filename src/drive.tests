@@ -4,11 +4,12 @@ import ./ground
 import ./model
 import ./samples {
   Across, Moves, Sketch, Up, cart, club_rover, club_rovers, rocker_bogie, rover_of, stilts,
+  tall_cart, trench,
 }
 import ./terrain
 import ./way_on
 
-fn drive_over(rover: Design, profile: Str, step: Step = 2.0) -> Run {
+pub fn drive_over(rover: Design, profile: Str, step: Step = 2.0) -> Run {
   drive(rover, ground.parse(profile), step)
 }
 
@@ -282,22 +283,6 @@ test "short advances beside a joint's limit don't turn the solver's error into a
   expect run.ending is not :unsolvable(_) and run.stances.size < 5000
 }
 
-// Two wheels under a tall frame, whose arms are steep enough to clear most edges.
-fn tall_cart(wheelbase: F64, radius: F64) -> Design {
-  rover_of("""
-    design Tall cart
-      body -10,400 10,400 0,410
-      wheel rear at {-wheelbase / 2.0} radius {radius}
-      wheel front at {wheelbase / 2.0} radius {radius}
-      chassis frame at 0,400 joins rear front
-    """)
-}
-
-fn trench(width: F64, depth: F64, far_wall: F64) -> Text {
-  (far, top) = (100.0 + width, far_wall - depth)
-  "0,0 100,0 100,{-depth} {far},{-depth} {far},{top} 900,{top}"
-}
-
 test "rising between a trench's walls gains no ground, whatever the step" {
   // The rear wheel has to roll 75 mm back up one wall while the front one climbs the other.
   run = drive_over(tall_cart(200.0, 25.0), trench(245.0, 180.0, 100.0), each(0.5, 2.0, 10.0))
@@ -405,12 +390,6 @@ test "a retreat just over the allowance stops the rover where it began, whatever
   expect run.last().pose.axles[2].x.is_near(440.0, 0.01)
 }
 
-test "a retreat that's exactly as long as the allowance doesn't stop the rover" {
-  // The front wheel climbs 40 mm of wall, which is its diameter, while the rear one backs up.
-  run = drive_over(tall_cart(200.0, 20.0), trench(235.0, 140.0, 60.0), each(0.5, 2.0, 10.0))
-  expect run.ending == :finished
-}
-
 test "on any seeded ground, the step doesn't decide how or where a rover ends" (
   sketch: Sketch,
   seed: u16,
@@ -420,17 +399,6 @@ test "on any seeded ground, the step doesn't decide how or where a rover ends" (
   for edit joint in rover.joints { (joint.down, joint.up) = (180.0, 180.0) }
   course = terrain.generate(Int(seed), 1500, 250)
   expect end_alike(drive(rover, course, 2.0), drive(rover, course, 10.0))
-}
-
-test "in any trench, a rover may back up by one diameter, and not by 0.05 mm more" {
-  set_time_limit(120s)
-  (radius, wheelbase) = (each(25.0, 40.0, 100.0), each(250.0, 401.0))
-  (shortfall, excess, step) = (each(1.0, 2.0, 5.0), each(0.0, 0.05), each(2.0, 3.0, 5.0, 10.0))
-
-  // The front wheel climbs all of its wall but a radius, while the rear one backs up the other.
-  profile = trench(wheelbase + 2.0 * radius - shortfall, 3.0 * radius + 90.0, 3.0 * radius + excess)
-  ending = drive_over(tall_cart(wheelbase, radius), profile, step).ending
-  expect if excess == 0.0 { ending == :finished } else { ending is :unsolvable(:retreat(_)) }
 }
 
 // Each of these rolls within 0.02 mm of the allowance, and its wheels turn back along the way.
@@ -464,17 +432,6 @@ test "the step doesn't decide a retreat in which wheels turn back" {
     drive_over(rover, profile),
     drive_over(rover, profile, each(0.5, 0.7, 5.0, 10.0)),
   )
-}
-
-test "every wheel bridges a trench that's exactly as wide as it is, and drops into a wider one" {
-  var rover = samples.nested_bogies()
-  for edit joint in rover.joints { (joint.down, joint.up) = (180.0, 180.0) }
-  (width, lowest) = each((100.0, 0.0), (100.001, -10.0))
-  run = drive_over(rover, trench(width, 60.0, 60.0), each(2.0, 10.0))
-  for i in 0..rover.wheels.size {
-    heights = run.stances.map(stance => stance.pose.axles[i].y)
-    expect (heights.min_by(y => y) else panic("it starts")).is_near(lowest, 0.1)
-  }
 }
 
 // Returns the part that stopped a run: "belly", "arm of 0", "joint of 0" and so on.

@@ -178,137 +178,6 @@ test "each option reaches the race, and has the default that README.md gives" wi
     != picture.draw(race.race(design_file.parse(buggy).rovers, course, 10.0))
 }
 
-const steps: List<Text> = ["0.5", "0.7", "2", "5", "10"]
-
-test "a rover that backs up by exactly the allowance finishes, whatever the step" with scenarios {
-  tall_cart = """
-    design Tall cart
-    body 90,400 110,400 100,410
-    wheel rear at 0 radius 25
-    wheel front at 205 radius 25
-    chassis frame at 100,400 joins rear front
-    """
-  step = each(steps)
-  with_tool(() => {
-    profile = "0,0 100,0 100,-120 350,-120 350,-20 900,-20"
-    expect top_row(run_on(tall_cart, "--step {step}", profile))
-      == "1 Tall cart 900 mm 35.8° 276 mm finished"
-  })
-}
-
-test "a flush nose isn't over a step's top, and one that's 1 mm longer is" with scenarios {
-  rover = """
-    design Nose
-    body -100,100 X,100 X,200 -100,200
-    wheel rear at -200 radius 50
-    wheel front at 200 radius 50
-    chassis frame at 0,300 joins rear front
-    """
-  ((nose, clearance), step) = (each(("250", 24), ("251", 1)), each(steps))
-  with_tool(() => {
-    expect top_row(run_on(rover.replace("X", nose), "--step {step}", "0,0 300,0 300,99 900,99"))
-      == "1 Nose 900 mm 14.3° {clearance} mm finished"
-  })
-}
-
-test "a flush nose isn't over a wall's top while a rear wheel climbs another" with scenarios {
-  flush = """
-    design Flush
-    body 50,350 350,350 350,450 50,450
-    wheel rear at 0 radius 50
-    wheel middle at 200 radius 50
-    wheel front at 300 radius 50
-    beam bogie at 100,150 joins rear middle travel 90
-    chassis rocker at 200,300 joins bogie front
-    """
-  step = each(steps)
-  with_tool(() => {
-    profile = "0,0 350,0 350,100 400,100 400,50 650,50 650,150 1250,150"
-    expect top_row(run_on(flush, "--step {step}", profile))
-      == "1 Flush 1250 mm 26.6° 271 mm finished"
-  })
-}
-
-test "a rover that just fits a trench gets out of it, whatever the step" with scenarios {
-  wader = """
-    design Wader
-    body 0,400 700,400 360,450
-    wheel a at 0 radius 40
-    wheel b at 360 radius 40
-    wheel c at 700 radius 40
-    beam bo at 530,350 joins b c travel 80
-    chassis ch at 265,400 joins a bo
-    """
-  spider = """
-    design Spider
-    body 0,300 790,300 420,350
-    wheel rear at 0 radius 25
-    wheel middle at 420 radius 25
-    wheel front at 790 radius 25
-    beam bogie at 605,250 joins middle front travel 80
-    chassis rocker at 302,300 joins rear bogie
-    """
-  step = each(steps)
-  with_tool(() => {
-    for far in ["963.99", "964", "964.01"] {
-      profile = "0,0 500,0 500,-70 {far},-70 {far},0 2500,0"
-      expect top_row(run_on(long_bogie, "--step {step}", profile))
-        == "1 Long bogie 2500 mm 8.4° 164 mm finished"
-    }
-
-    expect top_row(run_on(wader, "--step {step}", "0,0 100,0 100,-90 520,-90 520,0 2000,0"))
-      == "1 Wader 2000 mm 10.3° 305 mm finished"
-    expect top_row(run_on(spider, "--step {step}", "0,0 100,0 100,-50 520,-50 520,20 2000,20"))
-      == "1 Spider 1240 mm 6.8° 237 mm scrape: arm of rocker at x = 520"
-  })
-}
-
-test "six evenly spaced wheels cross three blocks or gutters, whatever the step" with scenarios {
-  set_time_limit(120s)
-  train = """
-    design Train
-    body 550,200 650,200 600,250
-    wheel a at 0 radius 50
-    wheel b at 200 radius 50
-    wheel c at 400 radius 50
-    wheel d at 600 radius 50
-    wheel e at 800 radius 50
-    wheel f at 1000 radius 50
-    beam ab at 100,100 joins a b travel 90
-    beam cd at 500,100 joins c d travel 90
-    beam ef at 900,100 joins e f travel 90
-    beam back at 300,150 joins ab cd travel 90
-    chassis top at 600,200 joins back ef
-    """
-  short_train = """
-    design Short train
-    wheel w0 at 0 radius 40
-    wheel w1 at 150 radius 40
-    wheel w2 at 300 radius 40
-    wheel w3 at 450 radius 40
-    wheel w4 at 600 radius 40
-    wheel w5 at 750 radius 40
-    beam b1 at 75,80 joins w0 w1 travel 90
-    beam b2 at 375,80 joins w2 w3 travel 90
-    beam b3 at 675,80 joins w4 w5 travel 90
-    beam b4 at 225,120 joins b1 b2 travel 90
-    chassis b5 at 450,160 joins b4 b3
-    body 400,160 500,160 450,210
-    """
-  blocks = """
-    0,0 100,0 100,50 200,50 200,0 500,0 500,50 600,50 600,0 900,0 900,50 1000,50 1000,0 1500,0
-    """
-  gutters = """
-    0,0 100,0 100,-50 200,-50 200,0 400,0 400,-50 500,-50 500,0 700,0 700,-50 800,-50 800,0 1200,0
-    """
-  step = each("0.7", "2", "4", "7", "10")
-  with_tool(() => {
-    expect top_row(run_on(train, "--step {step}", blocks)) == "1 Train 1500 mm 2.2° 150 mm finished"
-    expect top_row(run_on(short_train, "--step {step}", gutters))
-      == "1 Short train 1200 mm 3.5° 133 mm finished"
-  })
-}
-
 test "the belly is named when it reaches a ledge with an arm, whatever the step" with scenarios {
   flat = """
     design Flat

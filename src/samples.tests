@@ -229,3 +229,19 @@ pub fn keel(half_width: F64) -> Design {
       chassis frame at 0,300 joins rear front
     """)
 }
+
+// Two wheels under a tall frame, whose arms are steep enough to clear most edges.
+pub fn tall_cart(wheelbase: F64, radius: F64) -> Design {
+  rover_of("""
+    design Tall cart
+      body -10,400 10,400 0,410
+      wheel rear at {-wheelbase / 2.0} radius {radius}
+      wheel front at {wheelbase / 2.0} radius {radius}
+      chassis frame at 0,400 joins rear front
+    """)
+}
+
+pub fn trench(width: F64, depth: F64, far_wall: F64) -> Text {
+  (far, top) = (100.0 + width, far_wall - depth)
+  "0,0 100,0 100,{-depth} {far},{-depth} {far},{top} 900,{top}"
+}

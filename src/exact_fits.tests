@@ -1,0 +1,400 @@
+// Tests the rule that an exact fit gets the same ending, cause and clearance at every step. There
+// are four kinds, and each has a section below.
+import server/scenarios
+import ./design { Design }
+import ./drive { drive_over }
+import ./geometry { point }
+import ./ground { Ground }
+import ./main { run_on, top_row, with_tool }
+import ./race { alone, race }
+import ./samples { long_bogie, low_cart, rover_of, tall_cart, trench }
+
+const steps: List<Text> = ["0.5", "0.7", "2", "5", "10"]
+
+// 1. Wheels meet walls at the same moment. That ends as with the walls a hair further apart.
+
+test "a rover that just fits a trench gets out of it, whatever the step" with scenarios {
+  wader = """
+    design Wader
+    body 0,400 700,400 360,450
+    wheel a at 0 radius 40
+    wheel b at 360 radius 40
+    wheel c at 700 radius 40
+    beam bo at 530,350 joins b c travel 80
+    chassis ch at 265,400 joins a bo
+    """
+  spider = """
+    design Spider
+    body 0,300 790,300 420,350
+    wheel rear at 0 radius 25
+    wheel middle at 420 radius 25
+    wheel front at 790 radius 25
+    beam bogie at 605,250 joins middle front travel 80
+    chassis rocker at 302,300 joins rear bogie
+    """
+  step = each(steps)
+  with_tool(() => {
+    for far in ["963.99", "964", "964.01"] {
+      profile = "0,0 500,0 500,-70 {far},-70 {far},0 2500,0"
+      expect top_row(run_on(long_bogie, "--step {step}", profile))
+        == "1 Long bogie 2500 mm 8.4° 164 mm finished"
+    }
+
+    expect top_row(run_on(wader, "--step {step}", "0,0 100,0 100,-90 520,-90 520,0 2000,0"))
+      == "1 Wader 2000 mm 10.3° 305 mm finished"
+    expect top_row(run_on(spider, "--step {step}", "0,0 100,0 100,-50 520,-50 520,20 2000,20"))
+      == "1 Spider 1240 mm 6.8° 237 mm scrape: arm of rocker at x = 520"
+  })
+}
+
+test "six evenly spaced wheels cross three blocks or gutters, whatever the step" with scenarios {
+  set_time_limit(120s)
+  train = """
+    design Train
+    body 550,200 650,200 600,250
+    wheel a at 0 radius 50
+    wheel b at 200 radius 50
+    wheel c at 400 radius 50
+    wheel d at 600 radius 50
+    wheel e at 800 radius 50
+    wheel f at 1000 radius 50
+    beam ab at 100,100 joins a b travel 90
+    beam cd at 500,100 joins c d travel 90
+    beam ef at 900,100 joins e f travel 90
+    beam back at 300,150 joins ab cd travel 90
+    chassis top at 600,200 joins back ef
+    """
+  short_train = """
+    design Short train
+    wheel w0 at 0 radius 40
+    wheel w1 at 150 radius 40
+    wheel w2 at 300 radius 40
+    wheel w3 at 450 radius 40
+    wheel w4 at 600 radius 40
+    wheel w5 at 750 radius 40
+    beam b1 at 75,80 joins w0 w1 travel 90
+    beam b2 at 375,80 joins w2 w3 travel 90
+    beam b3 at 675,80 joins w4 w5 travel 90
+    beam b4 at 225,120 joins b1 b2 travel 90
+    chassis b5 at 450,160 joins b4 b3
+    body 400,160 500,160 450,210
+    """
+  blocks = """
+    0,0 100,0 100,50 200,50 200,0 500,0 500,50 600,50 600,0 900,0 900,50 1000,50 1000,0 1500,0
+    """
+  gutters = """
+    0,0 100,0 100,-50 200,-50 200,0 400,0 400,-50 500,-50 500,0 700,0 700,-50 800,-50 800,0 1200,0
+    """
+  step = each("0.7", "2", "4", "7", "10")
+  with_tool(() => {
+    expect top_row(run_on(train, "--step {step}", blocks)) == "1 Train 1500 mm 2.2° 150 mm finished"
+    expect top_row(run_on(short_train, "--step {step}", gutters))
+      == "1 Short train 1200 mm 3.5° 133 mm finished"
+  })
+}
+
+// Equal wheels, evenly spaced under tall arms. Three have a bogie in front, and four have two.
+fn even_rover(wheels: Int, spacing: F64, radius: F64) -> Design {
+  var text = "design Even\nbody 0,900 10,900 5,910"
+  for i in 0..wheels {
+    text.add("\nwheel w{i} at {F64(i) * spacing} radius {radius}")
+  }
+
+  text.add(match wheels {
+    2 => "\nchassis frame at {0.5 * spacing},450 joins w0 w1"
+    3 => "\nbeam front at {1.5 * spacing},400 joins w1 w2 travel 80"
+      + "\nchassis rocker at {0.75 * spacing},450 joins w0 front"
+    else => "\nbeam rear at {0.5 * spacing},400 joins w0 w1 travel 80"
+      + "\nbeam front at {2.5 * spacing},400 joins w2 w3 travel 80"
+      + "\nchassis rocker at {1.5 * spacing},450 joins rear front"
+  })
+
+  rover_of(text)
+}
+
+// The ways for wheels to meet walls at the same moment. A row has one obstacle for each wheel.
+type Fit = trench | long_trench | block | stairs_up | stairs_down | row_of_fences | row_of_ditches
+
+// Returns a ground whose walls are `slack` further apart than an exact fit.
+fn fitted_ground(fit: Fit, rover: Design, h: F64, slack: F64) -> Ground {
+  (n, radius) = (rover.wheels.size, rover.wheels[0].radius)
+  (spacing, length) = (rover.wheels[1].axle.x + slack, rover.wheels[n - 1].axle.x + slack)
+
+  // Each wall is an x, and the height of the ground after it.
+  var walls = List<(F64, F64)>()
+  match fit {
+    :trench => walls = [(0.0, -h), (spacing + 2.0 * radius, 0.0)]
+    :long_trench => walls = [(0.0, -h), (length + 2.0 * radius, 0.0)]
+    :block => walls = [(0.0, h), (spacing - 2.0 * radius, 0.0)]
+    :stairs_up => walls = [(0.0, h), (spacing, 2.0 * h)]
+    :stairs_down => walls = [(0.0, -h), (spacing, -2.0 * h)]
+    :row_of_fences | :row_of_ditches => for i in 0..n {
+      (top, width) = if fit is :row_of_fences { (h, 20.0) } else { (-h, 2.0 * radius + 20.0) }
+      walls.extend([(F64(i) * spacing, top), (F64(i) * spacing + width, 0.0)])
+    }
+  }
+
+  var points = List.filled(1, point(-10.0, 0.0))
+  for (x, y) in walls {
+    points.extend([point(x, points[points.size - 1].y), point(x, y)])
+  }
+
+  Ground(points + [points[points.size - 1].plus(point(100.0, 0.0))])
+}
+
+test "an exact fit ends as it would with its walls a hair further apart, whatever the step" {
+  set_time_limit(120s)
+  (spacing, radius) = each((300.0, 25.0), (370.0, 40.0))
+  rover = even_rover(each(2, 3, 4), spacing, radius)
+  (fit, height) = (each(Fit.all), each(30.0, 70.0))
+  parted = race([rover], fitted_ground(fit, rover, height, 0.001), 5.0).entries[0]
+  for step in [2.0, 10.0] {
+    exact = race([rover], fitted_ground(fit, rover, height, 0.0), step).entries[0]
+    expect exact.run.ending is not :unsolvable(:dead_end(_))
+    expect exact.score.is_finished == parted.score.is_finished
+
+    // The 0.001 mm itself can tip a rounded digit.
+    expect (exact.score.distance - parted.score.distance).abs() <= 1
+    expect (exact.score.tilt - parted.score.tilt).abs() <= 1
+  }
+}
+
+// The beam above three bogies joins either the rear two or the front two.
+fn train(spacing: F64, radius: F64, joins_rear: Bool) -> Design {
+  var text = "design Train\nbody 0,900 10,900 5,910"
+  for i in 0..3 {
+    x = F64(2 * i) * spacing
+    text.add("\nwheel r{i} at {x} radius {radius}\nwheel f{i} at {x + spacing} radius {radius}")
+    text.add("\nbeam b{i} at {x + 0.5 * spacing},{2.0 * radius} joins r{i} f{i} travel 90")
+  }
+
+  (pair, single, pair_x, x) = if joins_rear {
+    ("b0 b1", "b2", 1.5, 3.0)
+  } else {
+    ("b1 b2", "b0", 3.5, 2.0)
+  }
+
+  text.add("\nbeam pair at {pair_x * spacing},{3.0 * radius} joins {pair} travel 90")
+  text.add("\nchassis top at {x * spacing},{4.0 * radius} joins pair {single}")
+  rover_of(text)
+}
+
+// Blocks, or ditches if their height is negative, that begin `pitch` apart.
+fn row_of(count: Int, pitch: F64, width: F64, height: F64) -> Ground {
+  var points = List.filled(1, point(0.0, 0.0))
+  for i in 0..count {
+    (near, far) = (100.0 + F64(i) * pitch, 100.0 + F64(i) * pitch + width)
+    points.extend([point(near, 0.0), point(near, height), point(far, height), point(far, 0.0)])
+  }
+
+  Ground(points + [points[points.size - 1].plus(point(300.0, 0.0))])
+}
+
+// Expects the same ending as with the obstacles 0.001 mm further apart, which is no exact fit.
+fn expect_as_if_parted(rover: Design, count: Int, pitch: F64, width: F64, height: F64) {
+  parted = alone(rover, row_of(count, pitch + 0.001, width, height), 5.0).score
+  for step in [2.0, 7.0, 10.0] {
+    exact = alone(rover, row_of(count, pitch, width, height), step)
+    expect exact.ending is not :unsolvable(:dead_end(_))
+    expect exact.score.is_finished == parted.is_finished
+    expect (exact.score.distance - parted.distance).abs() <= 1
+  }
+}
+
+test "three bogies that keep step end as if their obstacles were a hair apart, whatever the step" {
+  set_time_limit(120s)
+  (spacing, radius) = each((150.0, 40.0), (200.0, 50.0), (150.0, 60.0))
+  rover = train(spacing, radius, each(true, false))
+  pitch = spacing * each(1.0, 2.0)
+  expect_as_if_parted(rover, 3, pitch, each(75.0, 110.0), each(30.0, 60.0, -50.0))
+}
+
+test "six wheels get past five obstacles that they meet all at once, whatever the step" {
+  set_time_limit(120s)
+  (spacing, radius, width, height) =
+    each((150.0, 60.0, 20.0, 60.0), (200.0, 50.0, 20.0, 50.0), (200.0, 50.0, 120.0, -50.0))
+  expect_as_if_parted(train(spacing, radius, true), 5, spacing, width, height)
+}
+
+test "five wheels get around five corners that are each a hair from the next" {
+  rover = rover_of("""
+    design Ladder
+      body 215,600 315,600 265,650
+      wheel a at 0 radius 60
+      wheel b at 250 radius 60
+      wheel c at 500 radius 60
+      wheel d at 750 radius 60
+      wheel e at 1000 radius 60
+      beam first at 625,300 joins c d travel 90
+      beam second at 812.5,400 joins first e travel 90
+      beam third at 531.25,500 joins b second travel 90
+      chassis top at 265.625,600 joins a third
+    """)
+  expect alone(rover, row_of(5, 250.0, 50.0, 30.0), each(2.0, 4.0, 10.0)).score.is_finished
+}
+
+// 2. A trench is exactly as wide as a wheel, which bridges it.
+
+test "every wheel bridges a trench that's exactly as wide as it is, and drops into a wider one" {
+  var rover = samples.nested_bogies()
+  for edit joint in rover.joints { (joint.down, joint.up) = (180.0, 180.0) }
+  (width, lowest) = each((100.0, 0.0), (100.001, -10.0))
+  run = drive_over(rover, trench(width, 60.0, 60.0), each(2.0, 10.0))
+  for i in 0..rover.wheels.size {
+    heights = run.stances.map(stance => stance.pose.axles[i].y)
+    expect (heights.min_by(y => y) else panic("it starts")).is_near(lowest, 0.1)
+  }
+}
+
+// 3. A retreat is exactly as long as the allowance, which lets the rover go on.
+
+test "a rover that backs up by exactly the allowance finishes, whatever the step" with scenarios {
+  drawing = """
+    design Tall cart
+    body 90,400 110,400 100,410
+    wheel rear at 0 radius 25
+    wheel front at 205 radius 25
+    chassis frame at 100,400 joins rear front
+    """
+  step = each(steps)
+  with_tool(() => {
+    profile = "0,0 100,0 100,-120 350,-120 350,-20 900,-20"
+    expect top_row(run_on(drawing, "--step {step}", profile))
+      == "1 Tall cart 900 mm 35.8° 276 mm finished"
+  })
+}
+
+test "a retreat that's exactly as long as the allowance doesn't stop the rover" {
+  // The front wheel climbs 40 mm of wall, which is its diameter, while the rear one backs up.
+  run = drive_over(tall_cart(200.0, 20.0), trench(235.0, 140.0, 60.0), each(0.5, 2.0, 10.0))
+  expect run.ending == :finished
+}
+
+test "in any trench, a rover may back up by one diameter, and not by 0.05 mm more" {
+  set_time_limit(120s)
+  (radius, wheelbase) = (each(25.0, 40.0, 100.0), each(250.0, 401.0))
+  (shortfall, excess, step) = (each(1.0, 2.0, 5.0), each(0.0, 0.05), each(2.0, 3.0, 5.0, 10.0))
+
+  // The front wheel climbs all of its wall but a radius, while the rear one backs up the other.
+  profile = trench(wheelbase + 2.0 * radius - shortfall, 3.0 * radius + 90.0, 3.0 * radius + excess)
+  ending = drive_over(tall_cart(wheelbase, radius), profile, step).ending
+  expect if excess == 0.0 { ending == :finished } else { ending is :unsolvable(:retreat(_)) }
+}
+
+// 4. A body comes exactly as far as a rock or a wall, and fares as a slightly smaller one does.
+
+test "a belly that slides over a rock exactly as tall as its clearance isn't stopped" {
+  course = ground.parse("0,0 70,0 70,40 70,0 900,0")
+  entry = race([low_cart()], course, each(0.7, 2.0, 10.0)).entries[0]
+  expect entry.score.is_finished and entry.clearance.is_near(0.0, 1e-4) and entry.clearance >= 0.0
+}
+
+test "a nose that touches a wall just as the front wheel does isn't stopped" {
+  flush = Design {
+    ..samples.stilts(),
+    body: [point(240.0, 110.0), point(250.0, 100.0), point(230.0, 300.0)],
+  }
+
+  entry = race([flush], ground.parse("0,0 300,0 300,101 900,101"), each(0.7, 2.0, 10.0)).entries[0]
+  expect entry.score.is_finished and entry.clearance >= 0.0
+}
+
+test "a flush nose isn't over a step's top, and one that's 1 mm longer is" with scenarios {
+  rover = """
+    design Nose
+    body -100,100 X,100 X,200 -100,200
+    wheel rear at -200 radius 50
+    wheel front at 200 radius 50
+    chassis frame at 0,300 joins rear front
+    """
+  ((nose, clearance), step) = (each(("250", 24), ("251", 1)), each(steps))
+  with_tool(() => {
+    expect top_row(run_on(rover.replace("X", nose), "--step {step}", "0,0 300,0 300,99 900,99"))
+      == "1 Nose 900 mm 14.3° {clearance} mm finished"
+  })
+}
+
+test "a flush nose isn't over a wall's top while a rear wheel climbs another" with scenarios {
+  flush = """
+    design Flush
+    body 50,350 350,350 350,450 50,450
+    wheel rear at 0 radius 50
+    wheel middle at 200 radius 50
+    wheel front at 300 radius 50
+    beam bogie at 100,150 joins rear middle travel 90
+    chassis rocker at 200,300 joins bogie front
+    """
+  step = each(steps)
+  with_tool(() => {
+    profile = "0,0 350,0 350,100 400,100 400,50 650,50 650,150 1250,150"
+    expect top_row(run_on(flush, "--step {step}", profile))
+      == "1 Flush 1250 mm 26.6° 271 mm finished"
+  })
+}
+
+// A body from `tail` to `nose`, on wheels whose rims reach from -250 to 250.
+fn slab_on_wheels(tail: F64, nose: F64, belly: F64) -> Design {
+  body = [point(tail, belly), point(nose, belly), point(nose, 200.0), point(tail, 200.0)]
+  Design { ..samples.stilts(), body }
+}
+
+test "at any wall, a flush nose or tail fares as one that's a hair shorter, whatever the step" {
+  set_time_limit(120s)
+  (tail, nose) = each((-100.0, 250.0), (-250.0, 100.0), (-250.0, 250.0))
+  belly = each(50.0, 100.0)
+  h = belly + each(-10.0, -1.0, 1.0)
+  course = ground.parse(
+    each(
+      "0,0 300,0 300,{h} 600,{h}",
+      "0,0 300,0 300,{-h} 600,{-h}",
+      "0,0 300,0 300,{h} 300,0 600,0",
+      "0,0 100,0 100,{-h} 600,{-h} 600,0 700,0",
+    )
+  )
+  step = each(0.7, 2.0, 10.0)
+  flush = race([slab_on_wheels(tail, nose, belly)], course, step).entries[0]
+  shorter = race([slab_on_wheels(tail + 0.0001, nose - 0.0001, belly)], course, step).entries[0]
+  expect flush.score == shorter.score and flush.clearance.is_near(shorter.clearance, 0.1)
+}
+
+fn with_nose(rover: Design, nose: F64, belly: F64) -> Design {
+  Design { ..rover, body: [point(50.0, belly), point(nose, belly), point(nose, belly + 100.0)] }
+}
+
+// Each rover is level, with its rear wheel against one wall, just as its front one meets another.
+test "however high a flush nose is, it's neither over a wall's top nor in its face" {
+  set_time_limit(120s)
+  (parts, front, approach, wall_x) = each(
+    (
+      """
+        wheel middle at 200 radius 50
+        beam bogie at 100,150 joins rear middle travel 90
+        chassis rocker at 200,300 joins bogie front
+        """,
+      300.0,
+      "0,0 350,0 350,100 400,100 400,50 650,50",
+      650,
+    ),
+    (
+      """
+        wheel middle at 250 radius 50
+        beam bogie at 25,200 joins rear middle travel 90
+        chassis rocker at 175,250 joins bogie front
+        """,
+      350.0,
+      "0,0 50,0 50,150 100,150 100,100 400,100",
+      400,
+    ),
+  )
+  wheels = "wheel rear at 0 radius 50\nwheel front at {front} radius 50"
+  rover = rover_of("design Flush\nbody 0,1 1,1 1,2\n{wheels}\n{parts}")
+  belly = each(200.0, 350.0, 600.0, 1000.0, 2000.0)
+  top = each(250.0, belly + 160.0)
+  course = ground.parse("{approach} {wall_x},{top} {wall_x + 100},{top}")
+  shorter = alone(with_nose(rover, front + 49.99, belly), course, 5.0)
+  for step in [0.7, 2.0, 5.0, 10.0] {
+    flush = alone(with_nose(rover, front + 50.0, belly), course, step)
+    expect flush.score.is_finished == shorter.score.is_finished
+    expect flush.clearance.is_near(shorter.clearance, 1.0)
+  }
+}
