@@ -9,7 +9,7 @@ import ./samples {
 import ./terrain
 import ./way_on
 
-pub fn drive_over(rover: Design, profile: Str, step: Step = 2.0) -> Run {
+fn drive_over(rover: Design, profile: Str, step: Step = 2.0) -> Run {
   drive(rover, ground.parse(profile), step)
 }
 
@@ -285,7 +285,7 @@ test "short advances beside a joint's limit don't turn the solver's error into a
 
 test "rising between a trench's walls gains no ground, whatever the step" {
   // The rear wheel has to roll 75 mm back up one wall while the front one climbs the other.
-  run = drive_over(tall_cart(200.0, 25.0), trench(245.0, 180.0, 100.0), each(0.5, 2.0, 10.0))
+  run = drive(tall_cart(200.0, 25.0), trench(245.0, 180.0, 100.0), each(0.5, 2.0, 10.0))
   expect run.ending is :unsolvable(:retreat(_))
   expect run.last().pose.axles[1].distance_to(point(320.0, -155.0)) < 0.1
 }
@@ -306,9 +306,9 @@ test "in any trench that's too short for it, the step doesn't decide how a rover
   set_time_limit(120s)
   (wheelbase, radius) = (each(200.0, 300.0), each(20.0, 25.0))
   width = wheelbase + 2.0 * radius - each(5.0, 10.0, 20.0)
-  profile = trench(width, each(100.0, 140.0, 180.0), each(100.0, 140.0))
+  course = trench(width, each(100.0, 140.0, 180.0), each(100.0, 140.0))
   rover = tall_cart(wheelbase, radius)
-  expect end_alike(drive_over(rover, profile, 2.0), drive_over(rover, profile, 10.0))
+  expect end_alike(drive(rover, course, 2.0), drive(rover, course, 10.0))
 }
 
 // The bogie's small wheel is tucked under its big one, with `gap` to spare in x. With none they

@@ -2,12 +2,12 @@
 // are four kinds, and each has a section below.
 import server/scenarios
 import ./design { Design }
-import ./drive { drive_over }
+import ./drive { Step, drive }
 import ./geometry { point }
 import ./ground { Ground }
 import ./main { run_on, top_row, with_tool }
 import ./race { alone, race }
-import ./samples { long_bogie, low_cart, rover_of, tall_cart, trench }
+import ./samples { long_bogie, low_cart, rover_of, tall_cart, trench, walled }
 
 const steps: List<Text> = ["0.5", "0.7", "2", "5", "10"]
 
@@ -93,127 +93,109 @@ test "six evenly spaced wheels cross three blocks or gutters, whatever the step"
   })
 }
 
-// Equal wheels, evenly spaced under tall arms. Three have a bogie in front, and four have two.
-fn even_rover(wheels: Int, spacing: F64, radius: F64) -> Design {
-  var text = "design Even\nbody 0,900 10,900 5,910"
-  for i in 0..wheels {
+// A train has three bogies, and a beam above either the rear two or the front two.
+type Layout = cart | rocker_bogie | twin_bogies | rear_train | front_train
+
+// Returns a rover with equal wheels that are evenly spaced, and each pivot midway between its ends.
+fn even_rover(layout: Layout, spacing: F64, radius: F64) -> Design {
+  // Each beam has two ends and a height. The wheels are w0, w1 and so on, and the beams b0, b1.
+  (low, middle, high) = (2.0 * radius, 3.0 * radius, 4.0 * radius)
+  bogies = [("w0", "w1", low), ("w2", "w3", low), ("w4", "w5", low)]
+  beams: List<(Str, Str, F64)> = match layout {
+    :cart => [("w0", "w1", 450.0)]
+    :rocker_bogie => [("w1", "w2", 400.0), ("w0", "b0", 450.0)]
+    :twin_bogies => [("w0", "w1", 400.0), ("w2", "w3", 400.0), ("b0", "b1", 450.0)]
+    :rear_train => bogies + [("b0", "b1", middle), ("b3", "b2", high)]
+    :front_train => bogies + [("b1", "b2", middle), ("b3", "b0", high)]
+  }
+
+  travel = if layout is :rear_train | :front_train { 90 } else { 80 }
+  var text = "design Even\nbody 0,900 10,900 5,910", xs = Map<Text, F64>()
+  for i in 0..=beams.size {
+    xs["w{i}"] = F64(i) * spacing
     text.add("\nwheel w{i} at {F64(i) * spacing} radius {radius}")
   }
 
-  text.add(match wheels {
-    2 => "\nchassis frame at {0.5 * spacing},450 joins w0 w1"
-    3 => "\nbeam front at {1.5 * spacing},400 joins w1 w2 travel 80"
-      + "\nchassis rocker at {0.75 * spacing},450 joins w0 front"
-    else => "\nbeam rear at {0.5 * spacing},400 joins w0 w1 travel 80"
-      + "\nbeam front at {2.5 * spacing},400 joins w2 w3 travel 80"
-      + "\nchassis rocker at {1.5 * spacing},450 joins rear front"
-  })
+  for i, (first, second, height) in beams {
+    x = [first, second].sum(end => xs.get(end) else panic("there's no {end}")) / 2.0
+    xs["b{i}"] = x
+    beam = "b{i} at {x},{height} joins {first} {second}"
+    text.add(if i == beams.size - 1 { "\nchassis {beam}" } else { "\nbeam {beam} travel {travel}" })
+  }
 
   rover_of(text)
+}
+
+// Blocks, or ditches if their height is negative, that begin `pitch` apart.
+data Row { count: Int, pitch: F64, width: F64, height: F64 }
+
+fn Row.walls(self, first: F64) -> List<(F64, F64)> {
+  starts = List.filled_by(@count, i => first + F64(i) * @pitch)
+  starts.flat_map(x => [(x, @height), (x + @width, 0.0)])
+}
+
+fn Row.ground(self, slack: F64 = 0.0) -> Ground {
+  walls = Row { ..self, pitch: @pitch + slack }.walls(100.0)
+  walled(0.0, walls, walls[walls.size - 1].0 + 300.0)
 }
 
 // The ways for wheels to meet walls at the same moment. A row has one obstacle for each wheel.
 type Fit = trench | long_trench | block | stairs_up | stairs_down | row_of_fences | row_of_ditches
 
-// Returns a ground whose walls are `slack` further apart than an exact fit.
-fn fitted_ground(fit: Fit, rover: Design, h: F64, slack: F64) -> Ground {
-  (n, radius) = (rover.wheels.size, rover.wheels[0].radius)
-  (spacing, length) = (rover.wheels[1].axle.x + slack, rover.wheels[n - 1].axle.x + slack)
-
-  // Each wall is an x, and the height of the ground after it.
-  var walls = List<(F64, F64)>()
-  match fit {
-    :trench => walls = [(0.0, -h), (spacing + 2.0 * radius, 0.0)]
-    :long_trench => walls = [(0.0, -h), (length + 2.0 * radius, 0.0)]
-    :block => walls = [(0.0, h), (spacing - 2.0 * radius, 0.0)]
-    :stairs_up => walls = [(0.0, h), (spacing, 2.0 * h)]
-    :stairs_down => walls = [(0.0, -h), (spacing, -2.0 * h)]
-    :row_of_fences | :row_of_ditches => for i in 0..n {
-      (top, width) = if fit is :row_of_fences { (h, 20.0) } else { (-h, 2.0 * radius + 20.0) }
-      walls.extend([(F64(i) * spacing, top), (F64(i) * spacing + width, 0.0)])
-    }
+fn Fit.ground(self, rover: Design, h: F64, slack: F64) -> Ground {
+  (count, radius) = (rover.wheels.size, rover.wheels[0].radius)
+  (pitch, length) = (rover.wheels[1].axle.x + slack, rover.wheels[count - 1].axle.x + slack)
+  walls: List<(F64, F64)> = match self {
+    :trench => [(0.0, -h), (pitch + 2.0 * radius, 0.0)]
+    :long_trench => [(0.0, -h), (length + 2.0 * radius, 0.0)]
+    :block => [(0.0, h), (pitch - 2.0 * radius, 0.0)]
+    :stairs_up => [(0.0, h), (pitch, 2.0 * h)]
+    :stairs_down => [(0.0, -h), (pitch, -2.0 * h)]
+    :row_of_fences => Row { count, pitch, width: 20.0, height: h }.walls(0.0)
+    :row_of_ditches => Row { count, pitch, width: 2.0 * radius + 20.0, height: -h }.walls(0.0)
   }
 
-  var points = List.filled(1, point(-10.0, 0.0))
-  for (x, y) in walls {
-    points.extend([point(x, points[points.size - 1].y), point(x, y)])
-  }
+  walled(-10.0, walls, walls[walls.size - 1].0 + 100.0)
+}
 
-  Ground(points + [points[points.size - 1].plus(point(100.0, 0.0))])
+// `course` returns the ground with its walls that much further apart than an exact fit. This
+// expects the same ending with no slack as with 0.001 mm.
+fn expect_as_if_parted(rover: Design, tried: [Step], course: fn(F64) -> Ground) {
+  parted = alone(rover, course(0.001), 5.0).score
+  for step in tried {
+    exact = alone(rover, course(0.0), step)
+    expect exact.ending is not :unsolvable(:dead_end(_))
+    expect exact.score.is_finished == parted.is_finished
+
+    // The 0.001 mm itself can tip a rounded digit.
+    expect (exact.score.distance - parted.distance).abs() <= 1
+    expect (exact.score.tilt - parted.tilt).abs() <= 1
+  }
 }
 
 test "an exact fit ends as it would with its walls a hair further apart, whatever the step" {
   set_time_limit(120s)
   (spacing, radius) = each((300.0, 25.0), (370.0, 40.0))
-  rover = even_rover(each(2, 3, 4), spacing, radius)
+  rover = even_rover(each(Layout.cart, :rocker_bogie, :twin_bogies), spacing, radius)
   (fit, height) = (each(Fit.all), each(30.0, 70.0))
-  parted = race([rover], fitted_ground(fit, rover, height, 0.001), 5.0).entries[0]
-  for step in [2.0, 10.0] {
-    exact = race([rover], fitted_ground(fit, rover, height, 0.0), step).entries[0]
-    expect exact.run.ending is not :unsolvable(:dead_end(_))
-    expect exact.score.is_finished == parted.score.is_finished
-
-    // The 0.001 mm itself can tip a rounded digit.
-    expect (exact.score.distance - parted.score.distance).abs() <= 1
-    expect (exact.score.tilt - parted.score.tilt).abs() <= 1
-  }
-}
-
-// The beam above three bogies joins either the rear two or the front two.
-fn train(spacing: F64, radius: F64, joins_rear: Bool) -> Design {
-  var text = "design Train\nbody 0,900 10,900 5,910"
-  for i in 0..3 {
-    x = F64(2 * i) * spacing
-    text.add("\nwheel r{i} at {x} radius {radius}\nwheel f{i} at {x + spacing} radius {radius}")
-    text.add("\nbeam b{i} at {x + 0.5 * spacing},{2.0 * radius} joins r{i} f{i} travel 90")
-  }
-
-  (pair, single, pair_x, x) = if joins_rear {
-    ("b0 b1", "b2", 1.5, 3.0)
-  } else {
-    ("b1 b2", "b0", 3.5, 2.0)
-  }
-
-  text.add("\nbeam pair at {pair_x * spacing},{3.0 * radius} joins {pair} travel 90")
-  text.add("\nchassis top at {x * spacing},{4.0 * radius} joins pair {single}")
-  rover_of(text)
-}
-
-// Blocks, or ditches if their height is negative, that begin `pitch` apart.
-fn row_of(count: Int, pitch: F64, width: F64, height: F64) -> Ground {
-  var points = List.filled(1, point(0.0, 0.0))
-  for i in 0..count {
-    (near, far) = (100.0 + F64(i) * pitch, 100.0 + F64(i) * pitch + width)
-    points.extend([point(near, 0.0), point(near, height), point(far, height), point(far, 0.0)])
-  }
-
-  Ground(points + [points[points.size - 1].plus(point(300.0, 0.0))])
-}
-
-// Expects the same ending as with the obstacles 0.001 mm further apart, which is no exact fit.
-fn expect_as_if_parted(rover: Design, count: Int, pitch: F64, width: F64, height: F64) {
-  parted = alone(rover, row_of(count, pitch + 0.001, width, height), 5.0).score
-  for step in [2.0, 7.0, 10.0] {
-    exact = alone(rover, row_of(count, pitch, width, height), step)
-    expect exact.ending is not :unsolvable(:dead_end(_))
-    expect exact.score.is_finished == parted.is_finished
-    expect (exact.score.distance - parted.distance).abs() <= 1
-  }
+  expect_as_if_parted(rover, [2.0, 10.0], slack => fit.ground(rover, height, slack))
 }
 
 test "three bogies that keep step end as if their obstacles were a hair apart, whatever the step" {
   set_time_limit(120s)
   (spacing, radius) = each((150.0, 40.0), (200.0, 50.0), (150.0, 60.0))
-  rover = train(spacing, radius, each(true, false))
+  rover = even_rover(each(Layout.rear_train, :front_train), spacing, radius)
   pitch = spacing * each(1.0, 2.0)
-  expect_as_if_parted(rover, 3, pitch, each(75.0, 110.0), each(30.0, 60.0, -50.0))
+  row = Row { count: 3, pitch, width: each(75.0, 110.0), height: each(30.0, 60.0, -50.0) }
+  expect_as_if_parted(rover, [2.0, 7.0, 10.0], slack => row.ground(slack))
 }
 
 test "six wheels get past five obstacles that they meet all at once, whatever the step" {
   set_time_limit(120s)
-  (spacing, radius, width, height) =
+  (pitch, radius, width, height) =
     each((150.0, 60.0, 20.0, 60.0), (200.0, 50.0, 20.0, 50.0), (200.0, 50.0, 120.0, -50.0))
-  expect_as_if_parted(train(spacing, radius, true), 5, spacing, width, height)
+  (rover, row) = (even_rover(:rear_train, pitch, radius), Row { count: 5, pitch, width, height })
+  expect_as_if_parted(rover, [2.0, 7.0, 10.0], slack => row.ground(slack))
 }
 
 test "five wheels get around five corners that are each a hair from the next" {
@@ -230,7 +212,8 @@ test "five wheels get around five corners that are each a hair from the next" {
       beam third at 531.25,500 joins b second travel 90
       chassis top at 265.625,600 joins a third
     """)
-  expect alone(rover, row_of(5, 250.0, 50.0, 30.0), each(2.0, 4.0, 10.0)).score.is_finished
+  course = Row { count: 5, pitch: 250.0, width: 50.0, height: 30.0 }.ground()
+  expect alone(rover, course, each(2.0, 4.0, 10.0)).score.is_finished
 }
 
 // 2. A trench is exactly as wide as a wheel, which bridges it.
@@ -239,7 +222,7 @@ test "every wheel bridges a trench that's exactly as wide as it is, and drops in
   var rover = samples.nested_bogies()
   for edit joint in rover.joints { (joint.down, joint.up) = (180.0, 180.0) }
   (width, lowest) = each((100.0, 0.0), (100.001, -10.0))
-  run = drive_over(rover, trench(width, 60.0, 60.0), each(2.0, 10.0))
+  run = drive(rover, trench(width, 60.0, 60.0), each(2.0, 10.0))
   for i in 0..rover.wheels.size {
     heights = run.stances.map(stance => stance.pose.axles[i].y)
     expect (heights.min_by(y => y) else panic("it starts")).is_near(lowest, 0.1)
@@ -266,7 +249,7 @@ test "a rover that backs up by exactly the allowance finishes, whatever the step
 
 test "a retreat that's exactly as long as the allowance doesn't stop the rover" {
   // The front wheel climbs 40 mm of wall, which is its diameter, while the rear one backs up.
-  run = drive_over(tall_cart(200.0, 20.0), trench(235.0, 140.0, 60.0), each(0.5, 2.0, 10.0))
+  run = drive(tall_cart(200.0, 20.0), trench(235.0, 140.0, 60.0), each(0.5, 2.0, 10.0))
   expect run.ending == :finished
 }
 
@@ -276,8 +259,8 @@ test "in any trench, a rover may back up by one diameter, and not by 0.05 mm mor
   (shortfall, excess, step) = (each(1.0, 2.0, 5.0), each(0.0, 0.05), each(2.0, 3.0, 5.0, 10.0))
 
   // The front wheel climbs all of its wall but a radius, while the rear one backs up the other.
-  profile = trench(wheelbase + 2.0 * radius - shortfall, 3.0 * radius + 90.0, 3.0 * radius + excess)
-  ending = drive_over(tall_cart(wheelbase, radius), profile, step).ending
+  course = trench(wheelbase + 2.0 * radius - shortfall, 3.0 * radius + 90.0, 3.0 * radius + excess)
+  ending = drive(tall_cart(wheelbase, radius), course, step).ending
   expect if excess == 0.0 { ending == :finished } else { ending is :unsolvable(:retreat(_)) }
 }
 

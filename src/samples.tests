@@ -241,7 +241,18 @@ pub fn tall_cart(wheelbase: F64, radius: F64) -> Design {
     """)
 }
 
-pub fn trench(width: F64, depth: F64, far_wall: F64) -> Text {
-  (far, top) = (100.0 + width, far_wall - depth)
-  "0,0 100,0 100,{-depth} {far},{-depth} {far},{top} 900,{top}"
+// Returns a ground of level stretches, from x = `start` to `end`. Each wall is an x, and the height
+// of the ground after it.
+pub fn walled(start: F64, walls: [(F64, F64)], end: F64) -> Ground {
+  var points = List.filled(1, point(start, 0.0)), height = 0.0
+  for (x, next) in walls {
+    points.extend([point(x, height), point(x, next)])
+    height = next
+  }
+
+  Ground(points + [point(end, height)])
+}
+
+pub fn trench(width: F64, depth: F64, far_wall: F64) -> Ground {
+  walled(0.0, [(100.0, -depth), (100.0 + width, far_wall - depth)], 900.0)
 }
