@@ -9,8 +9,29 @@ import ./samples {
 import ./terrain
 import ./way_on
 
-fn drive_over(rover: Design, profile: Str, step: Step = 2.0) -> Run {
+pub fn drive_over(rover: Design, profile: Str, step: Step = 2.0) -> Run {
   drive(rover, ground.parse(profile), step)
+}
+
+// Returns how a run ended, and the part that stopped it: "belly", "arm of 0", "joint of 0" and so
+// on.
+pub fn cause(run: Run) -> Text {
+  match run.ending {
+    :finished => "finished"
+    :blocked(:belly_scrape(_), _) => "belly"
+    :blocked(:arm_scrape(beam, _), _) => "arm of {beam}"
+    :blocked(:joint_limit(joint), _) => "joint of {joint.beam}"
+    :unsolvable(:retreat(_)) => "retreat"
+    :unsolvable(:dead_end(_)) => "dead end"
+  }
+}
+
+// Returns whether two runs end for the same cause, with every axle in the same place. A dead end is
+// the solver's failure, so it's like nothing.
+pub fn end_alike(a: Run, b: Run) -> Bool {
+  cause(a) == cause(b)
+    and cause(a) != "dead end"
+    and every i, axle in a.last().pose.axles { axle.distance_to(b.last().pose.axles[i]) < 0.02 }
 }
 
 test "a rover finishes when its last wheel is across" {
@@ -290,18 +311,6 @@ test "rising between a trench's walls gains no ground, whatever the step" {
   expect run.last().pose.axles[1].distance_to(point(320.0, -155.0)) < 0.1
 }
 
-// Returns whether two runs end for the same kind of cause, with every axle in the same place.
-fn end_alike(a: Run, b: Run) -> Bool {
-  is_same_cause = match (a.ending, b.ending) {
-    (:finished, :finished) | (:blocked(_, _), :blocked(_, _)) => true
-    (:unsolvable(:retreat(_)), :unsolvable(:retreat(_))) => true
-    else => false
-  }
-
-  is_same_cause
-    and every i, axle in a.last().pose.axles { axle.distance_to(b.last().pose.axles[i]) < 0.02 }
-}
-
 test "in any trench that's too short for it, the step doesn't decide how a rover ends" {
   set_time_limit(120s)
   (wheelbase, radius) = (each(200.0, 300.0), each(20.0, 25.0))
@@ -434,16 +443,6 @@ test "the step doesn't decide a retreat in which wheels turn back" {
   )
 }
 
-// Returns the part that stopped a run: "belly", "arm of 0", "joint of 0" and so on.
-fn culprit(run: Run) -> Text {
-  match run.ending {
-    :blocked(:belly_scrape(_), _) => "belly"
-    :blocked(:arm_scrape(beam, _), _) => "arm of {beam}"
-    :blocked(:joint_limit(joint), _) => "joint of {joint.beam}"
-    else => "none"
-  }
-}
-
 test "of parts that reach a ledge at once, the belly is named, then the first beam's arm" {
   set_time_limit(120s)
 
@@ -461,7 +460,7 @@ test "of parts that reach a ledge at once, the belly is named, then the first be
       chassis rocker at 0,50 joins rear bogie
     """)
   run = drive_over(rover, "0,0 50,0 50,100 1000,100", each(0.7, 2.0, 5.0, 7.0))
-  expect culprit(run) == expected
+  expect cause(run) == expected
 }
 
 type Rise = Int where 1 <= it <= 60
@@ -491,7 +490,7 @@ test "of causes that are set for the same moment, the belly is named, then the f
   }
 
   expected = if is_outer_first { "joint of 1" } else if has_nose { "belly" } else { "joint of 0" }
-  for step in [0.7, 2.0, 5.0, 10.0] { expect culprit(drive(rover, course, step)) == expected }
+  for step in [0.7, 2.0, 5.0, 10.0] { expect cause(drive(rover, course, step)) == expected }
 }
 
 test "of two places where one part scrapes at once, the step doesn't decide which is named" {
