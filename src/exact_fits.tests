@@ -47,6 +47,12 @@ test "a rover that just fits a trench gets out of it, whatever the step" with sc
   })
 }
 
+// Three gutters that begin 300 mm apart, and `slack` more.
+fn gutters(slack: F64 = 0.0) -> Text {
+  walls = Row { count: 3, pitch: 300.0 + slack, width: 100.0, height: -50.0 }.walls(100.0)
+  walled(0.0, walls, 1200.0).points.map(p => "{p.x},{p.y}").join(" ")
+}
+
 test "six evenly spaced wheels cross three blocks or gutters, whatever the step" with scenarios {
   set_time_limit(120s)
   train = """
@@ -82,14 +88,39 @@ test "six evenly spaced wheels cross three blocks or gutters, whatever the step"
   blocks = """
     0,0 100,0 100,50 200,50 200,0 500,0 500,50 600,50 600,0 900,0 900,50 1000,50 1000,0 1500,0
     """
-  gutters = """
-    0,0 100,0 100,-50 200,-50 200,0 400,0 400,-50 500,-50 500,0 700,0 700,-50 800,-50 800,0 1200,0
-    """
   step = each("0.7", "2", "4", "7", "10")
   with_tool(() => {
     expect top_row(run_on(train, "--step {step}", blocks)) == "1 Train 1500 mm 2.2° 150 mm finished"
-    expect top_row(run_on(short_train, "--step {step}", gutters))
+    expect top_row(run_on(short_train, "--step {step}", gutters()))
       == "1 Short train 1200 mm 3.5° 133 mm finished"
+  })
+}
+
+test "an exact fit can be unsolvable, though walls 0.01 mm off either way let it finish"
+    with scenarios {
+  set_time_limit(120s)
+  train = """
+    design Train
+    wheel w0 at 0 radius 40
+    wheel w1 at 150 radius 40
+    wheel w2 at 300 radius 40
+    wheel w3 at 450 radius 40
+    wheel w4 at 600 radius 40
+    wheel w5 at 750 radius 40
+    beam b1 at 75,100 joins w0 w1 travel 90
+    beam b2 at 375,100 joins w2 w3 travel 90
+    beam b3 at 675,100 joins w4 w5 travel 90
+    beam b4 at 225,160 joins b1 b2 travel 90
+    chassis b5 at 450,220 joins b4 b3
+    body 400,220 500,220 450,270
+    """
+  with_tool(() => {
+    expect top_row(run_on(train, profile: gutters()))
+      == "1 Train 792 mm 3.6° 192 mm unsolvable pose: can't go forward with every wheel down"
+    for slack in [-0.01, 0.01] {
+      expect top_row(run_on(train, profile: gutters(slack)))
+        == "1 Train 1200 mm 3.6° 192 mm finished"
+    }
   })
 }
 

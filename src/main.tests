@@ -60,7 +60,9 @@ test "the picture can't overwrite an input, and a failure to save it is reported
     expect run_command("club --ground yard -o club") == refused("--out would overwrite club")
     expect run_command("club --ground yard -o ./yard") == refused("--out would overwrite yard")
     expect read_file("club") == samples.club and read_file("yard") == yard
-    expect run_command("club --ground yard -o nowhere/race.svg").exit_code == 3
+    unsaved = run_command("club --ground yard -o nowhere/race.svg")
+    expect unsaved.exit_code == 3 and unsaved.stdout == ""
+    expect unsaved.stderr.contains("nowhere/race.svg")
   })
 }
 
@@ -204,5 +206,21 @@ test "the belly is named when it reaches a ledge with an arm, whatever the step"
     profile = "0,0 150,0 150,100 400,100 400,150 550,150 550,50 1150,50"
     expect top_row(run_on(long_flat, "--step {step}", profile))
       == "1 Long flat 291 mm 11.5° 0 mm scrape: belly at x = 150"
+  })
+}
+
+test "an arm is named when it reaches a ledge under a belly that's clear of it" with scenarios {
+  flat = """
+    design Flat
+    body 25,90 275,90 100,150
+    wheel rear at -400 radius 50
+    wheel middle at 0 radius 50
+    wheel front at 300 radius 50
+    beam bogie at 150,50 joins middle front travel 45
+    chassis rocker at 0,50 joins rear bogie
+    """
+  with_tool(() => {
+    expect top_row(run_on(flat, profile: "0,0 50,0 50,100 1000,100"))
+      == "1 Flat 191 mm 5.2° 40 mm scrape: arm of bogie at x = 50"
   })
 }

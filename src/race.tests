@@ -1,4 +1,6 @@
+import server/scenarios
 import ./ground
+import ./main { run_on, with_tool }
 import ./model
 import ./samples { Moves, Sketch, cart, low_cart, rocker_bogie }
 
@@ -95,4 +97,16 @@ test "a rover that slips back before it stops scores the furthest that it got" {
   var run = drive.drive(samples.stilts(), course, 2.0)
   run.stances.push(run.stances[0])
   expect score(run, course).distance == 345
+}
+
+test "rovers that stop with their front axle past the line tie on distance" with scenarios {
+  designs = "{samples.long_bogie}{samples.low_rider}{samples.twin_bogies}"
+  with_tool(() => {
+    printed = run_on(designs, profile: "0,0 1000,0 1000,130")
+    expect printed.stdout.lines()[1..4] == [
+      "    1  Twin bogies   1000 mm  14.8°     136 mm  finished",
+      "    2  Low rider     1000 mm   7.1°      37 mm  scrape: arm of bogie at x = 1000",
+      "    3  Long bogie    1000 mm  16.0°     118 mm  scrape: arm of rocker at x = 1000",
+    ]
+  })
 }

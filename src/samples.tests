@@ -53,7 +53,8 @@ pub fn club_rover(name: Str) -> Design {
   club_rovers().first_where(rover => rover.name == name) else panic("the club has no {name}")
 }
 
-// Each of these has seven lines, and ends with a line feed, so that more can follow.
+// The club's designs. Each ends with a line feed, so that more can follow, and the first three have
+// seven lines.
 pub const long_bogie = """
   design Long bogie
   body -190,215 190,215 230,255 230,315 -230,315 -230,255
@@ -84,6 +85,19 @@ pub const low_rider = """
   wheel front at 330 radius 62
   beam bogie at 160,130 joins middle front travel 45
   chassis rocker at -20,160 joins rear bogie
+
+  """
+
+pub const twin_bogies = """
+  design Twin bogies
+  body -190,215 190,215 230,255 230,315 -230,315 -230,255
+  wheel first at -390 radius 55
+  wheel second at -120 radius 55
+  wheel third at 120 radius 55
+  wheel fourth at 390 radius 55
+  beam rear at -255,175 joins first second travel 55
+  beam front at 255,175 joins third fourth travel 55
+  chassis rocker at 0,250 joins rear front
 
   """
 
@@ -125,15 +139,15 @@ pub fn rocker_bogie() -> Design {
 }
 
 // A cart so tall that it seldom scrapes.
-pub fn stilts() -> Design {
-  rover_of("""
-    design Stilts
-      body -20,900 20,900 0,950
-      wheel rear at -200 radius 50
-      wheel front at 200 radius 50
-      chassis frame at 0,900 joins rear front
-    """)
-}
+pub const stilts_drawing = """
+  design Stilts
+  body -20,900 20,900 0,950
+  wheel rear at -200 radius 50
+  wheel front at 200 radius 50
+  chassis frame at 0,900 joins rear front
+  """
+
+pub fn stilts() -> Design { rover_of(stilts_drawing) }
 
 // Stilts jams here. Its rear wheel meets the first wall as its front one drops down the second.
 pub const jam = "0,0 0,170 295,170 295,-300 900,-300"

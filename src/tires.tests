@@ -121,6 +121,21 @@ test "every variant gets the tires, and keeps its name" with scenarios {
   })
 }
 
+test "a variant with no room for the tires is listed as skipped" with scenarios {
+  ranking = """
+    place  design                    distance  tilt  clearance  result
+        1  Stiff bogie (middle 170)   1000 mm  0.0°     260 mm  finished
+        1  Stiff bogie (middle 220)   1000 mm  0.0°     260 mm  finished
+    Every wheel was within 0.01 mm of the ground in every pose.
+    Skipped Stiff bogie (middle 120): 'middle' and 'front' overlap
+
+    """
+  with_tool(() => {
+    expect run_on("{stiff_bogie}vary middle from 120 to 220 by 50", "--tires 45", "0,0 1000,0")
+      == CommandResult { stdout: ranking }
+  })
+}
+
 test "trials are run on tires too" with scenarios {
   set_time_limit(120s)
   ranking = """
