@@ -1,8 +1,9 @@
 // Drives one rover over the ground, until it's across or something stops it.
 import ./design { Design }
 import ./ground { Ground, touch_tolerance }
+import ./obstacle { Obstacle, comes_at_once, inspect, is_allowed, is_there, shows }
 import ./pose { Fault, Pose }
-import ./solver { Solver, Stance, max_overrun, resolution }
+import ./solver { Solver, Stance, max_overrun, pinpoint, resolution }
 import ./sweep
 
 // How many millimeters the leading wheel advances between poses, at most.
@@ -16,15 +17,6 @@ const near_enough = 0.02
 // A gain of no more millimeters than this may be only rounding. Between a trench's walls, one wheel
 // rolls back exactly as fast as another rolls on.
 const least_gain = 0.01
-
-const pinpoint = 1e-6  // mm of advance, within which two things that come at once are told apart
-
-// Parts that reach the ground or a limit together don't use up their tolerances together. This is
-// how many millimeters of advance the slower one is given to do so.
-const max_lag = 0.05
-
-const short_advance = 0.9 * resolution  // The solver takes one this short around any corner.
-const max_looks = 100                   // enough of those to cover the lag
 
 // A blocked run keeps a stance that its fault ruled out, which comes just after its last one.
 pub type Ending = finished | blocked(fault: Fault, ruled_out: Stance) | unsolvable(Impasse)
@@ -108,10 +100,11 @@ pub fn drive(rover: Design, course: Ground, step: Step) -> Run {
     }
 
     // Once a fault has been seen, only close in on it. A longer advance might skip over it.
-    if ahead is some(obstacle) {
-      room = here.distance_to(obstacle.stance)
+    if ahead is some(seen) {
+      room = here.distance_to(seen.stance)
       if room < resolution {
-        return Run { stances, ending: stop_at(obstacle, here, solver, rover, course) }
+        named = obstacle.to_name(seen, here, solver, rover, course)
+        return Run { stances, ending: :blocked(named.fault, named.stance) }
       }
 
       closing = room / (max_overrun + 1.0)
@@ -159,8 +152,8 @@ pub fn drive(rover: Design, course: Ground, step: Step) -> Run {
     }
 
     if passage is :scrapes(fault) {
-      obstacle = Obstacle { fault, stance: next }
-      return Run { stances, ending: stop_at(obstacle, here, solver, rover, course) }
+      named = obstacle.to_name(Obstacle { fault, stance: next }, here, solver, rover, course)
+      return Run { stances, ending: :blocked(named.fault, named.stance) }
     }
 
     prove follows(here, next, solver, step)
@@ -181,59 +174,12 @@ spec fn follows(from: Stance, to: Stance, solver: Solver, step: F64) -> Bool {
   0.0 < to.stride <= step and solver.advance(from, to.stride) is some(next) and identical(next, to)
 }
 
-spec fn is_allowed(pose: Pose, rover: Design, course: Ground) -> Bool {
-  pose.keeps_lengths(rover)
-    and pose.is_grounded(rover, course)
-    and pose.fault(rover, course) is none
-}
-
 // An advance that's too close to call is only made if it's very short and straight.
 spec fn is_swept(from: Stance, to: Stance, rover: Design, course: Ground) -> Bool {
   match sweep.passage(rover, course, from.pose, to.pose, to.swerve) {
     :clear => true
     :too_close => from.distance_to(to) < 0.02 and to.swerve < 0.0001
     :scrapes(_) => false
-  }
-}
-
-spec fn shows(pose: Pose, fault: Fault, rover: Design, course: Ground) -> Bool {
-  pose.keeps_lengths(rover)
-    and pose.is_grounded(rover, course)
-    and pose.fault(rover, course) is some(found)
-    and identical(found, fault)
-}
-
-// The fault is in the stance, or on the way to it from the last one.
-spec fn is_there(
-  fault: Fault,
-  stance: Stance,
-  last: Stance,
-  rover: Design,
-  course: Ground,
-) -> Bool {
-  shows(stance.pose, fault, rover, course)
-    or (is_allowed(stance.pose, rover, course)
-      and sweep.passage(rover, course, last.pose, stance.pose, stance.swerve) is :scrapes(found)
-      and identical(found, fault))
-}
-
-spec fn is_just_ahead(obstacle: Obstacle, last: Stance, rover: Design, course: Ground) -> Bool {
-  is_there(obstacle.fault, obstacle.stance, last, rover, course)
-    and last.distance_to(obstacle.stance) < 0.001
-}
-
-// Its part had already reached the ground or a limit when the first fault came.
-spec fn comes_at_once(
-  fault: Fault,
-  stance: Stance,
-  last: Stance,
-  rover: Design,
-  course: Ground,
-) -> Bool {
-  any first: Obstacle {
-    is_just_ahead(first, last, rover, course)
-      and first.stance.pose.has_reached(fault, rover, course)
-      and first.stance.distance_to(stance) < 0.05
   }
 }
 
@@ -264,72 +210,6 @@ fn halved(advance: F64) -> F64 {
   claim result <= advance
 
   advance / 2.0
-}
-
-type Obstacle { fault: Fault, stance: Stance }
-
-// Returns the ending of a run that got right up to an obstacle. Others may come at the same moment,
-// and which of them was seen depends on the step. So this finds the very first, and then looks on
-// for any that came with it and outranks it.
-fn stop_at(seen: Obstacle, last: Stance, solver: Solver, rover: Design, course: Ground) -> Ending {
-  proved require is_just_ahead(seen, last, rover, course)
-  claim result is :blocked(fault, stance)
-    and is_there(fault, stance, last, rover, course)
-    and (last.distance_to(stance) < 0.001 or comes_at_once(fault, stance, last, rover, course))
-
-  first = earliest(seen, last, solver, rover, course)
-  var named = if first.fault.is_like(seen.fault) { seen } else { first }, now = first.stance
-  for _ in 0..max_looks {
-    next = solver.advance(now, short_advance) else break
-    if not (first.stance.distance_to(next) < max_lag) { break }
-    now = next
-    fault = inspect(now.pose, rover, course) else continue
-    outranks = fault.rank(rover) < named.fault.rank(rover)
-    if outranks and first.stance.pose.has_reached(fault, rover, course) {
-      named = Obstacle { fault, stance: now }
-    }
-  }
-
-  :blocked(named.fault, named.stance)
-}
-
-// Pinpoints the first obstacle after the last stance, which may come before the one that was seen.
-fn earliest(
-  seen: Obstacle,
-  last: Stance,
-  solver: Solver,
-  rover: Design,
-  course: Ground,
-) -> Obstacle {
-  proved require is_just_ahead(seen, last, rover, course)
-  claim is_just_ahead(result, last, rover, course)
-
-  var found = seen, clear = last, advance = 2.0 * short_advance
-  while advance > pinpoint {
-    advance /= 2.0
-    next = solver.advance(clear, advance) else break
-    if not (last.distance_to(next) < resolution) { continue }
-    if fault_on_way(last, next, rover, course) is some(fault) {
-      found = Obstacle { fault, stance: next }
-    } else {
-      clear = next
-    }
-  }
-
-  found
-}
-
-fn fault_on_way(from: Stance, to: Stance, rover: Design, course: Ground) -> Fault? {
-  if inspect(to.pose, rover, course) is some(fault) { return fault }
-  :scrapes(fault) = sweep.passage(rover, course, from.pose, to.pose, to.swerve) else return none
-  fault
-}
-
-// Checks the solver's work, and returns what rules the pose out, if anything does.
-fn inspect(pose: Pose, rover: Design, course: Ground) -> Fault? {
-  if not pose.keeps_lengths(rover) { panic("the solver changed the length of an arm") }
-  if not pose.is_grounded(rover, course) { panic("the solver left a wheel off the ground") }
-  pose.fault(rover, course)
 }
 
 fn is_across(pose: Pose, course: Ground) -> Bool {

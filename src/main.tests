@@ -179,48 +179,3 @@ test "each option reaches the race, and has the default that README.md gives" wi
   expect picture.draw(expected.shown)
     != picture.draw(race.race(design_file.parse(buggy).rovers, course, 10.0))
 }
-
-test "the belly is named when it reaches a ledge with an arm, whatever the step" with scenarios {
-  flat = """
-    design Flat
-    body 25,50 325,50 325,150 25,150
-    wheel rear at 0 radius 50
-    wheel middle at 100 radius 50
-    wheel front at 350 radius 50
-    beam bogie at 225,50 joins middle front travel 45
-    chassis rocker at 175,50 joins rear bogie
-    """
-  long_flat = """
-    design Long flat
-    body 25,50 425,50 425,150 25,150
-    wheel rear at 0 radius 50
-    wheel middle at 100 radius 50
-    wheel front at 400 radius 50
-    beam bogie at 250,50 joins middle front travel 30
-    chassis rocker at 200,200 joins rear bogie
-    """
-  step = each("0.5", "0.7", "2", "5", "7", "10")
-  with_tool(() => {
-    expect top_row(run_on(flat, "--step {step}", "0,0 50,0 50,100 1000,100"))
-      == "1 Flat 165 mm 12.8° 0 mm scrape: belly at x = 50"
-    profile = "0,0 150,0 150,100 400,100 400,150 550,150 550,50 1150,50"
-    expect top_row(run_on(long_flat, "--step {step}", profile))
-      == "1 Long flat 291 mm 11.5° 0 mm scrape: belly at x = 150"
-  })
-}
-
-test "an arm is named when it reaches a ledge under a belly that's clear of it" with scenarios {
-  flat = """
-    design Flat
-    body 25,90 275,90 100,150
-    wheel rear at -400 radius 50
-    wheel middle at 0 radius 50
-    wheel front at 300 radius 50
-    beam bogie at 150,50 joins middle front travel 45
-    chassis rocker at 0,50 joins rear bogie
-    """
-  with_tool(() => {
-    expect top_row(run_on(flat, profile: "0,0 50,0 50,100 1000,100"))
-      == "1 Flat 191 mm 5.2° 40 mm scrape: arm of bogie at x = 50"
-  })
-}

@@ -112,38 +112,6 @@ pub fn Edge.scraped_at(self, at: Point) -> Fault {
   if @beam is some(beam) { :arm_scrape(beam, at) } else { :belly_scrape(at) }
 }
 
-// Of faults that come at once, the one with the lowest rank is named.
-pub fn Fault.rank(self, rover: Design) -> (Int, Int) {
-  match self {
-    :belly_scrape(_) => (0, 0)
-    :arm_scrape(beam, _) => (1, beam)
-    :joint_limit(joint) => (2, rover.joints.find(joint) else panic("the joint is the rover's"))
-  }
-}
-
-// Returns whether two faults are one and the same, seen a moment apart.
-pub fn Fault.is_like(self, other: Fault) -> Bool {
-  match (self, other) {
-    (:belly_scrape(a), :belly_scrape(b)) => a.distance_to(b) < 0.01
-    (:arm_scrape(i, a), :arm_scrape(j, b)) => i == j and a.distance_to(b) < 0.01
-    else => self == other
-  }
-}
-
-// Returns whether the part that a fault names has reached the ground or a limit in this pose.
-pub fn Pose.has_reached(self, fault: Fault, rover: Design, course: Ground) -> Bool {
-  match fault {
-    :belly_scrape(_) => {
-      corners = rover.body.map(drawn => @on_body(rover, drawn))
-      any i, corner in corners { course.meets(corner, corners[(i + 1) % corners.size]) }
-    }
-    :arm_scrape(beam, _) =>
-      rover.beams[beam].ends.any(end => course.meets(@pivots[beam], @position(end)))
-    :joint_limit(joint) =>
-      not (-joint.down + joint_tolerance < @bend(joint) < joint.up - joint_tolerance)
-  }
-}
-
 // The side of the body from one corner to the next, or from the last back to the first.
 spec fn side_scrapes(pose: Pose, rover: Design, course: Ground, corner: Int) -> Bool {
   next = if corner == rover.body.size - 1 { 0 } else { corner + 1 }

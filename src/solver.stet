@@ -18,6 +18,9 @@ import ./track { Place, Track }
 
 pub const resolution = 0.001  // mm of advance, within which a stop is located
 
+// mm of advance, within which two things that come at once are told apart
+pub const pinpoint = 1e-6
+
 // The first and last wheels find the walls this many millimeters further apart than they're drawn.
 // It has to be far more than `precision`, and half of it less than a body's `least_trim`.
 const hair = 4e-5
