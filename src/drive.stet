@@ -3,8 +3,9 @@ import ./design { Design }
 import ./ground { Ground, touch_tolerance }
 import ./obstacle { Obstacle, comes_at_once, inspect, is_allowed, is_there, shows }
 import ./pose { Fault, Pose }
-import ./solver { Solver, Stance, max_overrun, pinpoint, resolution }
-import ./sweep
+import ./retreat { has_gained, is_past_allowance, mean_diameter }
+import ./solver { Solver, Stance, max_overrun, resolution }
+import ./sweep { Passage }
 
 // How many millimeters the leading wheel advances between poses, at most.
 pub type Step = F64 where 0.1 <= it <= 10.0, "has to be between 0.1 and 10"
@@ -13,10 +14,6 @@ pub type Step = F64 where 0.1 <= it <= 10.0, "has to be between 0.1 and 10"
 // in it. A rover may stay beside a limit for a long way, and at much shorter advances it would
 // crawl, and lose its way in rounding.
 const near_enough = 0.02
-
-// A gain of no more millimeters than this may be only rounding. Between a trench's walls, one wheel
-// rolls back exactly as fast as another rolls on.
-const least_gain = 0.01
 
 // A blocked run keeps a stance that its fault ruled out, which comes just after its last one.
 pub type Ending = finished | blocked(fault: Fault, ruled_out: Stance) | unsolvable(Impasse)
@@ -78,24 +75,22 @@ pub fn drive(rover: Design, course: Ground, step: Step) -> Run {
   }
 
   var stances = List.filled(1, start), advance: F64 = step, ahead: Obstacle? = none
-  var furthest = 0
+  var peak = 0
   loop {
     invariant advance <= step
     invariant if ahead is some(seen) { shows(seen.stance.pose, seen.fault, rover, course) }
 
-    // Nothing since the furthest stance has gained any ground, which is what makes it a retreat.
-    invariant every i in furthest..stances.size - 1 {
-      not has_gained(stances[furthest], stances[i])
-    }
+    // Nothing since the peak has gained any ground, which is what makes it a retreat.
+    invariant every i in peak..stances.size - 1 { not has_gained(stances[peak], stances[i]) }
 
     here = stances[stances.size - 1]
     if is_across(here.pose, course) { return Run { stances, ending: :finished } }
 
-    if has_gained(stances[furthest], here) { furthest = stances.size - 1 }
+    if has_gained(stances[peak], here) { peak = stances.size - 1 }
 
-    if is_past_allowance(rover, stances[furthest], here) {
-      way = copy stances[furthest..]
-      stances.truncate(furthest + 1)
+    if is_past_allowance(rover, stances[peak], here) {
+      way = copy stances[peak..]
+      stances.truncate(peak + 1)
       return Run { stances, ending: :unsolvable(:retreat(way)) }
     }
 
@@ -125,28 +120,9 @@ pub fn drive(rover: Design, course: Ground, step: Step) -> Run {
       continue
     }
 
-    // Both poses are clear, but the way between them may not be. Shorter advances will tell.
+    // Both poses are clear, but the way between them may not be.
     passage = sweep.passage(rover, course, here.pose, next.pose, next.swerve)
-
-    // The finish is located as closely as a stop, so that no tilt beyond it counts.
-    is_last = passage is :scrapes(_) or is_across(next.pose, course)
-
-    // So are the start of a retreat, each wheel's turns within it, and the end of its allowance.
-    // Otherwise the step would decide its length, and where the rover stops.
-    is_retreating = furthest < stances.size - 1
-    is_peak = here.is_gaining() and not next.is_gaining()
-    is_turning = is_peak
-      or (is_retreating and here.reverses_by(next))
-      or (is_retreating and is_past_allowance(rover, stances[furthest], next))
-
-    // Bogies that keep step can turn back again just where a retreat began. Whether that won any
-    // ground goes by the solver's hair, so it's located more closely still.
-    closeness = if is_peak and is_back_at(stances[furthest], here) { pinpoint } else { resolution }
-
-    length = here.distance_to(next)
-    is_straight = length < near_enough and next.swerve < touch_tolerance
-    is_doubtful = passage is :too_close and not is_straight
-    if is_doubtful or ((is_last or is_turning) and not (length < closeness)) {
+    if is_too_long(stances[peak..], next, passage, rover, course) {
       advance = halved(advance)
       continue
     }
@@ -162,8 +138,33 @@ pub fn drive(rover: Design, course: Ground, step: Step) -> Run {
   }
 }
 
-spec fn mean_diameter(rover: Design) -> F64 {
-  2.0 * rover.wheels.sum(wheel => wheel.radius) / F64(rover.wheels.size)
+// Returns whether an advance to a clear pose has to be tried again at half the length. `way` runs
+// from the peak to the stance that the advance begins at.
+fn is_too_long(
+  way: [Stance],
+  next: Stance,
+  passage: Passage,
+  rover: Design,
+  course: Ground,
+) -> Bool {
+  length = way[way.size - 1].distance_to(next)
+
+  // It comes too close to a fault to call. A shorter one will tell, unless it's straight already.
+  if passage is :too_close and not (length < near_enough and next.swerve < touch_tolerance) {
+    return true
+  }
+
+  // It ends the run. The finish is located as closely as a stop, so that no tilt beyond it counts.
+  if (passage is :scrapes(_) or is_across(next.pose, course)) and not (length < resolution) {
+    return true
+  }
+
+  // It begins a retreat, or could change the length of one.
+  retreat.needed_precision(way, next, rover) is some(precision) and not (length < precision)
+}
+
+fn is_across(pose: Pose, course: Ground) -> Bool {
+  pose.axles.all(axle => axle.x >= course.finish().x)
 }
 
 spec fn is_path(stances: [Stance], solver: Solver, step: F64) -> Bool {
@@ -183,35 +184,11 @@ spec fn is_swept(from: Stance, to: Stance, rover: Design, course: Ground) -> Boo
   }
 }
 
-// A wheel that climbs a wall can drag the others backward. This is how far they may roll without
-// gaining any ground, before that counts as retreating and not as a way on.
-fn max_shuffle(rover: Design) -> F64 {
-  claim identical(result, mean_diameter(rover))
-
-  2.0 * rover.wheels.sum(wheel => wheel.radius) / F64(rover.wheels.size)
-}
-
-// The margin keeps rounding from deciding a retreat that's exactly as long as is allowed.
-fn is_past_allowance(rover: Design, best: Stance, now: Stance) -> Bool {
-  now.rolled - best.rolled > max_shuffle(rover) + least_gain
-}
-
-fn has_gained(best: Stance, now: Stance) -> Bool {
-  now.mean_travel() > best.mean_travel() + least_gain
-    or (now.is_gaining() and now.mean_travel() > best.mean_travel())
-}
-
-fn is_back_at(best: Stance, now: Stance) -> Bool {
-  now.rolled > best.rolled + least_gain and now.mean_travel() > best.mean_travel() - least_gain
-}
-
+// This is a function for the sake of its claim. Written in place, the division keeps the prover
+// from showing that no advance in `drive` is longer than the step.
 fn halved(advance: F64) -> F64 {
   require 0.0 < advance <= 10.0
   claim result <= advance
 
   advance / 2.0
-}
-
-fn is_across(pose: Pose, course: Ground) -> Bool {
-  pose.axles.all(axle => axle.x >= course.finish().x)
 }
