@@ -6,13 +6,13 @@
 // the leader, and solving for the rest. The leader has to change along the way, since any wheel may
 // stand still or slip back while another climbs a wall.
 //
-// At an exact fit, where two wheels meet walls at the same moment, the path would fork. So each
-// wheel's track is moved by a hair, which parts the fork into paths that only come close, and the
+// At an exact fit, parting.stet leaves paths that only come close where one would have forked. The
 // solver takes care not to hop from its own to another.
-import ./design { Beam, Design, Part, Wheel }
+import ./design { Beam, Design, Part }
 import ./geometry { Point, point }
 import ./ground { Ground }
 import ./linear
+import ./parting { parted_track }
 import ./pose { Pose }
 import ./track { Place, Track }
 
@@ -20,10 +20,6 @@ pub const resolution = 0.001  // mm of advance, within which a stop is located
 
 // mm of advance, within which two things that come at once are told apart
 pub const pinpoint = 1e-6
-
-// The first and last wheels find the walls this many millimeters further apart than they're drawn.
-// It has to be far more than `precision`, and half of it less than a body's `least_trim`.
-const hair = 4e-5
 
 const precision = 1e-7  // mm between an axle and its track
 const max_creeps = 100  // tries for each wheel at the parts of one advance, for a few close corners
@@ -105,23 +101,6 @@ pub fn Solver.new(rover: Design, course: Ground) -> Solver {
     tracks: rover.wheels.map(wheel => parted_track(rover, wheel, course)),
     onward: tangent(rover, level, 0)?.determinant_sign else 0.0,
   }
-}
-
-// Returns a wheel's track over ground that's moved back by a hair for a rear wheel, and forward for
-// a front one. It's moved whole, so that the wheel still bridges the same holes.
-fn parted_track(rover: Design, wheel: Wheel, course: Ground) -> Track {
-  behind = rover.wheels.count(other => other.axle.x < wheel.axle.x)
-  share = F64(behind) / F64(rover.wheels.size - 1)
-
-  // Evenly spaced wheels on a row of obstacles would still fit if those were parted evenly. So the
-  // gaps grow a little toward the front, which lets no two bogies keep step.
-  shift = hair * (share - 0.5 + 0.004 * share * share)
-
-  // And as they swing around their corners, parting shows only in that the middle ones stand a
-  // little further out. That's too little to solve for, so they swell, and the ground sinks to
-  // match.
-  swell = 0.2 * hair * share * (1.0 - share)
-  Track(course.shifted(point(shift, -swell)), wheel.radius + swell)
 }
 
 // Returns the rover as it was drawn, on the level ground just before the start line.
