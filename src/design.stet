@@ -75,6 +75,19 @@ pub fn Design.pivot_above(self, part: Part) -> Point? {
 // Returns the arm from a beam's pivot to one of its ends.
 pub fn Design.arm(self, beam: Beam, end: Part) -> Point { @position(end).minus(beam.pivot) }
 
+// Returns the line from a beam's first end to its second.
+pub fn Design.span(self, beam: Beam) -> Point {
+  @position(beam.ends[1]).minus(@position(beam.ends[0]))
+}
+
+// Returns where a beam's pivot is, if it's stretched to put its ends at these places. That's
+// linear, so given the ends' velocities, it returns the pivot's.
+pub fn Design.pivot_between(self, beam: Beam, first: Point, second: Point) -> Point {
+  (drawn, span) = (@span(beam), second.minus(first))
+  arm = @arm(beam, beam.ends[0]).scaled(1.0 / drawn.dot(drawn))
+  first.minus(span.scaled(drawn.dot(arm)).plus(span.quarter_turned().scaled(drawn.cross(arm))))
+}
+
 // Returns the body as it meets the ground, which is a hair shorter at each end than it's drawn.
 // Otherwise rounding would decide whether a nose that's flush with a wall's face is over its top.
 pub fn Design.outline(self) -> List<Point> {

@@ -9,6 +9,7 @@
 // At an exact fit, parting.stet leaves paths that only come close where one would have forked. The
 // solver takes care not to hop from its own to another.
 import ./design { Beam, Design, Part }
+import ./forks { Pulls, beam_pulls }
 import ./geometry { Point, point }
 import ./ground { Ground }
 import ./linear
@@ -39,9 +40,6 @@ const max_jolt = 0.25
 // Speeds that add up to less than this share of the leader's cancel out, but for rounding.
 const standstill = 1e-6
 
-// A beam is near a fork if both of its pulls are less than this.
-const weak_pull = 0.05
-
 pub data Stance {
   pose: Pose,
   travels: List<F64>,  // how far each axle is along its track
@@ -51,11 +49,6 @@ pub data Stance {
   swerve: F64,         // the furthest that an axle can have left a straight line on its way here
   pulls: List<Pulls>,  // one for each beam
 }
-
-// Each end of a beam has a path of its own. An end's pull is how fast going on along that path
-// takes it forward along the beam, for each millimeter that its fastest wheel rolls. While one pull
-// is negative, the other end has to back up. Where both are 0, the beam's path forks.
-pub type Pulls = [F64; 2]
 
 // Returns whether the average wheel is moving forward at this very pose.
 pub fn Stance.is_gaining(self) -> Bool { @speeds.sum() > standstill }
@@ -70,18 +63,6 @@ pub fn Stance.mean_travel(self) -> F64 { @travels.sum() / F64(@travels.size) }
 // Returns how many millimeters rounding may put an axle off by. It grows with the coordinates, and
 // a long arm levers it.
 fn Stance.rounding(self) -> F64 { 1e-13 * (@pose.origin().length() + @rolled + 1e4) }
-
-fn Stance.is_near_fork(self) -> Bool {
-  @pulls.any(pulls => pulls.all(pull => pull.abs() < weak_pull))
-}
-
-// Returns whether some beam has gone straight across a fork between two stances. On its own path,
-// its pulls change sign one at a time.
-fn Stance.crosses_fork_by(self, other: Stance) -> Bool {
-  any i, pulls in @pulls {
-    every end in 0..2 { (pulls[end] > 0.0) != (other.pulls[i][end] > 0.0) }
-  }
-}
 
 // Returns the furthest that any wheel has to move between two stances.
 pub fn Stance.distance_to(self, other: Stance) -> F64 {
@@ -141,7 +122,7 @@ fn Solver.find_next(self, from: Stance, distance: F64) -> Stance? {
 
   // A short advance is solved more closely, or its error could be as large as its move. So is one
   // near a fork, which magnifies the error many thousand times.
-  allowed = if from.is_near_fork() { 0.0 } else { precision * min(10.0 * distance, 1.0) }
+  allowed = if forks.is_near(from.pulls) { 0.0 } else { precision * min(10.0 * distance, 1.0) }
   fastest = try from.speeds.find_max_by(speed => speed.abs())
   usual = Attempt {
     leader: fastest,
@@ -159,7 +140,7 @@ fn Solver.find_next(self, from: Stance, distance: F64) -> Stance? {
 // Returns false if the advance may have hopped to a path that passes close by.
 fn Solver.is_same_path(self, from: Stance, next: Stance) -> Bool {
   // The determinant's sign misses two beams that cross forks together, since each one flips it.
-  if from.crosses_fork_by(next) { return false }
+  if forks.is_crossed(from.pulls, next.pulls) { return false }
 
   // A sudden change of speeds is only to be believed if one wheel was heading into a corner, and no
   // other was near one.
@@ -283,25 +264,6 @@ fn Solver.moved(
   }
 }
 
-fn beam_pulls(rover: Design, pose: Pose, take headings: List<Point>) -> List<Pulls> {
-  // This holds each part's velocity as it goes on along its own path.
-  var onward = Frame { axles: headings, pivots: [] }
-  var found = List.filled(rover.beams.size, [0.0, 0.0])
-  for i, beam in rover.beams {
-    span = pose.position(beam.ends[1]).minus(pose.position(beam.ends[0]))
-    forward = span.scaled(drawn_span(rover, beam).x.sign() / span.length())
-    (first, second) = (onward.position(beam.ends[0]), onward.position(beam.ends[1]))
-    pulls = [forward.dot(first), forward.dot(second)]
-    found[i] = pulls
-
-    // The beam keeps its length if each end moves in proportion to the other's pull.
-    pivot = pivot_between(rover, beam, first.scaled(pulls[1]), second.scaled(pulls[0]))
-    onward.pivots.push(pivot.scaled(1.0 / max(pulls[0].abs(), pulls[1].abs())))
-  }
-
-  found
-}
-
 // Returns how far a path of this length can be from the chord between its ends. That notices a
 // pebble which a wheel rolls right over in one advance. A difference of 1e-8 mm is only rounding.
 fn greatest_bulge(length: F64, chord: F64) -> F64 {
@@ -343,11 +305,7 @@ fn equations(rover: Design, places: [Place], leader: Int) -> List<List<F64>> {
 fn length_equation(rover: Design, beam: Beam, frame: Frame, motions: [Frame]) -> List<F64> {
   span = frame.span(beam)
   motions.map(motion => span.dot(motion.span(beam)) / span.length())
-    + [drawn_span(rover, beam).length() - span.length()]
-}
-
-fn drawn_span(rover: Design, beam: Beam) -> Point {
-  rover.position(beam.ends[1]).minus(rover.position(beam.ends[0]))
+    + [rover.span(beam).length() - span.length()]
 }
 
 // The linkage stretched to fit a guess at its axles. Each beam keeps its shape, but not its size.
@@ -358,17 +316,10 @@ fn Frame.new(rover: Design, take axles: List<Point>) -> Frame {
   frame.pivots.reserve(rover.beams.size)
   for beam in rover.beams {
     (first, second) = (frame.position(beam.ends[0]), frame.position(beam.ends[1]))
-    frame.pivots.push(pivot_between(rover, beam, first, second))
+    frame.pivots.push(rover.pivot_between(beam, first, second))
   }
 
   frame
-}
-
-// Returns where a beam's pivot is, if it's stretched to put its ends at these places.
-fn pivot_between(rover: Design, beam: Beam, first: Point, second: Point) -> Point {
-  (drawn, span) = (drawn_span(rover, beam), second.minus(first))
-  arm = rover.arm(beam, beam.ends[0]).scaled(1.0 / drawn.dot(drawn))
-  first.minus(span.scaled(drawn.dot(arm)).plus(span.quarter_turned().scaled(drawn.cross(arm))))
 }
 
 fn Frame.position(self, part: Part) -> Point {
@@ -385,7 +336,7 @@ fn Frame.span(self, beam: Beam) -> Point { @position(beam.ends[1]).minus(@positi
 fn Frame.rigid_pose(self, rover: Design, previous: Pose) -> Pose {
   angles = List.filled_by(rover.beams.size, i => {
     (beam, before) = (rover.beams[i], previous.angles[i])
-    before + drawn_span(rover, beam).turned(before).angle_to(@span(beam))
+    before + rover.span(beam).turned(before).angle_to(@span(beam))
   })
 
   Pose(rover, @pivots[rover.chassis()], angles)
