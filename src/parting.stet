@@ -12,10 +12,10 @@ import ./track { Track }
 const hair = 4e-5
 
 // Evenly spaced wheels on a row of obstacles would still fit if those were parted evenly. So the
-// gaps grow toward the front, by this share of a hair in all, which lets no two bogies keep step.
-// The gaps have to differ by more than rounding, which is how closely a pose is solved near a fork.
-// And this moves the middle wheels as `swelling` does, so it has to be far less than that. At 0.2,
-// it fails exact_fits.tests.
+// gaps grow toward the front, until the front wheel is this share of a hair further on, which lets
+// no two bogies keep step. The gaps have to differ by more than rounding, which is how closely a
+// pose is solved near a fork. But this also moves the middle wheels out of line, so it has to be
+// far less than `swelling`. At 0.2, it fails exact_fits.tests.
 const gap_growth = 0.004
 
 // As wheels swing around their corners, parting shows only in that the middle ones stand a little

@@ -1,31 +1,27 @@
-// Finds the beam angles that put every wheel on the ground.
+// Follows a rover's path of poses, and chooses what to try for each advance.
 //
-// The unknowns are how far each axle has traveled along its track, so wheels are on the ground from
-// the outset. Each beam adds an equation, that its ends stay as far apart as they were drawn.
-// That's one too few, so the solutions form a path, and the solver follows it by moving one wheel,
-// the leader, and solving for the rest. The leader has to change along the way, since any wheel may
-// stand still or slip back while another climbs a wall.
+// With every wheel on the ground, a rover has just one way left to move, so its poses form a path.
+// The solver follows that by moving one wheel, the leader, and having newton.stet solve for the
+// rest. The leader has to change along the way, since any wheel may stand still or slip back while
+// another climbs a wall.
 //
 // At an exact fit, parting.stet leaves paths that only come close where one would have forked. The
 // solver takes care not to hop from its own to another.
-import ./design { Beam, Design, Part }
+import ./design { Design }
 import ./forks { Pulls, beam_pulls }
 import ./geometry { Point, point }
 import ./ground { Ground }
-import ./linear
+import ./newton
 import ./parting { parted_track }
 import ./pose { Pose }
 import ./track { Place, Track }
 
 pub const resolution = 0.001  // mm of advance, within which a stop is located
-
-// mm of advance, within which two things that come at once are told apart
-pub const pinpoint = 1e-6
+pub const pinpoint = 1e-6     // mm of advance, within which two things at once are told apart
 
 const precision = 1e-7  // mm between an axle and its track
 const max_creeps = 100  // tries for each wheel at the parts of one advance, for a few close corners
-const max_iterations = 12  // Newton's method needs two or three, or a few more across a corner.
-const run_up = 10.0  // mm from a rover's nose to the start line
+const run_up = 10.0     // mm from a rover's nose to the start line
 
 // How many millimeters an axle may stray from a straight line in one advance. This makes advances
 // short at corners, where a joint is at its furthest or the belly at its lowest.
@@ -80,7 +76,7 @@ pub fn Solver.new(rover: Design, course: Ground) -> Solver {
   Solver {
     rover,
     tracks: rover.wheels.map(wheel => parted_track(rover, wheel, course)),
-    onward: tangent(rover, level, 0)?.determinant_sign else 0.0,
+    onward: newton.tangent(rover, level, 0)?.determinant_sign else 0.0,
   }
 }
 
@@ -111,9 +107,15 @@ pub fn Solver.advance(self, from: Stance, distance: F64) -> Stance? {
   if found is some(next) and @is_same_path(from, next) { return next }
   if not (distance < resolution) { return none }
 
-  // A looser tolerance is the last resort. A steep beam magnifies the error that it lets in, until
+  if @creep(from, distance) is some(next) { return next }
+
+  // The stance that was turned down is sound, and only may have hopped. Refusing so short an
+  // advance would make a dead end, and the last resort may hop too, so it's the best that's left.
+  if found is some(next) { return next }
+
+  // That last resort is a looser tolerance. A steep beam magnifies the error that it lets in, until
   // no later advance can make up for it.
-  @creep(from, distance) else found else @round_corner(from, distance, 100.0 * precision)
+  @round_corner(from, distance, 100.0 * precision)
 }
 
 // Returns a stance about `distance` away that faces onward, on this path or on one close by.
@@ -203,26 +205,14 @@ type Attempt {
 // Moves the leader, guesses where the others go, and corrects them by Newton's method.
 fn Solver.lead_with(self, from: Stance, attempt: Attempt, distance: F64) -> Stance? {
   Attempt { leader, direction, carry, tolerance } = attempt
-  n = @tracks.size
-  var travels = List.filled_by(n, i => from.travels[i] + carry * from.speeds[i] * distance)
+  var travels =
+    List.filled_by(@tracks.size, i => from.travels[i] + carry * from.speeds[i] * distance)
   travels[leader] = from.travels[leader] + direction * distance
-  for _ in 0..max_iterations {
-    places = List.filled_by(n, i => @tracks[i].place(travels[i]))
-    pose = Frame(@rover, places.map(place => place.axle)).rigid_pose(@rover, from.pose)
-    is_solved = every i in 0..n { pose.axles[i].distance_to(places[i].axle) <= tolerance }
-    if is_solved {
-      rates = try tangent(@rover, places, leader)
-      if rates.determinant_sign * direction != @onward { return none }
-      fastest = (try rates.values.max_by(rate => rate.abs())).abs()
-      speeds = rates.values.map(rate => rate * direction / fastest)
-      return @moved(from, pose, travels, speeds, distance)
-    }
-
-    correction = try linear.solve(equations(@rover, places, leader))
-    for i, amount in correction.values { travels[i] += amount }
-  }
-
-  none
+  (pose, rates) = try newton.correct(edit travels, @rover, @tracks, leader, tolerance, from.pose)
+  if rates.determinant_sign * direction != @onward { return none }
+  fastest = (try rates.values.max_by(rate => rate.abs())).abs()
+  speeds = rates.values.map(rate => rate * direction / fastest)
+  @moved(from, pose, travels, speeds, distance)
 }
 
 // Returns how far any wheel may move while the leader moves by `distance`. Around a sharp corner,
@@ -235,9 +225,9 @@ fn reach(distance: F64) -> F64 {
 fn Solver.moved(
   self,
   from: Stance,
-  pose: Pose,
-  travels: [F64],
-  speeds: [F64],
+  pose: Pose,  // A long run takes 5% more memory if this is taken and not copied.
+  take travels: List<F64>,
+  take speeds: List<F64>,
   distance: F64,
 ) -> Stance? {
   moves = List.filled_by(travels.size, i => travels[i] - from.travels[i])
@@ -255,8 +245,8 @@ fn Solver.moved(
 
   Stance {
     pose,
-    travels: copy travels,
-    speeds: copy speeds,
+    travels,
+    speeds,
     rolled: from.rolled + moves.sum(move => move.abs()) / F64(moves.size),
     stride: distance,
     swerve,
@@ -268,76 +258,4 @@ fn Solver.moved(
 // pebble which a wheel rolls right over in one advance. A difference of 1e-8 mm is only rounding.
 fn greatest_bulge(length: F64, chord: F64) -> F64 {
   (max(length - chord - 1e-8, 0.0) * (length + chord)).sqrt() / 2.0
-}
-
-// Returns how far each wheel moves for each millimeter that the leader does, just at these places.
-fn tangent(rover: Design, places: [Place], leader: Int) -> linear.Solution? {
-  n = places.size
-  var rows = equations(rover, places, leader)
-  for i in 0..n {
-    rows[i][n] = if i == n - 1 { 1.0 } else { 0.0 }
-  }
-
-  linear.solve(rows)
-}
-
-// Returns the equations for one step of Newton's method: the changes in travel that bring each
-// beam's ends to the right distance apart, and last, that the leader stays where it is.
-fn equations(rover: Design, places: [Place], leader: Int) -> List<List<F64>> {
-  n = places.size
-  frame = Frame(rover, places.map(place => place.axle))
-
-  // A Frame is linear in its axles, so one that's built from their velocities gives the pivots'.
-  motions = List.filled_by(n, moving => {
-    Frame(rover, List.filled_by(n, i => if i == moving {
-      places[i].heading
-    } else {
-      point(0.0, 0.0)
-    }))
-  })
-
-  var rows = rover.beams.map(beam => length_equation(rover, beam, frame, motions))
-  rows.push(List.filled_by(n + 1, i => if i == leader { 1.0 } else { 0.0 }))
-  rows
-}
-
-// Returns how each wheel's travel stretches the beam, and then how much it has to stretch.
-fn length_equation(rover: Design, beam: Beam, frame: Frame, motions: [Frame]) -> List<F64> {
-  span = frame.span(beam)
-  motions.map(motion => span.dot(motion.span(beam)) / span.length())
-    + [rover.span(beam).length() - span.length()]
-}
-
-// The linkage stretched to fit a guess at its axles. Each beam keeps its shape, but not its size.
-type Frame { axles: List<Point>, pivots: List<Point> }
-
-fn Frame.new(rover: Design, take axles: List<Point>) -> Frame {
-  var frame = Frame { axles, pivots: [] }
-  frame.pivots.reserve(rover.beams.size)
-  for beam in rover.beams {
-    (first, second) = (frame.position(beam.ends[0]), frame.position(beam.ends[1]))
-    frame.pivots.push(rover.pivot_between(beam, first, second))
-  }
-
-  frame
-}
-
-fn Frame.position(self, part: Part) -> Point {
-  match part {
-    :wheel(i) => @axles[i]
-    :beam(i) => @pivots[i]
-  }
-}
-
-fn Frame.span(self, beam: Beam) -> Point { @position(beam.ends[1]).minus(@position(beam.ends[0])) }
-
-// Returns the real rover with its beams at this frame's angles. Those carry on from the previous
-// pose's, so that they never jump by a whole turn.
-fn Frame.rigid_pose(self, rover: Design, previous: Pose) -> Pose {
-  angles = List.filled_by(rover.beams.size, i => {
-    (beam, before) = (rover.beams[i], previous.angles[i])
-    before + rover.span(beam).turned(before).angle_to(@span(beam))
-  })
-
-  Pose(rover, @pivots[rover.chassis()], angles)
 }
