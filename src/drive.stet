@@ -18,11 +18,18 @@ const near_enough = 0.02
 // A blocked run keeps a stance that its fault ruled out, which comes just after its last one.
 pub type Ending = finished | blocked(fault: Fault, ruled_out: Stance) | unsolvable(Impasse)
 
-// The evidence that there's no way on from a run's last stance: an advance so short that the solver
-// should have managed it, or else the way that it did find, which gains no ground.
-pub type Impasse = dead_end(advance: F64) | retreat(stances: List<Stance>)
+// Why there's no way on from a run's last stance: the solver refused an advance so short that it
+// should have managed it, or else the way that it did find gains no ground.
+pub type Impasse = dead_end(advance: F64) | retreat
 
-pub data Run { stances: List<Stance>, ending: Ending }
+pub data Run {
+  stances: List<Stance>,
+  ending: Ending,
+
+  // The evidence for a retreat. It isn't in the ending, which has to be small enough to keep for
+  // hundreds of runs.
+  way_back: List<Stance> = [],
+}
 
 pub fn Run.last(self) -> Stance { @stances[@stances.size - 1] }
 
@@ -55,7 +62,8 @@ pub fn drive(rover: Design, course: Ground, step: Step) -> Run {
     0.0 < tried < 0.001 and Solver(rover, course).advance(result.last(), tried) is none
   }
 
-  claim if result.ending is :unsolvable(:retreat(way)) {
+  claim if result.ending is :unsolvable(:retreat) {
+    way = result.way_back
     way.size > 0
       and identical(way[0], result.last())
       and is_path(way, Solver(rover, course), step)
@@ -89,9 +97,9 @@ pub fn drive(rover: Design, course: Ground, step: Step) -> Run {
     if has_gained(stances[peak], here) { peak = stances.size - 1 }
 
     if is_past_allowance(rover, stances[peak], here) {
-      way = copy stances[peak..]
+      way_back = copy stances[peak..]
       stances.truncate(peak + 1)
-      return Run { stances, ending: :unsolvable(:retreat(way)) }
+      return Run { stances, ending: :unsolvable(:retreat), way_back }
     }
 
     // Once a fault has been seen, only close in on it. A longer advance might skip over it.

@@ -21,7 +21,7 @@ pub fn cause(run: Run) -> Text {
     :blocked(:belly_scrape(_), _) => "belly"
     :blocked(:arm_scrape(beam, _), _) => "arm of {beam}"
     :blocked(:joint_limit(joint), _) => "joint of {joint.beam}"
-    :unsolvable(:retreat(_)) => "retreat"
+    :unsolvable(:retreat) => "retreat"
     :unsolvable(:dead_end(_)) => "dead end"
   }
 }
@@ -265,7 +265,7 @@ test "a pose that's right in a corner, and facing the way back, isn't a dead end
       chassis rocker at 284.6,170 joins fourth outer
     """)
   run = drive_over(rover, "0,0 10,0 10,10 10,50 150,50 180,50 300,-10 590,-20")
-  expect run.ending is :unsolvable(:retreat(_))
+  expect run.ending is :unsolvable(:retreat)
 }
 
 test "short advances beside a joint's limit don't turn the solver's error into a crawl or a stop" {

@@ -6,7 +6,7 @@ import ./drive { Step, drive }
 import ./geometry { point }
 import ./ground { Ground }
 import ./main { run_on, top_row, with_tool }
-import ./race { alone, race }
+import ./race { alone }
 import ./samples { long_bogie, low_cart, rover_of, tall_cart, trench, walled }
 
 const steps: List<Text> = ["0.5", "0.7", "2", "5", "10"]
@@ -292,15 +292,17 @@ test "in any trench, a rover may back up by one diameter, and not by 0.05 mm mor
   // The front wheel climbs all of its wall but a radius, while the rear one backs up the other.
   course = trench(wheelbase + 2.0 * radius - shortfall, 3.0 * radius + 90.0, 3.0 * radius + excess)
   ending = drive(tall_cart(wheelbase, radius), course, step).ending
-  expect if excess == 0.0 { ending == :finished } else { ending is :unsolvable(:retreat(_)) }
+  expect if excess == 0.0 { ending == :finished } else { ending is :unsolvable(:retreat) }
 }
 
 // 4. A body comes exactly as far as a rock or a wall, and fares as a slightly smaller one does.
 
 test "a belly that slides over a rock exactly as tall as its clearance isn't stopped" {
   course = ground.parse("0,0 70,0 70,40 70,0 900,0")
-  entry = race([low_cart()], course, each(0.7, 2.0, 10.0)).entries[0]
-  expect entry.score.is_finished and entry.clearance.is_near(0.0, 1e-4) and entry.clearance >= 0.0
+  outcome = alone(low_cart(), course, each(0.7, 2.0, 10.0))
+  expect outcome.score.is_finished
+    and outcome.clearance.is_near(0.0, 1e-4)
+    and outcome.clearance >= 0.0
 }
 
 test "a nose that touches a wall just as the front wheel does isn't stopped" {
@@ -309,8 +311,8 @@ test "a nose that touches a wall just as the front wheel does isn't stopped" {
     body: [point(240.0, 110.0), point(250.0, 100.0), point(230.0, 300.0)],
   }
 
-  entry = race([flush], ground.parse("0,0 300,0 300,101 900,101"), each(0.7, 2.0, 10.0)).entries[0]
-  expect entry.score.is_finished and entry.clearance >= 0.0
+  outcome = alone(flush, ground.parse("0,0 300,0 300,101 900,101"), each(0.7, 2.0, 10.0))
+  expect outcome.score.is_finished and outcome.clearance >= 0.0
 }
 
 test "a flush nose isn't over a step's top, and one that's 1 mm longer is" with scenarios {
@@ -366,8 +368,8 @@ test "at any wall, a flush nose or tail fares as one that's a hair shorter, what
     )
   )
   step = each(0.7, 2.0, 10.0)
-  flush = race([slab_on_wheels(tail, nose, belly)], course, step).entries[0]
-  shorter = race([slab_on_wheels(tail + 0.0001, nose - 0.0001, belly)], course, step).entries[0]
+  flush = alone(slab_on_wheels(tail, nose, belly), course, step)
+  shorter = alone(slab_on_wheels(tail + 0.0001, nose - 0.0001, belly), course, step)
   expect flush.score == shorter.score and flush.clearance.is_near(shorter.clearance, 0.1)
 }
 

@@ -31,7 +31,7 @@ pub fn hold(entered: Lineup, course: Ground, step: Step) -> Heat {
   // If every rover will be drawn, none has to be driven twice.
   if entered.design_names().size == entered.rovers.size {
     shown = race.race(entered.rovers, course, step)
-    return Heat { rows: shown.entries.map(entry => entry.outcome()), shown }
+    return Heat { rows: shown.entries.map(entry => entry.outcome), shown }
   }
 
   rows = parallel

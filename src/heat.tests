@@ -11,7 +11,7 @@ test "the rows are those of a race of every rover, whether or not any arm is var
   entered = design_file.parse("{long_bogie}{ranges}{stiff_bogie}")
   course = ground.parse(block)
   expect hold(entered, course, 10.0).rows
-    == race.race(entered.rovers, course, 10.0).entries.map(entry => entry.outcome())
+    == race.race(entered.rovers, course, 10.0).entries.map(entry => entry.outcome)
 }
 
 test "each design is shown once, by its highest row, which is the earliest if several tie" {
@@ -26,7 +26,8 @@ test "each design is shown once, by its highest row, which is the earliest if se
 test "a design that's only named like a variant has a lane of its own" {
   namesake = stiff_bogie.replace("Stiff bogie", "Long bogie (front 1)")
   entered = design_file.parse("{long_bogie}vary front from 160 to 240 by 80\n{namesake}")
-  expect hold(entered, ground.parse("0,0 9,0"), 10.0).shown.entries.map(entry => entry.rover.name)
+  expect hold(entered, ground.parse("0,0 9,0"), 10.0).shown.entries
+      .map(entry => entry.outcome.rover.name)
     == ["Long bogie (front 160)", "Long bogie (front 1)"]
 }
 

@@ -16,7 +16,7 @@ pub fn height(result: Race) -> F64 {
   profile_height + row_height * F64(result.entries.sum(entry => label(entry).size)) + 8.0
 }
 
-fn label(entry: Entry) -> List<Text> { lettering.wrap(entry.rover.name, 12.0, label_width) }
+fn label(entry: Entry) -> List<Text> { lettering.wrap(entry.outcome.rover.name, 12.0, label_width) }
 
 // The map runs from x = 0 to `width`, and the names go to the left of it.
 pub fn draw(result: Race, timeline: Timeline, width: F64) -> Html {
@@ -44,7 +44,7 @@ fn profile(course: Ground, width: F64) -> Html {
 }
 
 fn bar(entry: Entry, course: Ground, timeline: Timeline, width: F64) -> Html {
-  frames = keyframes.spaced(entry.run.stances, timeline.length / 200.0)
+  frames = keyframes.spaced(entry.stances, timeline.length / 200.0)
   cues = timeline.cues(frames.map(frame => frame.rolled))
   tips = frames.map(frame => {
     share = (geometry.bounds(frame.pose.axles).1.x - course.start().x) / course.length()
@@ -52,10 +52,10 @@ fn bar(entry: Entry, course: Ground, timeline: Timeline, width: F64) -> Html {
   })
 
   stop = shifted(tips[tips.size - 1], "<path class='cross' d='M-5-5L5 5M-5 5L5-5'/>")
-  sign: Html = if entry.score.is_finished {
+  sign: Html = if entry.outcome.score.is_finished {
     ""
   } else {
-    timeline.shown_from(entry.run.last().rolled, stop)
+    timeline.shown_from(entry.last().rolled, stop)
   }
 
   """

@@ -16,13 +16,13 @@ const pitch = 22.0
 pub type Panel { title: List<Text>, facts: List<(Text, Text)>, beams: List<List<Text>> }
 
 pub fn Panel.new(entry: Entry, place: Int) -> Panel {
-  rover = entry.rover
+  rover = entry.outcome.rover
   Panel {
     title: lettering.wrap("{place}. {rover.name}", 19.0, room),
     facts: [
-      ("Distance", report.distance(entry.score.distance)),
-      ("Greatest tilt", report.tilt(entry.score.tilt)),
-      ("Least belly clearance", report.clearance(entry.clearance)),
+      ("Distance", report.distance(entry.outcome.score.distance)),
+      ("Greatest tilt", report.tilt(entry.outcome.score.tilt)),
+      ("Least belly clearance", report.clearance(entry.outcome.clearance)),
     ],
     beams: rover.beams.map(beam => {
       arms =

@@ -70,13 +70,16 @@ fn seed_note(worst_seed: Int?) -> Html {
 fn Stage.new(result: Race) -> Stage {
   var pen = 0.0, rolled = 0.0, lane_height = 0.0
   for entry in result.entries {
-    (low, high) = entry.rover.bounds()
+    (low, high) = entry.outcome.rover.bounds()
     pen = max(pen, (high.x - low.x) / (0.6 * view_width))
-    for stance in entry.run.stances {
-      pen = max(pen, vertical_reach(entry.rover, stance.pose) / (panel.least_height / 2.0 - 24.0))
+    for stance in entry.stances {
+      pen = max(
+        pen,
+        vertical_reach(entry.outcome.rover, stance.pose) / (panel.least_height / 2.0 - 24.0),
+      )
     }
 
-    rolled = max(rolled, entry.run.last().rolled)
+    rolled = max(rolled, entry.last().rolled)
     lane_height = max(lane_height, Panel(entry, result.place(entry)).height())
   }
 
@@ -102,10 +105,10 @@ fn vertical_reach(rover: Design, now: Pose) -> F64 {
 }
 
 fn lane(entry: Entry, place: Int, color: Str, stage: Stage) -> Html {
-  frames = keyframes.choose(entry.rover, entry.run.stances)
+  frames = keyframes.choose(entry.outcome.rover, entry.stances)
   cues = stage.timeline.cues(frames.map(frame => frame.rolled))
-  rover = rover_art.draw(entry.rover, frames, cues, stage.pen)
-  end = entry.run.last().rolled
+  rover = rover_art.draw(entry.outcome.rover, frames, cues, stage.pen)
+  end = entry.last().rolled
   spot = stage.timeline.shown_from(end, trouble_spot(entry, stage.pen))
   """
     <g class='{color}'>
@@ -120,10 +123,10 @@ fn lane(entry: Entry, place: Int, color: Str, stage: Stage) -> Html {
 // Shows the world through a camera that follows the rover. It only looks up now and then, so that
 // the rover jolts and the ground doesn't.
 fn followed(entry: Entry, stage: Stage, world: Html) -> Html {
-  glances = keyframes.spaced(entry.run.stances, 60.0 * stage.pen)
+  glances = keyframes.spaced(entry.stances, 60.0 * stage.pen)
   cues = stage.timeline.cues(glances.map(glance => glance.rolled))
   centers = glances.map(glance => {
-    (low, high) = bounds(entry.rover, glance.pose)
+    (low, high) = bounds(entry.outcome.rover, glance.pose)
     low.toward(high, 0.5)
   })
 
@@ -141,7 +144,7 @@ fn followed(entry: Entry, stage: Stage, world: Html) -> Html {
 
 // Rings the place that scraped, or the joint that ran out of travel.
 fn trouble_spot(entry: Entry, pen: F64) -> Html {
-  at = match entry.run.ending {
+  at = match entry.outcome.ending {
     :finished | :unsolvable(_) => return ""
     :blocked(:belly_scrape(scraped), _) | :blocked(:arm_scrape(_, scraped), _) => scraped
     :blocked(:joint_limit(joint), ruled_out) => ruled_out.pose.pivots[joint.beam]
@@ -151,9 +154,9 @@ fn trouble_spot(entry: Entry, pen: F64) -> Html {
 }
 
 fn banner(entry: Entry) -> Html {
-  words = report.outcome(entry.outcome())
+  words = report.ending(entry.outcome)
   width = 8.0 * F64(words.char_count()) + 28.0
-  fill = if entry.score.is_finished { "#1f7a48" } else { "#b3262e" }
+  fill = if entry.outcome.score.is_finished { "#1f7a48" } else { "#b3262e" }
   """
     <rect x='{view_width - 12.0 - width}' y='12' width='{width}' height='28' rx='14' fill='{fill}'/>
     <text class='middle' x='{view_width - 12.0 - width / 2.0}' y='31'>{words}</text>

@@ -74,7 +74,7 @@ test "each lane shows its own rover's wheels, arms and body where they were solv
   svg = draw(result)
   lanes = svg.split_text("<use href='#ground'/>").list()[1..]
   for i, entry in result.entries {
-    (rover, stances) = (entry.rover, entry.run.stances)
+    (rover, stances) = (entry.outcome.rover, entry.stances)
     for at in reverse 0..stances.size by stances.size / 8 + 1 {
       (now, time) = (stances[at].pose, stances[at].rolled / length)
       var arms = copy now.pivots
@@ -88,10 +88,10 @@ test "each lane shows its own rover's wheels, arms and body where they were solv
     }
 
     // It stays where it ended until the race starts again.
-    expect are_near(find_all(lanes[i], "use href='#wheel'", 0.999), entry.run.last().pose.axles)
-    expect are_near(find_all(lanes[i], "circle class='spot'", 0.999), match entry.run.ending {
+    expect are_near(find_all(lanes[i], "use href='#wheel'", 0.999), entry.last().pose.axles)
+    expect are_near(find_all(lanes[i], "circle class='spot'", 0.999), match entry.outcome.ending {
       :blocked(:belly_scrape(at), _) | :blocked(:arm_scrape(_, at), _) => [at]
-      :blocked(:joint_limit(joint), _) => [entry.run.last().pose.pivots[joint.beam]]
+      :blocked(:joint_limit(joint), _) => [entry.last().pose.pivots[joint.beam]]
       :finished | :unsolvable(_) => []
     })
   }

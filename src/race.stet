@@ -2,6 +2,7 @@
 import ./design { Design }
 import ./drive { Ending, Run, Step }
 import ./ground { Ground }
+import ./solver { Stance }
 
 // Scores are rounded to what's shown, so that no unseen digit decides a place.
 pub data Score {
@@ -10,19 +11,18 @@ pub data Score {
   tilt: Size,  // the body's greatest, in tenths of a degree
 }
 
-pub data Entry {
+// The result of one run. It leaves out the poses, which take too much memory to keep for hundreds.
+pub data Outcome {
   rover: Design,
-  run: Run,
+  ending: Ending,
   score: Score,
   clearance: F64,  // the least room that there was under the body, in mm
 }
 
-// All of an entry but its poses, which take too much memory to keep for hundreds of runs.
-pub data Outcome { rover: Design, ending: Ending, score: Score, clearance: F64 }
+// An outcome with the poses that led to it, for the picture.
+pub data Entry { outcome: Outcome, stances: List<Stance> }
 
-pub fn Entry.outcome(self) -> Outcome {
-  Outcome { rover: @rover, ending: @run.ending, score: @score, clearance: @clearance }
-}
+pub fn Entry.last(self) -> Stance { @stances[@stances.size - 1] }
 
 // The entries go from best to worst. Equal ones are in the order that they were given.
 pub data Race { course: Ground, entries: List<Entry> }
@@ -31,25 +31,27 @@ pub fn race(rovers: [Design], course: Ground, step: Step) -> Race {
   // Every design is entered, and its run is the one that it would have alone, on the given ground.
   claim identical(result.course, course) and result.entries.size == rovers.size
   claim every rover in rovers {
-    any entry in result.entries { identical(entry.rover, rover) }
+    any entry in result.entries { identical(entry.outcome.rover, rover) }
   }
 
   claim every entry in result.entries {
-    identical(entry.run, drive.drive(entry.rover, course, step))
-  }
-
-  claim every entry in result.entries { entry.score == score(entry.run, course) }
-  claim every entry in result.entries {
-    identical(entry.outcome(), alone(entry.rover, course, step))
+    run = drive.drive(entry.outcome.rover, course, step)
+    identical(entry.stances, run.stances)
+      and identical(entry.outcome.ending, run.ending)
+      and entry.outcome.score == score(run, course)
   }
 
   claim every entry in result.entries {
-    any rover in rovers { identical(entry.rover, rover) }
+    identical(entry.outcome, alone(entry.outcome.rover, course, step))
+  }
+
+  claim every entry in result.entries {
+    any rover in rovers { identical(entry.outcome.rover, rover) }
   }
 
   claim every i in 0..result.entries.size {
     every j in i + 1..result.entries.size {
-      not beats(result.entries[j].score, result.entries[i].score)
+      not beats(result.entries[j].outcome.score, result.entries[i].outcome.score)
     }
   }
 
@@ -61,12 +63,14 @@ pub fn alone(rover: Design, course: Ground, step: Step) -> Outcome {
   claim identical(result.rover, rover) and identical(result.ending, run.ending)
   claim result.score == score(run, course)
 
-  enter(rover, course, step).outcome()
+  enter(rover, course, step).outcome
 }
 
 fn enter(rover: Design, course: Ground, step: Step) -> Entry {
   run = drive.drive(rover, course, step)
-  Entry { rover, score: score(run, course), clearance: least_clearance(rover, run, course), run }
+  clearance = least_clearance(rover, run, course)
+  outcome = Outcome { rover, ending: run.ending, score: score(run, course), clearance }
+  Entry { outcome, stances: take run.stances }
 }
 
 fn least_clearance(rover: Design, run: Run, course: Ground) -> F64 {
@@ -145,18 +149,18 @@ pub spec fn beats(a: Score, b: Score) -> Bool {
 // A lower key is better.
 pub fn Score.key(self) -> (Int, Bool, Int) { (-@distance, not @is_finished, @tilt) }
 
-fn ranked(entries: [Entry]) -> List<Entry> { entries.sorted_by(entry => entry.score.key()) }
+fn ranked(entries: [Entry]) -> List<Entry> { entries.sorted_by(entry => entry.outcome.score.key()) }
 
 // Returns 1 for the winner. Equal scores share a place.
 pub fn Race.place(self, entry: Entry) -> Int {
-  claim result == 1 + @entries.count(other => beats(other.score, entry.score))
+  claim result == 1 + @entries.count(other => beats(other.outcome.score, entry.outcome.score))
 
-  1 + @entries.count(other => other.score.key() < entry.score.key())
+  1 + @entries.count(other => other.outcome.score.key() < entry.outcome.score.key())
 }
 
 // Going further always earns a better place, however much the rover tilted on the way.
 pub proof fn further_is_better(field: Race, ahead: Int, behind: Entry) {
   require 0 <= ahead < field.entries.size
-  require field.entries[ahead].score.distance > behind.score.distance
+  require field.entries[ahead].outcome.score.distance > behind.outcome.score.distance
   claim field.place(field.entries[ahead]) < field.place(behind)
 }

@@ -5,12 +5,14 @@ import ./model
 import ./samples { Moves, Sketch, cart, low_cart, rocker_bogie }
 
 fn entry_with(name: Str, distance: Size, is_finished: Bool, tilt: Size) -> Entry {
-  Entry {
+  outcome = Outcome {
     rover: Design { ..cart(), name },
-    run: Run { stances: [], ending: :unsolvable(:dead_end(0.0)) },
+    ending: :unsolvable(:dead_end(0.0)),
     score: Score { distance, is_finished, tilt },
     clearance: 0.0,
   }
+
+  Entry { outcome, stances: [] }
 }
 
 test "distance comes first, then finishing, then tilt, and ties share a place" {
@@ -22,21 +24,21 @@ test "distance comes first, then finishing, then tilt, and ties share a place" {
     entry_with("steady", 900, true, 299),
   ])
   result = Race { course: ground.parse("0,0 900,0"), entries }
-  expect entries.map(entry => "{result.place(entry)} {entry.rover.name}").join(", ")
+  expect entries.map(entry => "{result.place(entry)} {entry.outcome.rover.name}").join(", ")
     == "1 steady, 2 first twin, 2 second twin, 4 stuck on the line, 5 short and level"
 }
 
 test "a finisher scores the course's length, and its greatest tilt either way" {
   height = each(60, -60)  // On a wheelbase of 400 mm, the tilt is asin(0.15), or 8.6 degrees.
   result = race([cart()], ground.parse("100,0 100,{height} 1000,{height}"), 2.0)
-  expect result.entries[0].score == Score { distance: 900, is_finished: true, tilt: 86 }
+  expect result.entries[0].outcome.score == Score { distance: 900, is_finished: true, tilt: 86 }
 }
 
 test "a rover that stops scores how far its front axle got past the line" {
   (profile, distance) = each(("100,0 600,0 600,150 900,150", 450), ("0,0 0,900 900,900", 0))
   var stiff = rocker_bogie()
   stiff.joints[0].up = 1.0
-  score = race([stiff], ground.parse(profile), 2.0).entries[0].score
+  score = alone(stiff, ground.parse(profile), 2.0).score
   expect score.distance == distance and not score.is_finished
 }
 
@@ -50,8 +52,8 @@ test "a design's run doesn't depend on who else is in the race" {
 
 test "the clearance is the least that there was, between poses too" {
   course = ground.parse("0,0 280,0 300,97 320,0 900,0")
-  entry = race([samples.keel(10.0)], course, each(0.5, 2.0, 10.0)).entries[0]
-  expect entry.score.is_finished and entry.clearance.is_near(3.0, 1e-4)
+  outcome = alone(samples.keel(10.0), course, each(0.5, 2.0, 10.0))
+  expect outcome.score.is_finished and outcome.clearance.is_near(3.0, 1e-4)
 }
 
 test "the clearance is under whichever side is lowest, wherever the outline begins" {
@@ -73,22 +75,23 @@ test "in any run, the clearance is no more than a plain model finds at any pose"
   set_time_limit(120s)
   (rover, course) = (samples.design_of(sketch), samples.ground_of(moves))
   entry = race([rover], course, 10.0).entries[0]
-  for stance in entry.run.stances {
-    expect entry.clearance <= max(model.room_under_body(rover, stance.pose, course), 0.0) + 1e-6
+  for stance in entry.stances {
+    expect entry.outcome.clearance
+      <= max(model.room_under_body(rover, stance.pose, course), 0.0) + 1e-6
   }
 }
 
 test "tilt beyond the finish doesn't count, whatever the step" {
   // At the line, the front axle is down the cliff and 50 mm out: acos(50 / 400) is 82.8 degrees.
   cliff = ground.parse("0,0 100,0 100,-2000")
-  expect race([samples.stilts()], cliff, each(0.5, 2.0, 7.0, 10.0)).entries[0].score
+  expect alone(samples.stilts(), cliff, each(0.5, 2.0, 7.0, 10.0)).score
     == Score { distance: 100, is_finished: true, tilt: 828 }
 }
 
 test "a belly that runs into a wall has no clearance, whatever the step" {
   course = ground.parse("0,0 70,0 70,90 900,90")
-  entry = race([low_cart(nose: 260.0)], course, each(0.7, 2.0, 10.0)).entries[0]
-  expect entry.run.ending is :blocked(:belly_scrape(_), _) and entry.clearance == 0.0
+  outcome = alone(low_cart(nose: 260.0), course, each(0.7, 2.0, 10.0))
+  expect outcome.ending is :blocked(:belly_scrape(_), _) and outcome.clearance == 0.0
 }
 
 test "a rover that slips back before it stops scores the furthest that it got" {

@@ -19,7 +19,7 @@ pub fn ranking(result: Heat) -> Text {
       distance(row.score.distance),
       tilt(row.score.tilt),
       clearance(row.clearance),
-      outcome(row),
+      ending(row),
     ])
   }
 
@@ -81,9 +81,9 @@ pub fn distance(mm: Int) -> Text { "{mm} mm" }
 pub fn tilt(tenths: Int) -> Text { "{tenths / 10}.{tenths % 10}°" }
 pub fn clearance(mm: F64) -> Text { "{mm.to_fixed(0)} mm" }
 
-pub fn outcome(run: Outcome) -> Text {
-  beams = run.rover.beams
-  match run.ending {
+pub fn ending(outcome: Outcome) -> Text {
+  beams = outcome.rover.beams
+  match outcome.ending {
     :finished => "finished"
     :unsolvable(_) => "unsolvable pose: can't go forward with every wheel down"
     :blocked(:belly_scrape(at), _) => "scrape: belly at x = {at.x.to_fixed(0)}"

@@ -5,16 +5,16 @@ import ./main { run_on, with_tool }
 import ./race
 import ./samples { cart, long_bogie, rocker_bogie }
 
-fn outcome_of(rover: Design, profile: Str) -> Text {
-  outcome(race.alone(rover, ground.parse(profile), 2.0))
+fn ending_of(rover: Design, profile: Str) -> Text {
+  ending(race.alone(rover, ground.parse(profile), 2.0))
 }
 
 test "each cause is named, with its part" {
-  expect outcome_of(samples.low_cart(), "70,0 70,41 70,0 900,0") == "scrape: belly at x = 70"
-  expect outcome_of(cart(), "0,0 700,490 1400,0") == "scrape: arm of frame at x = 700"
-  expect outcome_of(rocker_bogie(), "0,0 0,150 900,150") == "joint limit: bogie at 30° nose up"
-  expect outcome_of(rocker_bogie(), "0,0 0,-150 900,-150") == "joint limit: bogie at 10° nose down"
-  expect outcome_of(samples.stilts(), samples.jam)
+  expect ending_of(samples.low_cart(), "70,0 70,41 70,0 900,0") == "scrape: belly at x = 70"
+  expect ending_of(cart(), "0,0 700,490 1400,0") == "scrape: arm of frame at x = 700"
+  expect ending_of(rocker_bogie(), "0,0 0,150 900,150") == "joint limit: bogie at 30° nose up"
+  expect ending_of(rocker_bogie(), "0,0 0,-150 900,-150") == "joint limit: bogie at 10° nose down"
+  expect ending_of(samples.stilts(), samples.jam)
     == "unsolvable pose: can't go forward with every wheel down"
 }
 

@@ -9,7 +9,7 @@ test "a rover jams when its rear wheel meets a wall as its front one drops down 
   // The rear axle is held at x = -50 and the front at x = 345, so they can only rise or fall
   // together.
   run = drive_over(stilts(), samples.jam)
-  expect run.ending is :unsolvable(:retreat(_))
+  expect run.ending is :unsolvable(:retreat)
   expect run.last().pose.axles[0].x.is_near(-50.0, 0.01)
 }
 
@@ -24,7 +24,7 @@ test "a rover isn't stopped just because a climbing wheel drags the others back 
 test "rising between a trench's walls gains no ground, whatever the step" {
   // The rear wheel has to roll 75 mm back up one wall while the front one climbs the other.
   run = drive(tall_cart(200.0, 25.0), trench(245.0, 180.0, 100.0), each(0.5, 2.0, 10.0))
-  expect run.ending is :unsolvable(:retreat(_))
+  expect run.ending is :unsolvable(:retreat)
   expect run.last().pose.axles[1].distance_to(point(320.0, -155.0)) < 0.1
 }
 
@@ -48,7 +48,7 @@ test "a retreat just over the allowance stops the rover where it began, whatever
       chassis rocker at 312.5,300 joins bogie front
     """)
   run = drive_over(rover, "0,0 500,0 500,100 650,100 650,150 750,150", each(0.5, 2.0, 10.0))
-  expect run.ending is :unsolvable(:retreat(_))
+  expect run.ending is :unsolvable(:retreat)
   expect run.last().pose.axles[2].x.is_near(440.0, 0.01)
 }
 

@@ -4,7 +4,7 @@ import ./design { Design }
 import ./drive { Ending, Step }
 import ./ground { Ground }
 import ./lineup { Lineup }
-import ./race { Race }
+import ./race { Outcome, Race }
 import ./terrain
 
 pub type Count = Int where 1 <= it <= 1000, "has to be between 1 and 1000"
@@ -19,9 +19,6 @@ pub fn Series.ground(self, seed: Int) -> Ground { terrain.generate(seed, @length
 
 // What stopped a run. A joint's two limits are one cause.
 pub type Cause = belly | arm(beam: Int) | limit(beam: Int) | unsolvable
-
-// All that a row needs of one run.
-data Trial { score: race.Score, clearance: F64, stop: Cause? }
 
 // One rover's runs, in the units of a run's score.
 pub data Row {
@@ -87,11 +84,11 @@ fn tally(rover: Design, series: Series, step: Step) -> Row {
 
   var total = 0, finishes = 0, tilt = 0, clearance = F64.infinity(), stops = Map<Cause, Int>()
   var worst: race.Score? = none, worst_seed = series.first_seed
-  var batch = List<Trial>(), first = 0
+  var batch = List<Outcome>(), first = 0
   for i in 0..series.count {
     invariant 0 <= first <= i <= first + batch.size <= series.count
     invariant every k in 0..batch.size { identical(batch[k], runs[first + k]) }
-    invariant every run in batch { run.score.is_finished == (run.stop is none) }
+    invariant every run in batch { run.score.is_finished == (cause_of(run.ending) is none) }
     invariant total == runs[..i].sum(run => run.score.distance)
     invariant finishes == runs[..i].count(run => run.score.is_finished)
     invariant counts_stops(stops, runs[..i])
@@ -113,7 +110,7 @@ fn tally(rover: Design, series: Series, step: Step) -> Row {
     total += run.score.distance
     tilt = max(tilt, run.score.tilt)
     if run.clearance < clearance { clearance = run.clearance }
-    match run.stop {
+    match cause_of(run.ending) {
       some(cause) => stops.increment(cause)
       none => finishes += 1
     }
@@ -131,37 +128,35 @@ spec fn is_mean(shown: Int, total: Int, count: Int) -> Bool {
   -count <= 2 * (total - shown * count) < count
 }
 
-spec fn counts_stops(stops: Map<Cause, Int>, runs: [Trial]) -> Bool {
+spec fn counts_stops(stops: Map<Cause, Int>, runs: [Outcome]) -> Bool {
   every cause: Cause {
-    (stops.get(cause) else 0) == runs.count(run => run.stop == cause)
+    (stops.get(cause) else 0) == runs.count(run => cause_of(run.ending) == cause)
   }
 }
 
-spec fn is_greatest_tilt(tilt: Int, runs: [Trial]) -> Bool {
+spec fn is_greatest_tilt(tilt: Int, runs: [Outcome]) -> Bool {
   (every run in runs { run.score.tilt <= tilt })
     and (tilt == 0 or any run in runs { run.score.tilt == tilt })
 }
 
-spec fn is_least_clearance(clearance: F64, runs: [Trial]) -> Bool {
+spec fn is_least_clearance(clearance: F64, runs: [Outcome]) -> Bool {
   (every run in runs { not (run.clearance < clearance) })
     and (clearance == F64.infinity() or any run in runs { run.clearance == clearance })
 }
 
 // No run is worse than this one, and every earlier one is better.
-spec fn is_first_worst(at: Int, runs: [Trial]) -> Bool {
+spec fn is_first_worst(at: Int, runs: [Outcome]) -> Bool {
   0 <= at < runs.size and every i, run in runs {
     not race.beats(runs[at].score, run.score) and (i >= at or race.beats(run.score, runs[at].score))
   }
 }
 
-fn trial(rover: Design, series: Series, index: Int, step: Step) -> Trial {
+fn trial(rover: Design, series: Series, index: Int, step: Step) -> Outcome {
   spec course = terrain.generate(series.first_seed + index, series.length, series.rocks)
-  spec own = race.alone(rover, course, step)
-  claim result.score == own.score and identical(result.clearance, own.clearance)
-  claim result.stop == cause_of(own.ending) and result.score.is_finished == (result.stop is none)
+  claim identical(result, race.alone(rover, course, step))
+  claim result.score.is_finished == (cause_of(result.ending) is none)
 
-  run = race.alone(rover, series.ground(series.first_seed + index), step)
-  Trial { score: run.score, clearance: run.clearance, stop: cause_of(run.ending) }
+  race.alone(rover, series.ground(series.first_seed + index), step)
 }
 
 fn cause_of(ending: Ending) -> Cause? {

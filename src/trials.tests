@@ -40,7 +40,7 @@ test "a row sums up the races that its rover has alone, one on each seed" (
   set_time_limit(120s)
   rover = samples.design_of(sketch)
   runs = List.filled_by(4, i => {
-    race.race([rover], terrain.generate(Int(first_seed) + i, 1200, rocks), 10.0).entries[0]
+    race.race([rover], terrain.generate(Int(first_seed) + i, 1200, rocks), 10.0).entries[0].outcome
   })
 
   row = tally(rover, Series { first_seed, count: 4, length: 1200, rocks }, 10.0)
@@ -50,7 +50,7 @@ test "a row sums up the races that its rover has alone, one on each seed" (
   expect row.clearance == runs.map(run => run.clearance).min()
   expect row.finishes + row.stops.values().sum() == 4
   for cause, count in row.stops {
-    expect count == runs.count(run => cause_of(run.run.ending) == cause)
+    expect count == runs.count(run => cause_of(run.ending) == cause)
   }
 
   worst = runs.find_min_by(run => (run.score.distance, run.score.is_finished, -run.score.tilt))
