@@ -192,15 +192,15 @@ fn Fit.ground(self, rover: Design, h: F64, slack: F64) -> Ground {
 // `course` returns the ground with its walls that much further apart than an exact fit. This
 // expects the same ending with no slack as with 0.001 mm.
 fn expect_as_if_parted(rover: Design, tried: [Step], course: fn(F64) -> Ground) {
-  parted = alone(rover, course(0.001), 5.0).score
+  parted = alone(rover, course(0.001), 5.0)
   for step in tried {
     exact = alone(rover, course(0.0), step)
     expect exact.ending is not :unsolvable(:dead_end(_))
-    expect exact.score.is_finished == parted.is_finished
+    expect exact.is_finished() == parted.is_finished()
 
     // The 0.001 mm itself can tip a rounded digit.
-    expect (exact.score.distance - parted.distance).abs() <= 1
-    expect (exact.score.tilt - parted.tilt).abs() <= 1
+    expect (exact.score.distance - parted.score.distance).abs() <= 1
+    expect (exact.score.tilt - parted.score.tilt).abs() <= 1
   }
 }
 
@@ -244,7 +244,7 @@ test "five wheels get around five corners that are each a hair from the next" {
       chassis top at 265.625,600 joins a third
     """)
   course = Row { count: 5, pitch: 250.0, width: 50.0, height: 30.0 }.ground()
-  expect alone(rover, course, each(2.0, 4.0, 10.0)).score.is_finished
+  expect alone(rover, course, each(2.0, 4.0, 10.0)).is_finished()
 }
 
 // 2. A trench is exactly as wide as a wheel, which bridges it.
@@ -300,9 +300,7 @@ test "in any trench, a rover may back up by one diameter, and not by 0.05 mm mor
 test "a belly that slides over a rock exactly as tall as its clearance isn't stopped" {
   course = ground.parse("0,0 70,0 70,40 70,0 900,0")
   outcome = alone(low_cart(), course, each(0.7, 2.0, 10.0))
-  expect outcome.score.is_finished
-    and outcome.clearance.is_near(0.0, 1e-4)
-    and outcome.clearance >= 0.0
+  expect outcome.is_finished() and outcome.clearance.is_near(0.0, 1e-4) and outcome.clearance >= 0.0
 }
 
 test "a nose that touches a wall just as the front wheel does isn't stopped" {
@@ -312,7 +310,7 @@ test "a nose that touches a wall just as the front wheel does isn't stopped" {
   }
 
   outcome = alone(flush, ground.parse("0,0 300,0 300,101 900,101"), each(0.7, 2.0, 10.0))
-  expect outcome.score.is_finished and outcome.clearance >= 0.0
+  expect outcome.is_finished() and outcome.clearance >= 0.0
 }
 
 test "a flush nose isn't over a step's top, and one that's 1 mm longer is" with scenarios {
@@ -410,7 +408,7 @@ test "however high a flush nose is, it's neither over a wall's top nor in its fa
   shorter = alone(with_nose(rover, front + 49.99, belly), course, 5.0)
   for step in [0.7, 2.0, 5.0, 10.0] {
     flush = alone(with_nose(rover, front + 50.0, belly), course, step)
-    expect flush.score.is_finished == shorter.score.is_finished
+    expect flush.is_finished() == shorter.is_finished()
     expect flush.clearance.is_near(shorter.clearance, 1.0)
   }
 }

@@ -4,6 +4,7 @@ import ./drive { Step }
 import ./ground { Ground }
 import ./lineup { Lineup }
 import ./race { Outcome, Race }
+import ./ranking { beats, best_first }
 
 // The rows go from best to worst, with equal ones in the file's order. The race that's shown has
 // each design's highest row.
@@ -21,9 +22,7 @@ pub fn hold(entered: Lineup, course: Ground, step: Step) -> Heat {
   }
 
   claim every i in 0..result.rows.size {
-    every j in i + 1..result.rows.size {
-      not race.beats(result.rows[j].score, result.rows[i].score)
-    }
+    every j in i + 1..result.rows.size { not beats(result.rows[j].score, result.rows[i].score) }
   }
 
   claim identical(result.shown.course, course)
@@ -34,22 +33,6 @@ pub fn hold(entered: Lineup, course: Ground, step: Step) -> Heat {
     return Heat { rows: shown.entries.map(entry => entry.outcome), shown }
   }
 
-  rows = parallel
-    .map(entered.rovers, rover => race.alone(rover, course, step))
-    .sorted_by(row => row.score.key())
+  rows = best_first(parallel.map(entered.rovers, rover => race.alone(rover, course, step)))
   Heat { rows, shown: race.race(entered.leaders(rows.map(row => row.rover)), course, step) }
-}
-
-// Returns 1 for the winner. Equal scores share a place.
-pub fn Heat.place(self, row: Outcome) -> Int {
-  claim result == 1 + @rows.count(other => race.beats(other.score, row.score))
-
-  1 + @rows.count(other => other.score.key() < row.score.key())
-}
-
-// Going further always earns a better place, however much the rover tilted on the way.
-pub proof fn further_is_better(field: Heat, ahead: Int, behind: Outcome) {
-  require 0 <= ahead < field.rows.size
-  require field.rows[ahead].score.distance > behind.score.distance
-  claim field.place(field.rows[ahead]) < field.place(behind)
 }

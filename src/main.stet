@@ -106,10 +106,10 @@ fn run(options: Options) {
     series = trials.Series { first_seed: options.seed else 1, count, length, rocks }
     result = trials.hold(entered, series, options.step)
     worst_seed = result.rows[0].worst_seed
-    (report.standings(result), picture.draw(result.shown, options.tires, worst_seed))
+    (report.trials_table(result), picture.draw(result.shown, options.tires, worst_seed))
   } else {
     result = heat.hold(entered, load_course(options), options.step)
-    (report.ranking(result), picture.draw(result.shown, options.tires))
+    (report.heat_table(result), picture.draw(result.shown, options.tires))
   }
 
   write_results(svg, ranking + report.skips(entered.skipped), options.out?.path()) catch e {

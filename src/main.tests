@@ -172,7 +172,7 @@ test "each option reaches the race, and has the default that README.md gives" wi
     write_file("buggy", buggy)
     write_file("bump", bump)
     expect run_command("buggy {options}".trim())
-      == CommandResult { stdout: picture.draw(expected.shown), stderr: report.ranking(expected) }
+      == CommandResult { stdout: picture.draw(expected.shown), stderr: report.heat_table(expected) }
   })
 
   // The picture depends on the step, so a wrong one can't pass.

@@ -52,7 +52,7 @@ fn bar(entry: Entry, course: Ground, timeline: Timeline, width: F64) -> Html {
   })
 
   stop = shifted(tips[tips.size - 1], "<path class='cross' d='M-5-5L5 5M-5 5L5-5'/>")
-  sign: Html = if entry.outcome.score.is_finished {
+  sign: Html = if entry.outcome.is_finished() {
     ""
   } else {
     timeline.shown_from(entry.last().rolled, stop)

@@ -8,6 +8,7 @@ import ./overview
 import ./panel { Panel }
 import ./pose { Pose }
 import ./race { Entry, Race }
+import ./ranking
 import ./report
 import ./rover_art
 import ./scenery
@@ -36,7 +37,12 @@ pub fn draw(result: Race, thickness: Thickness = 0.0, worst_seed: Int? = none) -
   var lanes = List<Html>()
   for i, entry in result.entries {
     corner = point(edge, top + F64(i) * (stage.lane_height + lane_gap))
-    lanes.push(shifted(corner, lane(entry, result.place(entry), overview.color_class(i), stage)))
+    lanes.push(
+      shifted(
+        corner,
+        lane(entry, ranking.place(entry, result.entries), overview.color_class(i), stage),
+      )
+    )
   }
 
   height = number(top + F64(lanes.size) * (stage.lane_height + lane_gap) + edge - lane_gap)
@@ -80,7 +86,7 @@ fn Stage.new(result: Race) -> Stage {
     }
 
     rolled = max(rolled, entry.last().rolled)
-    lane_height = max(lane_height, Panel(entry, result.place(entry)).height())
+    lane_height = max(lane_height, Panel(entry, ranking.place(entry, result.entries)).height())
   }
 
   speed = pixels_per_second * pen
@@ -156,7 +162,7 @@ fn trouble_spot(entry: Entry, pen: F64) -> Html {
 fn banner(entry: Entry) -> Html {
   words = report.ending(entry.outcome)
   width = 8.0 * F64(words.char_count()) + 28.0
-  fill = if entry.outcome.score.is_finished { "#1f7a48" } else { "#b3262e" }
+  fill = if entry.outcome.is_finished() { "#1f7a48" } else { "#b3262e" }
   """
     <rect x='{view_width - 12.0 - width}' y='12' width='{width}' height='28' rx='14' fill='{fill}'/>
     <text class='middle' x='{view_width - 12.0 - width / 2.0}' y='31'>{words}</text>

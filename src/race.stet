@@ -2,14 +2,8 @@
 import ./design { Design }
 import ./drive { Ending, Run, Step }
 import ./ground { Ground }
+import ./ranking { Score, Scored, beats, best_first }
 import ./solver { Stance }
-
-// Scores are rounded to what's shown, so that no unseen digit decides a place.
-pub data Score {
-  distance: Size,  // mm from the start line to the furthest that an axle got, up to the finish
-  is_finished: Bool,
-  tilt: Size,  // the body's greatest, in tenths of a degree
-}
 
 // The result of one run. It leaves out the poses, which take too much memory to keep for hundreds.
 pub data Outcome {
@@ -19,8 +13,18 @@ pub data Outcome {
   clearance: F64,  // the least room that there was under the body, in mm
 }
 
+pub Outcome is Scored {
+  fn ranked_by(self) -> Score { @score }
+}
+
+pub fn Outcome.is_finished(self) -> Bool { @ending is :finished }
+
 // An outcome with the poses that led to it, for the picture.
 pub data Entry { outcome: Outcome, stances: List<Stance> }
+
+pub Entry is Scored {
+  fn ranked_by(self) -> Score { @outcome.score }
+}
 
 pub fn Entry.last(self) -> Stance { @stances[@stances.size - 1] }
 
@@ -55,7 +59,7 @@ pub fn race(rovers: [Design], course: Ground, step: Step) -> Race {
     }
   }
 
-  Race { course, entries: ranked(rovers.map(rover => enter(rover, course, step))) }
+  Race { course, entries: best_first(rovers.map(rover => enter(rover, course, step))) }
 }
 
 pub fn alone(rover: Design, course: Ground, step: Step) -> Outcome {
@@ -95,11 +99,11 @@ fn least_clearance(rover: Design, run: Run, course: Ground) -> F64 {
 }
 
 fn score(run: Run, course: Ground) -> Score {
-  claim result.is_finished == (run.ending is :finished)
+  claim result.finishes == if run.ending is :finished { 1 } else { 0 }
 
   Score {
     distance: rounded(min(furthest_x(run, course.start().x), course.finish().x) - course.start().x),
-    is_finished: run.ending is :finished,
+    finishes: if run.ending is :finished { 1 } else { 0 },
     tilt: rounded(greatest_tilt(run).to_degrees() * 10.0),
   }
 }
@@ -138,29 +142,4 @@ fn greatest_tilt(run: Run) -> F64 {
 
 fn rounded(amount: F64) -> Size {
   amount.round().to_int(0, 1 << 56) else panic("distances and tilts are finite")
-}
-
-pub spec fn beats(a: Score, b: Score) -> Bool {
-  if a.distance != b.distance { return a.distance > b.distance }
-  if a.is_finished != b.is_finished { return a.is_finished }
-  a.tilt < b.tilt
-}
-
-// A lower key is better.
-pub fn Score.key(self) -> (Int, Bool, Int) { (-@distance, not @is_finished, @tilt) }
-
-fn ranked(entries: [Entry]) -> List<Entry> { entries.sorted_by(entry => entry.outcome.score.key()) }
-
-// Returns 1 for the winner. Equal scores share a place.
-pub fn Race.place(self, entry: Entry) -> Int {
-  claim result == 1 + @entries.count(other => beats(other.outcome.score, entry.outcome.score))
-
-  1 + @entries.count(other => other.outcome.score.key() < entry.outcome.score.key())
-}
-
-// Going further always earns a better place, however much the rover tilted on the way.
-pub proof fn further_is_better(field: Race, ahead: Int, behind: Entry) {
-  require 0 <= ahead < field.entries.size
-  require field.entries[ahead].outcome.score.distance > behind.outcome.score.distance
-  claim field.place(field.entries[ahead]) < field.place(behind)
 }

@@ -4,34 +4,10 @@ import ./main { run_on, with_tool }
 import ./model
 import ./samples { Moves, Sketch, cart, low_cart, rocker_bogie }
 
-fn entry_with(name: Str, distance: Size, is_finished: Bool, tilt: Size) -> Entry {
-  outcome = Outcome {
-    rover: Design { ..cart(), name },
-    ending: :unsolvable(:dead_end(0.0)),
-    score: Score { distance, is_finished, tilt },
-    clearance: 0.0,
-  }
-
-  Entry { outcome, stances: [] }
-}
-
-test "distance comes first, then finishing, then tilt, and ties share a place" {
-  entries = ranked([
-    entry_with("short and level", 899, false, 0),
-    entry_with("first twin", 900, true, 300),
-    entry_with("stuck on the line", 900, false, 10),
-    entry_with("second twin", 900, true, 300),
-    entry_with("steady", 900, true, 299),
-  ])
-  result = Race { course: ground.parse("0,0 900,0"), entries }
-  expect entries.map(entry => "{result.place(entry)} {entry.outcome.rover.name}").join(", ")
-    == "1 steady, 2 first twin, 2 second twin, 4 stuck on the line, 5 short and level"
-}
-
 test "a finisher scores the course's length, and its greatest tilt either way" {
   height = each(60, -60)  // On a wheelbase of 400 mm, the tilt is asin(0.15), or 8.6 degrees.
   result = race([cart()], ground.parse("100,0 100,{height} 1000,{height}"), 2.0)
-  expect result.entries[0].outcome.score == Score { distance: 900, is_finished: true, tilt: 86 }
+  expect result.entries[0].outcome.score == Score { distance: 900, finishes: 1, tilt: 86 }
 }
 
 test "a rover that stops scores how far its front axle got past the line" {
@@ -39,7 +15,7 @@ test "a rover that stops scores how far its front axle got past the line" {
   var stiff = rocker_bogie()
   stiff.joints[0].up = 1.0
   score = alone(stiff, ground.parse(profile), 2.0).score
-  expect score.distance == distance and not score.is_finished
+  expect score.distance == distance and score.finishes == 0
 }
 
 test "a design's run doesn't depend on who else is in the race" {
@@ -53,7 +29,7 @@ test "a design's run doesn't depend on who else is in the race" {
 test "the clearance is the least that there was, between poses too" {
   course = ground.parse("0,0 280,0 300,97 320,0 900,0")
   outcome = alone(samples.keel(10.0), course, each(0.5, 2.0, 10.0))
-  expect outcome.score.is_finished and outcome.clearance.is_near(3.0, 1e-4)
+  expect outcome.is_finished() and outcome.clearance.is_near(3.0, 1e-4)
 }
 
 test "the clearance is under whichever side is lowest, wherever the outline begins" {
@@ -85,7 +61,7 @@ test "tilt beyond the finish doesn't count, whatever the step" {
   // At the line, the front axle is down the cliff and 50 mm out: acos(50 / 400) is 82.8 degrees.
   cliff = ground.parse("0,0 100,0 100,-2000")
   expect alone(samples.stilts(), cliff, each(0.5, 2.0, 7.0, 10.0)).score
-    == Score { distance: 100, is_finished: true, tilt: 828 }
+    == Score { distance: 100, finishes: 1, tilt: 828 }
 }
 
 test "a belly that runs into a wall has no clearance, whatever the step" {

@@ -5,16 +5,17 @@ import ./heat { Heat }
 import ./lineup { Skipped }
 import ./pose
 import ./race { Outcome }
+import ./ranking
 import ./trials { Cause, Trials }
 
 const footer: Text =
   "Every wheel was within {pose.wheel_tolerance} mm of the ground in every pose.\n"
 
-pub fn ranking(result: Heat) -> Text {
+pub fn heat_table(result: Heat) -> Text {
   var rows: List<List<Text>> = [["place", "design", "distance", "tilt", "clearance", "result"]]
   for row in result.rows {
     rows.push([
-      "{result.place(row)}",
+      "{ranking.place(row, result.rows)}",
       row.rover.name,
       distance(row.score.distance),
       tilt(row.score.tilt),
@@ -26,17 +27,17 @@ pub fn ranking(result: Heat) -> Text {
   unicode.format_table(rows, [:right, :left, :right, :right, :right, :left]) + footer
 }
 
-pub fn standings(result: Trials) -> Text {
+pub fn trials_table(result: Trials) -> Text {
   var rows: List<List<Text>> = [
     ["place", "design", "finished", "distance", "tilt", "clearance", "worst seed", "stops"],
   ]
   for row in result.rows {
     rows.push([
-      "{result.place(row)}",
+      "{ranking.place(row, result.rows)}",
       row.rover.name,
-      "{row.finishes}/{result.series.count}",
-      distance(row.distance),
-      tilt(row.tilt),
+      "{row.score.finishes}/{result.series.count}",
+      distance(row.score.distance),
+      tilt(row.score.tilt),
       clearance(row.clearance),
       "{row.worst_seed}",
       stops(row.rover, row.stops),

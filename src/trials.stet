@@ -5,6 +5,7 @@ import ./drive { Ending, Step }
 import ./ground { Ground }
 import ./lineup { Lineup }
 import ./race { Outcome, Race }
+import ./ranking { Score, Scored, beats, best_first }
 import ./terrain
 
 pub type Count = Int where 1 <= it <= 1000, "has to be between 1 and 1000"
@@ -20,15 +21,17 @@ pub fn Series.ground(self, seed: Int) -> Ground { terrain.generate(seed, @length
 // What stopped a run. A joint's two limits are one cause.
 pub type Cause = belly | arm(beam: Int) | limit(beam: Int) | unsolvable
 
-// One rover's runs, in the units of a run's score.
+// One rover's runs, summed up.
 pub data Row {
   rover: Design,
-  finishes: Size,
-  distance: Size,  // the mean
-  tilt: Size,      // the greatest
+  score: Score,
   clearance: F64,  // the least
   worst_seed: Int,
   stops: Map<Cause, Int>,
+}
+
+pub Row is Scored {
+  fn ranked_by(self) -> Score { @score }
 }
 
 // The rows go from best to worst, with equal ones in the file's order. The race that's shown has
@@ -47,7 +50,7 @@ pub fn hold(entered: Lineup, series: Series, step: Step) -> Trials {
   }
 
   claim every i in 0..result.rows.size {
-    every j in i + 1..result.rows.size { not beats(result.rows[j], result.rows[i]) }
+    every j in i + 1..result.rows.size { not beats(result.rows[j].score, result.rows[i].score) }
   }
 
   claim result.rows.size > 0
@@ -57,14 +60,13 @@ pub fn hold(entered: Lineup, series: Series, step: Step) -> Trials {
     if design.all_apart(entered.rovers) { design.all_apart(leaders) }
   }
 
-  rows =
-    parallel.map(entered.rovers, rover => tally(rover, series, step)).sorted_by(row => row.key())
-  ranking = rows.map(row => row.rover)
-  prove every rover in ranking {
+  rows = best_first(parallel.map(entered.rovers, rover => tally(rover, series, step)))
+  ranked = rows.map(row => row.rover)
+  prove every rover in ranked {
     any own in entered.rovers { identical(rover, own) }
   }
 
-  leaders = entered.leaders(ranking)
+  leaders = entered.leaders(ranked)
   prove every rover in leaders {
     any own in entered.rovers { identical(rover, own) }
   }
@@ -76,21 +78,20 @@ fn tally(rover: Design, series: Series, step: Step) -> Row {
   // The row counts one run for each seed, and no other.
   spec runs = range_list(0, series.count).map(i => trial(rover, series, i, step))
   claim identical(result.rover, rover)
-  claim is_mean(result.distance, runs.sum(run => run.score.distance), series.count)
-  claim result.finishes == runs.count(run => run.score.is_finished)
+  claim is_mean(result.score.distance, runs.sum(run => run.score.distance), series.count)
+  claim result.score.finishes == runs.count(run => run.ending is :finished)
   claim counts_stops(result.stops, runs)
-  claim is_greatest_tilt(result.tilt, runs) and is_least_clearance(result.clearance, runs)
+  claim is_greatest_tilt(result.score.tilt, runs) and is_least_clearance(result.clearance, runs)
   claim is_first_worst(result.worst_seed - series.first_seed, runs)
 
   var total = 0, finishes = 0, tilt = 0, clearance = F64.infinity(), stops = Map<Cause, Int>()
-  var worst: race.Score? = none, worst_seed = series.first_seed
+  var worst: Score? = none, worst_seed = series.first_seed
   var batch = List<Outcome>(), first = 0
   for i in 0..series.count {
     invariant 0 <= first <= i <= first + batch.size <= series.count
     invariant every k in 0..batch.size { identical(batch[k], runs[first + k]) }
-    invariant every run in batch { run.score.is_finished == (cause_of(run.ending) is none) }
     invariant total == runs[..i].sum(run => run.score.distance)
-    invariant finishes == runs[..i].count(run => run.score.is_finished)
+    invariant finishes == runs[..i].count(run => run.ending is :finished)
     invariant counts_stops(stops, runs[..i])
     invariant is_greatest_tilt(tilt, runs[..i]) and is_least_clearance(clearance, runs[..i])
     invariant match worst {
@@ -120,7 +121,8 @@ fn tally(rover: Design, series: Series, step: Step) -> Row {
     worst_seed = series.first_seed + i
   }
 
-  Row { rover, finishes, distance: mean(total, series.count), tilt, clearance, worst_seed, stops }
+  score = Score { distance: mean(total, series.count), finishes, tilt }
+  Row { rover, score, clearance, worst_seed, stops }
 }
 
 // It's less than a half below the exact mean, or at most a half above it.
@@ -147,14 +149,13 @@ spec fn is_least_clearance(clearance: F64, runs: [Outcome]) -> Bool {
 // No run is worse than this one, and every earlier one is better.
 spec fn is_first_worst(at: Int, runs: [Outcome]) -> Bool {
   0 <= at < runs.size and every i, run in runs {
-    not race.beats(runs[at].score, run.score) and (i >= at or race.beats(run.score, runs[at].score))
+    not beats(runs[at].score, run.score) and (i >= at or beats(run.score, runs[at].score))
   }
 }
 
 fn trial(rover: Design, series: Series, index: Int, step: Step) -> Outcome {
   spec course = terrain.generate(series.first_seed + index, series.length, series.rocks)
   claim identical(result, race.alone(rover, course, step))
-  claim result.score.is_finished == (cause_of(result.ending) is none)
 
   race.alone(rover, series.ground(series.first_seed + index), step)
 }
@@ -173,27 +174,4 @@ fn mean(total: Int, count: Count) -> Int {
   claim is_mean(result, total, count)
 
   (2 * total + count).floor_div(2 * count)
-}
-
-spec fn beats(a: Row, b: Row) -> Bool {
-  if a.distance != b.distance { return a.distance > b.distance }
-  if a.finishes != b.finishes { return a.finishes > b.finishes }
-  a.tilt < b.tilt
-}
-
-// A lower key is better.
-fn Row.key(self) -> (Int, Int, Int) { (-@distance, -@finishes, @tilt) }
-
-// Returns 1 for the winner. Rows that are equal in all that ranks them share a place.
-pub fn Trials.place(self, row: Row) -> Int {
-  claim result == 1 + @rows.count(other => beats(other, row))
-
-  1 + @rows.count(other => other.key() < row.key())
-}
-
-// Going further on average always earns a better place, however seldom the rover finished.
-pub proof fn further_is_better(field: Trials, ahead: Int, behind: Row) {
-  require 0 <= ahead < field.rows.size
-  require field.rows[ahead].distance > behind.distance
-  claim field.place(field.rows[ahead]) < field.place(behind)
 }
