@@ -13,7 +13,9 @@ import ./reading { Mistake }
 import ./report
 import ./terrain
 import ./tires { Thickness }
-import ./trials
+import ./trials { Series }
+
+const default_seed = 1
 
 // Races rover suspensions over rocky ground, and ranks them by distance and tilt.
 data Options {
@@ -30,7 +32,7 @@ data Options {
   where ground is none or (seed is none and length is none and rocks is none),
     "--ground can't be used with --seed, --length or --rocks",
     ground is none or trials is none, "--ground can't be used with --trials",
-    (seed else 1) <= Int.max_value() - ((trials else 1) - 1),
+    (seed else default_seed) <= Int.max_value() - ((trials else 1) - 1),
     "--seed is too large for that many --trials"
 
 Options is cli.Cli {
@@ -41,6 +43,16 @@ Options is cli.Cli {
   tires as "--tires MM",
   step as "--step MM",
   out as "-o --out FILE"
+}
+
+// Without --trials, there's just one seeded ground.
+fn Options.series(self) -> Series {
+  Series {
+    first_seed: @seed else default_seed,
+    count: @trials else 1,
+    length: @length else 8000,
+    rocks: @rocks else 180,
+  }
 }
 
 // Each holds the message for the user.
@@ -101,10 +113,8 @@ fn run(options: Options) {
     design_file.parse(text, options.tires)
   })
 
-  (ranking, svg) = if options.trials is some(count) {
-    (length, rocks) = (options.length else 8000, options.rocks else 180)
-    series = trials.Series { first_seed: options.seed else 1, count, length, rocks }
-    result = trials.hold(entered, series, options.step)
+  (ranking, svg) = if options.trials is not none {
+    result = trials.hold(entered, options.series(), options.step)
     worst_seed = result.rows[0].worst_seed
     (report.trials_table(result), picture.draw(result.shown, options.tires, worst_seed))
   } else {
@@ -126,7 +136,8 @@ fn load_course(options: Options) -> Ground {
   }
 
   if options.ground is some(file) { return load(file.path(), file.text(), ground.parse) }
-  terrain.generate(options.seed else 1, options.length else 8000, options.rocks else 180)
+  series = options.series()
+  series.ground(series.first_seed)
 }
 
 fn report_error(exit_code: u8, message: Str) -> u8 {
