@@ -303,3 +303,57 @@ test "tires can't mend a drawing, or take it beyond a kilometer" {
   expect refusal(trike.replace("0,200", "0,999995"), 6.0)
     == "2: 1000001 isn't between -1000000 and 1000000 with 6 mm tires"
 }
+
+test "of several mistakes that tires make, the one on the earliest line is given" {
+  (body, parts) = ("body 0,9 9,9 0,999999", "wheel a at 0 radius 50\nwheel b at 100 radius 50")
+  chassis = "chassis frame at 0,999998 joins a b"
+  expect refusal("design A\n{body}\n{parts}\n{chassis}", 5.0).starts_with("2: 1000004 isn't")
+  expect refusal("design A\n{parts}\n{chassis}\n{body}", 5.0).starts_with("3: 'a' and 'b' overlap")
+  apart = parts.replace("100", "200")
+  expect refusal("design A\n{apart}\n{chassis}\n{body}", 5.0).starts_with("4: 1000003 isn't")
+}
+
+test "a design that can't be built is refused before a later one that's unfinished" {
+  expect refusal("{trike}\ndesign Unfinished", 100.0)
+    == "4: 'rear' and 'middle' overlap with 100 mm tires"
+}
+
+// Writes a rover's file, whether or not it meets the rules.
+fn drawn_by_hand(rover: Design) -> Text {
+  var text = "design {rover.name}\nbody {rover.body.map(p => "{p.x},{p.y}").join(" ")}"
+  for wheel in rover.wheels {
+    text.add("\nwheel {wheel.name} at {wheel.axle.x} radius {wheel.radius}")
+  }
+
+  for i, beam in rover.beams {
+    ends = beam.ends.map(end => "{rover.name_of(end)}").join(" ")
+    words = "{beam.name} at {beam.pivot.x},{beam.pivot.y} joins {ends}"
+    text.add(match rover.joints.first_where(joint => joint.beam == i) {
+      some(joint) => "\nbeam {words} travel {joint.down} {joint.up}"
+      none => "\nchassis {words}"
+    })
+  }
+
+  text
+}
+
+test "any variant is built or skipped as it would be accepted or refused if drawn by hand" (
+  sketch: Sketch,
+  pick: u8,
+  extra: u8,
+  is_far: Bool,
+) {
+  drawn = samples.design_of(sketch)
+  beam = drawn.beams[Int(pick) / 2 % drawn.beams.size]
+  part = beam.ends[Int(pick) % 2]
+  height = drawn.arm(beam, part).y.abs().to_int() else panic("heights are whole")
+  length = max(height, 1) + Int(extra) + if is_far { 999_800 } else { 0 }
+  by_hand = drawn_by_hand(variants.resized(drawn, [Arm { part, length }]))
+  (part_name, name) = (drawn.name_of(part), "Sketch ({drawn.name_of(part)} {length})")
+  varied = "{samples.drawing_of(sketch)}\nvary {part_name} from {length} to {length} by 1"
+  match refusal(by_hand).cut_text(": ").1 {
+    none => expect rover_of(varied) == Design { ..rover_of(by_hand), name }
+    some(reason) =>
+      expect refusal(varied) == "1: every variant is skipped, starting with {name}: {reason}"
+  }
+}

@@ -30,8 +30,12 @@ pub fn Line.read_number(self, word: Str, low: F64, high: F64) -> F64 {
   claim if succeeds { low <= result <= high }
 
   value = word.to_float() else fail @mistake("expected a number, but found '{word}'")
-  if not (low <= value <= high) { fail @mistake("{word} isn't between {low} and {high}") }
+  if not (low <= value <= high) { fail @mistake(out_of_range(word, low, high)) }
   value
+}
+
+pub fn out_of_range(word: Str, low: F64, high: F64) -> Text {
+  "{word} isn't between {low} and {high}"
 }
 
 pub fn Line.read_coordinate(self, word: Str) -> F64 {
