@@ -3,20 +3,11 @@ import unicode
 import ./design { Beam, Design, Joint, Part, Wheel, are_apart }
 import ./drawing { Drawing, min_size, overlap, too_narrow }
 import ./geometry { Point, point }
-import ./lineup { Lineup, Skipped }
 import ./reading { Line, Mistake, max_coordinate }
-import ./tires { Thickness }
-import ./variants { Arm, OutOfReach }
 import ./vary_line
 
-const max_variants = 500  // in a file, skipped or not
-
-// Every rover gets tires of this thickness.
-pub fn parse(text: Str, thickness: Thickness = 0.0) -> Lineup {
-  claim if succeeds {
-    every rover in result.rovers { are_apart(rover.wheels) }
-  }
-
+// Returns a draft of each design, in the file's order.
+pub fn parse(text: Str) -> List<Draft> {
   var drafts = List<Draft>()
   for line in reading.lines(text) {
     if line.words[0] == "design" {
@@ -36,61 +27,15 @@ pub fn parse(text: Str, thickness: Thickness = 0.0) -> Lineup {
   }
 
   if drafts.is_empty() { fail Mistake { line: none, message: "there are no designs" } }
-  line_up(drafts, thickness)
+  drafts
 }
 
-fn line_up(drafts: [Draft], thickness: Thickness) -> Lineup {
-  claim if succeeds { design.all_apart(result.rovers) }
-
-  // Whatever its tires, each rover has the arms that were drawn, or that its name gives.
-  claim if succeeds {
-    every rover in result.rovers {
-      any draft in drafts { is_built_from(rover, draft.drawing.design) }
-    }
-  }
-
-  var all = Lineup {}, names = Set<Text>(), room = max_variants
-  for draft in drafts {
-    draft.check_finished()
-    own = if draft.drawing.ranges.is_empty() {
-      Lineup { rovers: [build_plain(draft.drawing, thickness)] }
-    } else {
-      build_variants(draft.drawing, thickness, edit room)
-    }
-
-    for rover in own.rovers {
-      key = unicode.name_key(rover.name)
-      if names.has(key) {
-        fail draft.drawing.heading.mistake("there's already a design called '{rover.name}'")
-      }
-
-      names.add(key)
-    }
-
-    all.rovers.extend(own.rovers)
-    all.skipped.extend(own.skipped)
-  }
-
-  all
+// A drawing whose lines have each been checked, but which may still lack some.
+pub type Draft {
+  pub readonly drawing: Drawing,
+  loose: Map<Text, Loose> = Map(),
+  has_chassis: Bool = false,
 }
-
-spec fn is_built_from(rover: Design, drawn: Design) -> Bool {
-  any arms: List<Arm> {
-    (every arm in arms { is_part_of(arm.part, drawn) })
-      and rover.name == variants.name(drawn, arms)
-      and variants.has_lengths(rover, drawn, arms)
-  }
-}
-
-spec fn is_part_of(part: Part, drawn: Design) -> Bool {
-  match part {
-    :wheel(i) => 0 <= i < drawn.wheels.size
-    :beam(i) => 0 <= i < drawn.beams.size
-  }
-}
-
-// A drawing that's being read.
-type Draft { drawing: Drawing, loose: Map<Text, Loose> = Map(), has_chassis: Bool = false }
   claim are_apart(@drawing.design.wheels)
 
 // A part that no beam has joined yet.
@@ -206,7 +151,7 @@ fn Draft.check_new_part(self, line: Line, name: Str) {
   if @has_part(name) { fail line.mistake("there's already a part called '{name}'") }
 }
 
-fn Draft.check_finished(self) {
+pub fn Draft.check_finished(self) {
   if @drawing.design.body.is_empty() { fail @drawing.heading.mistake("this design has no body") }
   if not @has_chassis { fail @drawing.heading.mistake("this design has no chassis") }
   if @loose.keys().first() is some(name) { fail @drawing.heading.mistake("no beam joins '{name}'") }
@@ -219,81 +164,4 @@ fn read_point_in_air(line: Line, word: Str) -> Point {
   }
 
   found
-}
-
-// Returns the rover of a drawing that varies no arm. Only its tires can spoil it.
-fn build_plain(drawn: Drawing, thickness: Thickness) -> Design {
-  claim if succeeds {
-    result.name == drawn.design.name and variants.has_lengths(result, drawn.design, [])
-  }
-
-  checked(tires.fitted(drawn.design, thickness), drawn, []) catch mistake {
-    fail Mistake { ..mistake, message: "{mistake.message} {tires.caption(thickness)}" }
-  }
-}
-
-// `room` is how many more variants the file may have.
-fn build_variants(drawn: Drawing, thickness: Thickness, edit room: Int) -> Lineup {
-  claim if succeeds { design.all_apart(result.rovers) }
-  claim if succeeds {
-    every rover in result.rovers { is_built_from(rover, drawn.design) }
-  }
-
-  fitted = tires.fitted(drawn.design, thickness)
-  var found = Lineup {}
-  for arms in arms_to_try(drawn, edit room) {
-    rover = checked(variants.resized(fitted, arms), drawn, arms) catch e {
-      reason = match e {
-        OutOfReach(arm) => "'{drawn.design.name_of(arm.part)}' is out of reach"
-        Mistake(mistake) => mistake.message
-      }
-
-      found.skipped.push(Skipped { name: variants.name(drawn.design, arms), reason })
-      continue
-    }
-
-    found.rovers.push(rover)
-  }
-
-  if found.rovers.is_empty() {
-    first = found.skipped[0]
-    fail drawn.heading.mistake(
-      "every variant is skipped, starting with {first.name}: {first.reason}"
-    )
-  }
-
-  found
-}
-
-// Returns the varied arms of each variant, and takes their number off `room`. They're counted
-// before they're listed, since a range can be far too long to list.
-fn arms_to_try(drawn: Drawing, edit room: Int) -> List<List<Arm>> {
-  var choices = List<List<Arm>>(), count = 1
-  for range in drawn.ranges {
-    if range.count() > room / count {
-      fail range.line.mistake("this takes the file beyond {max_variants} variants")
-    }
-
-    count *= range.count()
-    choices.push(range.arms(drawn.design))
-  }
-
-  room -= count
-  variants.combinations(choices)
-}
-
-// Names a rover that has been given its tires and these arms, if it meets every rule that one drawn
-// by hand would.
-fn checked(take rover: Design, drawn: Drawing, arms: [Arm]) -> Design {
-  claim if succeeds { are_apart(result.wheels) }
-  claim if succeeds {
-    result.name == variants.name(drawn.design, arms)
-      and variants.has_lengths(result, drawn.design, arms)
-  }
-
-  rover.name = variants.name(drawn.design, arms)
-  drawn.check(rover)
-  if not variants.measures_up(rover, drawn.design, arms) { panic("an arm has the wrong length") }
-
-  rover
 }

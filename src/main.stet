@@ -3,10 +3,10 @@ import cli
 import io
 import system
 import ./design
-import ./design_file
 import ./drive { Step }
 import ./ground { Ground }
 import ./heat
+import ./lineup
 import ./picture
 import ./race
 import ./reading { Mistake }
@@ -87,7 +87,7 @@ fn write_results(svg: Str, ranking: Str, out: Path?) {
 
 fn run(options: Options) {
   // The rovers and the picture's heading get the same tires.
-  claim before design_file.parse(_, thickness) { identical(thickness, options.tires) }
+  claim before lineup.read(_, thickness) { identical(thickness, options.tires) }
   claim before picture.draw(_, thickness, _) { identical(thickness, options.tires) }
 
   // The race for the picture.
@@ -95,12 +95,12 @@ fn run(options: Options) {
   claim before race.race(entrants, _, _) { design.all_apart(entrants) }
 
   // The runs for the table.
-  claim before heat.hold(lineup, _, step) {
-    design.all_apart(lineup.rovers) and identical(step, options.step) and options.trials is none
+  claim before heat.hold(field, _, step) {
+    design.all_apart(field.rovers) and identical(step, options.step) and options.trials is none
   }
 
-  claim before trials.hold(lineup, series, step) {
-    design.all_apart(lineup.rovers)
+  claim before trials.hold(field, series, step) {
+    design.all_apart(field.rovers)
       and identical(step, options.step)
       and series.count == options.trials
       and series.first_seed == (options.seed else 1)
@@ -110,7 +110,7 @@ fn run(options: Options) {
 
   check_output(options)
   entered = load(options.designs.path(), options.designs.text(), text => {
-    design_file.parse(text, options.tires)
+    lineup.read(text, options.tires)
   })
 
   (ranking, svg) = if options.trials is not none {

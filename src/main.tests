@@ -142,7 +142,7 @@ test "a damaged design is refused or raced, and never hangs or panics" (
   var input = copy samples.club.bytes
   index = Int(position) % input.size
   if new_byte is some(byte) { input[index] = byte } else { input.truncate(index) }
-  rovers = (design_file.parse(input.utf8_lossy()) catch _ { return }).rovers
+  rovers = (lineup.read(input.utf8_lossy()) catch _ { return }).rovers
   course = ground.parse("0,0 0,70 100,70 200,0")
   expect tasks.isolated(
     limits: tasks.Limits { cpu: :total(10s), memory: 1 << 28 },
@@ -167,7 +167,7 @@ test "each option reaches the race, and has the default that README.md gives" wi
     ("--seed 4 --length 900 --rocks 70 --step 7", terrain.generate(4, 900, 70), 7.0),
     ("--ground bump --step 0.5", ground.parse(bump), 0.5),
   )
-  expected = heat.hold(design_file.parse(buggy), course, step)
+  expected = heat.hold(lineup.read(buggy), course, step)
   with_tool(() => {
     write_file("buggy", buggy)
     write_file("bump", bump)
@@ -177,5 +177,5 @@ test "each option reaches the race, and has the default that README.md gives" wi
 
   // The picture depends on the step, so a wrong one can't pass.
   expect picture.draw(expected.shown)
-    != picture.draw(race.race(design_file.parse(buggy).rovers, course, 10.0))
+    != picture.draw(race.race(lineup.read(buggy).rovers, course, 10.0))
 }

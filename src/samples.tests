@@ -1,8 +1,8 @@
 // Inputs that several modules' tests share.
 import ./design { Design }
-import ./design_file
 import ./geometry { point }
 import ./ground { Ground }
+import ./lineup
 
 // Round numbers make the awkward cases common: walls, spikes with no width, repeated points, slots
 // exactly as wide as a wheel, and two wheels that meet corners at the same moment.
@@ -40,14 +40,14 @@ pub fn ground_of(moves: [(Across, Up)]) -> Ground {
 
 // Returns the rover of a file that has just one.
 pub fn rover_of(drawing: Str) -> Design {
-  [rover] = design_file.parse(drawing).rovers else panic("there should be one rover")
+  [rover] = lineup.read(drawing).rovers else panic("there should be one rover")
   rover
 }
 
 pub const club: Str = embed "../examples/club.rovers"
 pub const yard: Str = embed "../examples/yard.ground"
 
-pub fn club_rovers() -> List<Design> { design_file.parse(club).rovers }
+pub fn club_rovers() -> List<Design> { lineup.read(club).rovers }
 
 pub fn club_rover(name: Str) -> Design {
   club_rovers().first_where(rover => rover.name == name) else panic("the club has no {name}")

@@ -1,5 +1,4 @@
 import server/scenarios { CommandResult, read_file }
-import ./design_file
 import ./ground
 import ./main { run_on, saved_picture, top_row, with_tool }
 import ./samples { Sketch, buggy, cart, long_bogie, low_rider, rocker_bogie, stiff_bogie }
@@ -39,7 +38,7 @@ test "a row sums up the races that its rover has alone, one on each seed" (
 }
 
 test "each design is shown by its highest row, on the top row's worst seed" {
-  entered = design_file.parse("{stiff_bogie}{long_bogie}vary middle from 150 to 250 by 50")
+  entered = lineup.read("{stiff_bogie}{long_bogie}vary middle from 150 to 250 by 50")
   result = hold(entered, Series { first_seed: 1, count: 4, length: 5000, rocks: 220 }, 10.0)
   top = result.rows[0]
   expect top.rover.name == "Long bogie (middle 200)" and top.worst_seed == 3
