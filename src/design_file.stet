@@ -13,9 +13,8 @@ pub fn parse(text: Str) -> List<Draft> {
     if line.words[0] == "design" {
       name = line.text.words().list()[1..].join(" ")
       if name.is_empty() { fail line.mistake("expected: design NAME") }
-      if drafts.any(
-        draft => unicode.name_key(draft.drawing.design.name) == unicode.name_key(name)
-      ) {
+      key = unicode.name_key(name)
+      if drafts.any(draft => unicode.name_key(draft.drawing.design.name) == key) {
         fail line.mistake("there's already a design called '{name}'")
       }
 
@@ -129,13 +128,8 @@ fn Draft.hang(edit self, line: Line, name: Str) -> Part {
   match part {
     :wheel(index) => :wheel(index)
     :beam(index, down, up) => {
-      @drawing.design.joints.push(Joint {
-        beam: index,
-        parent: @drawing.design.beams.size,
-        down,
-        up,
-      })
-
+      parent = @drawing.design.beams.size
+      @drawing.design.joints.push(Joint { beam: index, parent, down, up })
       :beam(index)
     }
   }

@@ -83,7 +83,7 @@ pub fn drive(rover: Design, course: Ground, step: Step) -> Run {
   }
 
   var stances = List.filled(1, start), advance: F64 = step, ahead: Obstacle? = none
-  var peak = 0
+  var peak = 0  // the position of the stance that has gained the most ground
   loop {
     invariant advance <= step
     invariant if ahead is some(seen) { shows(seen.stance.pose, seen.fault, rover, course) }

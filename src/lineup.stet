@@ -1,4 +1,4 @@
-// The rovers that a file of designs puts in the race, and the variants that it can't.
+// Builds the rovers that a file of designs puts in the race, and lists the variants that it can't.
 import unicode
 import ./design { Design, Part, are_apart }
 import ./design_file { Draft }

@@ -37,12 +37,8 @@ pub fn draw(result: Race, thickness: Thickness = 0.0, worst_seed: Int? = none) -
   var lanes = List<Html>()
   for i, entry in result.entries {
     corner = point(edge, top + F64(i) * (stage.lane_height + lane_gap))
-    lanes.push(
-      shifted(
-        corner,
-        lane(entry, ranking.place(entry, result.entries), overview.color_class(i), stage),
-      )
-    )
+    place = ranking.place(entry, result.entries)
+    lanes.push(shifted(corner, lane(entry, place, overview.color_class(i), stage)))
   }
 
   height = number(top + F64(lanes.size) * (stage.lane_height + lane_gap) + edge - lane_gap)
@@ -76,13 +72,11 @@ fn seed_note(worst_seed: Int?) -> Html {
 fn Stage.new(result: Race) -> Stage {
   var pen = 0.0, rolled = 0.0, lane_height = 0.0
   for entry in result.entries {
-    (low, high) = entry.outcome.rover.bounds()
+    rover = entry.outcome.rover
+    (low, high) = rover.bounds()
     pen = max(pen, (high.x - low.x) / (0.6 * view_width))
     for stance in entry.stances {
-      pen = max(
-        pen,
-        vertical_reach(entry.outcome.rover, stance.pose) / (panel.least_height / 2.0 - 24.0),
-      )
+      pen = max(pen, vertical_reach(rover, stance.pose) / (panel.least_height / 2.0 - 24.0))
     }
 
     rolled = max(rolled, entry.last().rolled)
