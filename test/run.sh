@@ -19,7 +19,10 @@ expect_text() {
   grep -qF -- "$2" "$1" || { echo "expected '$2' in $1, but got: $(cat "$1")"; exit 1; }
 }
 
+# README.md's first two races.
+expect_exit 0 "$PROGRAM" "$examples/club.rovers" --seed 5 -o race.svg
 expect_exit 0 "$PROGRAM" "$examples/club.rovers" --ground "$examples/yard.ground" -o race.svg
+sed -n 's/^    //; /^place .* result$/,/^Every/p' "$examples/../README.md" | diff - out
 expect_text race.svg '1. Twin bogies'
 expect_text out 'joint limit: bogie at 30° nose up'
 
