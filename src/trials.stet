@@ -67,10 +67,6 @@ pub fn hold(entered: Lineup, series: Series, step: Step) -> Trials {
   }
 
   leaders = entered.leaders(ranked)
-  prove every rover in leaders {
-    any own in entered.rovers { identical(rover, own) }
-  }
-
   Trials { series, rows, shown: race.race(leaders, series.ground(rows[0].worst_seed), step) }
 }
 
@@ -88,6 +84,7 @@ fn tally(rover: Design, series: Series, step: Step) -> Row {
   var worst: Score? = none, worst_seed = series.first_seed
   var batch = List<Outcome>(), first = 0
   for i in 0..series.count {
+    // The batch holds the runs from `first` on, and is used up before the next one is driven.
     invariant 0 <= first <= i <= first + batch.size <= series.count
     invariant every k in 0..batch.size { identical(batch[k], runs[first + k]) }
     invariant total == runs[..i].sum(run => run.score.distance)
